@@ -1,0 +1,25 @@
+# Notes
+
+## Open questions
+- **How common is the gene in birds from outside?** No chance can be worked out without this, and
+  the spec doesn't give it. The keeper can set it. Otherwise 1 copy in 20 is assumed, and every
+  report says what was assumed.
+- **Which pairing is best?** The spec says both "most likely to settle the question" and "what their
+  next clutch would reveal", and these differ: a bird at 99% is easy to settle, but little is
+  learned. Both are shown. The ranking is by what's revealed, unless the keeper asks for the other.
+- **What is "the family involved"?** Here it's every bird that is linked to the impossible records
+  through parents and chicks, since one wrong record can shift the odds of any of them.
+- **How closely related may a pair be if the keeper doesn't say?** Not at all.
+
+## Rules that must always hold
+1. Each bird's chance is exact. It counts every way that the gene could have come down to give
+   the birds that I saw, including the chicks that looked ordinary.
+2. For a sex-linked color, a male has two copies, and a female has one, which is her father's.
+3. If my records are impossible, I'm told which family, and get no odds or pairings for it.
+   Records that could be true are never called impossible.
+4. I'm never told to pair birds that are more closely related than I allow. A pair is always a male
+   and a female that I can breed from.
+5. No permitted pairing would tell me more than the ones that are listed above it.
+6. A bird is shown as 0% or 100% only if that is certain.
+
+## Other rules
