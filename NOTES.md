@@ -23,3 +23,6 @@
 6. A bird is shown as 0% or 100% only if that is certain.
 
 ## Other rules
+- Names and words are matched without regard to case or the spaces around them.
+- `?` and `unknown` mean the same as a blank, so neither can be a bird's name.
+- A row that can't be read stops the whole run, since it may belong to any family.

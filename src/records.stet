@@ -1,0 +1,134 @@
+// Reads the keeper's records: a CSV file with a row for each bird.
+import csv
+import unicode
+import ./genetics { Looks, Sex }
+
+// None means not recorded. The parents are positions in the list that holds the bird.
+pub data Bird {
+  name: Text,
+  line: Size,
+  sex: Sex? = none,
+  looks: Looks? = none,
+  father: Size? = none,
+  mother: Size? = none,
+  can_breed: Bool = true,
+}
+
+pub fn Bird.parents(self) -> List<Size> { [@father, @mother].filter_map(parent => parent) }
+
+pub data Records { birds: List<Bird>, ignored_columns: List<Text> }
+pub data Unreadable { line: Size, message: Text }
+
+const required_columns: List<Text> = ["name", "sex", "looks", "father", "mother"]
+const breed_column = "breed"
+
+pub fn parse(text: Str) -> Records {
+  read_table(text) catch csv.ParseError(e) {
+    fail Unreadable { line: e.line, message: "{e.kind.message()}" }
+  }
+}
+
+// A bird whose parents are still names, since their rows may come later.
+data Row { bird: Bird, father: Text, mother: Text }
+
+fn read_table(text: Str) -> Records {
+  var reader = csv.named_reader(text, csv.guess_separator(text))
+  reader.rename_columns(name => unicode.name_key(name))
+  if required_columns.first_where(name => not reader.names.has(name)) is some(missing) {
+    fail Unreadable { line: 1, message: "the header has no column called {missing}" }
+  }
+
+  var rows = List<Row>()
+  while reader.next() {
+    // A spreadsheet saves a blank row as a row of empty cells.
+    if reader.row.any(value => not value.is_blank()) { rows.push(read_row(reader)) }
+  }
+
+  ignored_columns = reader.names.filter(name => {
+    not name.is_empty() and name != breed_column and not required_columns.has(name)
+  })
+
+  Records { birds: link_parents(rows), ignored_columns }
+}
+
+fn cell(reader: csv.Reader, column: Str) -> Text {
+  unicode.trim(reader.get(column) else panic("the header was checked"))
+}
+
+fn is_unrecorded(text: Str) -> Bool { unicode.name_key(text)[..] is "" | "?" | "unknown" }
+
+fn read_row(reader: csv.Reader) -> Row {
+  name = cell(reader, "name")
+  if is_unrecorded(name) {
+    fail Unreadable { line: reader.line, message: "the bird needs a name" }
+  }
+
+  bird = Bird {
+    name,
+    line: reader.line,
+    sex: read_sex(reader),
+    looks: read_looks(reader),
+    can_breed: read_can_breed(reader),
+  }
+
+  Row { bird, father: cell(reader, "father"), mother: cell(reader, "mother") }
+}
+
+fn read_sex(reader: csv.Reader) -> Sex? {
+  match cell(reader, "sex").lower_ascii()[..] {
+    "male" | "m" | "cock" => :male
+    "female" | "f" | "hen" => :female
+    word if is_unrecorded(word) => none
+    else => fail wrong_word(reader, "sex", "male, female or blank")
+  }
+}
+
+fn read_looks(reader: csv.Reader) -> Looks? {
+  match cell(reader, "looks").lower_ascii()[..] {
+    "ordinary" => :ordinary
+    "colored" | "pale" => :colored
+    word if is_unrecorded(word) => none
+    else => fail wrong_word(reader, "looks", "ordinary, colored or blank")
+  }
+}
+
+fn read_can_breed(reader: csv.Reader) -> Bool {
+  if not reader.names.has(breed_column) { return true }
+  match cell(reader, breed_column).lower_ascii()[..] {
+    "yes" | "y" | "" => true
+    "no" | "n" => false
+    else => fail wrong_word(reader, breed_column, "yes, no or blank")
+  }
+}
+
+fn wrong_word(reader: csv.Reader, column: Str, choices: Str) -> Unreadable {
+  message = "{column} should be {choices}, not \"{cell(reader, column)}\""
+  Unreadable { line: reader.line, message }
+}
+
+fn link_parents(rows: [Row]) -> List<Bird> {
+  var positions = Map<Text, Size>()
+  for position, row in rows {
+    key = unicode.name_key(row.bird.name)
+    if positions.get(key) is some(earlier) {
+      message = "\"{row.bird.name}\" is already on line {rows[earlier].bird.line}"
+      fail Unreadable { line: row.bird.line, message }
+    }
+
+    positions[key] = position
+  }
+
+  rows.map(row => Bird {
+    ..row.bird,
+    father: find_parent(positions, row.father, row.bird.line),
+    mother: find_parent(positions, row.mother, row.bird.line),
+  })
+}
+
+// A parent with no row isn't taken for a new bird, since a misspelled name would then make close
+// relatives look unrelated.
+fn find_parent(positions: Map<Text, Size>, name: Str, line: Size) -> Size? {
+  if is_unrecorded(name) { return none }
+  positions.get(unicode.name_key(name))
+    else fail Unreadable { line, message: "the parent \"{name}\" has no row of its own" }
+}
