@@ -26,3 +26,5 @@
 - Names and words are matched without regard to case or the spaces around them.
 - `?` and `unknown` mean the same as a blank, so neither can be a bird's name.
 - A row that can't be read stops the whole run, since it may belong to any family.
+- A bird that is recorded as a father is taken to be male, and a mother female. A parent of the wrong
+  sex, or a bird that is its own ancestor, makes its family impossible.

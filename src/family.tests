@@ -1,0 +1,35 @@
+import ./samples { birds_of, family_of, names }
+
+test "birds that share a chick are one family, and a lone bird is its own" {
+  groups = split(birds_of("A,,,, Lone,,,, X,,,, C,,,A,B Y,,,X, B,,,,"))
+  expect groups.map(group => names(group)) == ["A C B", "Lone", "X Y"]
+  expect groups[0][1].parents() == [0, 2]
+  expect split([]).is_empty()
+}
+
+test "parents come first, and their sex follows from their role" {
+  birds = family_of("C,,,A,B B,,,, A,,,,").birds
+  expect names(birds) == "A B C"
+  expect birds.map(bird => bird.sex) == [:male, :female, none]
+  expect birds[2].parents() == [0, 1]
+}
+
+fn fault(rows: Str) -> Text {
+  _ = Family.of(birds_of(rows)) catch e {
+    return match e {
+      :wrong_sex(parent, chick) => "wrong sex: {parent.name} {chick.name}"
+      :father_and_mother(parent) => "both: {parent.name}"
+      :own_ancestor(ring) => "ring: {names(ring)}"
+    }
+  }
+
+  "possible"
+}
+
+test "a tree that can't exist is refused" {
+  expect fault(each("A,f,,, C,,,A,", "A,m,,, C,,,,A")) == "wrong sex: A C"
+  expect fault(each("A,,,, C,,,A, D,,,,A", "A,,,, C,,,A,A")) == "both: A"
+  expect fault("A,,,A,") == "ring: A"
+  expect fault("D,,,A, A,,,B, B,,,,C C,,,A,") == "ring: A B C"
+  expect fault("A,,,, B,,,A, C,,,A,B") == "possible"
+}
