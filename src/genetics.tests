@@ -1,6 +1,4 @@
-fn one_in_ten(inheritance: Inheritance) -> Gene {
-  Gene { inheritance, frequency: Share { numerator: 1, denominator: 10 } }
-}
+import ./samples { one_in_ten }
 
 // In the order clear, carrier, colored, clear hen, colored hen.
 fn chicks(inheritance: Inheritance, father: Genotype?, mother: Genotype?) -> List<Int> {
