@@ -1,6 +1,7 @@
 // Helpers that the tests of several modules share.
+import random
 import ./family { Family }
-import ./genetics { Gene, Inheritance }
+import ./genetics { Gene, Inheritance, Looks }
 import ./records { Bird }
 import ./share { Share }
 
@@ -16,4 +17,26 @@ pub fn names(birds: [Bird]) -> Text { birds.map(bird => bird.name).join(" ") }
 
 pub fn one_in_ten(inheritance: Inheritance) -> Gene {
   Gene { inheritance, frequency: Share { numerator: 1, denominator: 10 } }
+}
+
+// Parents come first. They're drawn from the earlier birds, so inbreeding is common. Some birds
+// lack a parent, a sex or looks, and some of these flocks are impossible.
+pub fn random_birds(seed: u64, count: Size) -> List<Bird> {
+  var rng = random.new(seed), birds = List<Bird>(), males = List<Size>(), females = List<Size>()
+  all_looks: List<Looks?> = [:ordinary, :ordinary, :ordinary, :colored, none, none]
+  for position in 0..count {
+    var bird = Bird { name: "b{position}", line: position + 2, looks: all_looks[rng.below(6)] }
+    if rng.below(4) > 0 { bird.father = rng.choice(males) }
+    if rng.below(4) > 0 { bird.mother = rng.choice(females) }
+    bird.can_breed = rng.below(8) > 0
+    if rng.below(6) > 0 {
+      bird.sex = if rng.below(2) == 0 { :male } else { :female }
+    }
+
+    if bird.sex == :male { males.push(position) }
+    if bird.sex == :female { females.push(position) }
+    birds.push(bird)
+  }
+
+  birds
 }

@@ -1,0 +1,43 @@
+import ./genetics { Inheritance }
+import ./model
+import ./samples { family_of, names, one_in_ten, random_birds }
+
+fn conflicts(inheritance: Inheritance, rows: Str) -> List<Text> {
+  birds = family_of(rows).birds
+  find_all(one_in_ten(inheritance), birds).map(conflict => names(conflict.map(at => birds[at])))
+}
+
+test "each chick that can't be is named, with only the relatives that rule it out" {
+  rows = "A,,colored,, B,,colored,, C,,ordinary,A,B D,,colored,A,B E,f,ordinary,A,B"
+  expect conflicts(:recessive, rows) == ["A B C", "A B E"]
+  expect conflicts(:sex_linked, rows) == ["A B C", "A E"]
+}
+
+test "a conflict may skip a bird that nobody saw" {
+  rows = "A,,colored,, B,,ordinary,, C,f,,A,B D,,colored,, E,,ordinary,D,C"
+  expect conflicts(:sex_linked, rows) == ["A D E"]
+  expect conflicts(:recessive, rows).is_empty()
+}
+
+fn could_be_true(inheritance: Inheritance, take birds: List<Bird>, trusted: [Size]) -> Bool {
+  for position in 0..birds.size {
+    if not trusted.has(position) { birds[position].looks = none }
+  }
+
+  not model.histories(inheritance, birds).is_empty()
+}
+
+test "the model agrees on what's impossible, and on each conflict" (
+  seed: u64,
+  inheritance: Inheritance,
+) {
+  birds = random_birds(seed, 5)
+  found = find_all(one_in_ten(inheritance), birds)
+  expect found.is_empty() == not model.histories(inheritance, birds).is_empty()
+  for conflict in found {
+    expect not could_be_true(inheritance, birds, conflict)
+    for doubted in conflict {
+      expect could_be_true(inheritance, birds, conflict.filter(position => position != doubted))
+    }
+  }
+}
