@@ -1,0 +1,88 @@
+// Plans a sum over all of a family's genotypes, without listing them.
+//
+// There's a table of weights for each bird. They're merged two at a time until one is left, and
+// each merge sums over the birds that no other table has. The order only affects the work.
+import ./links { Links }
+
+// The birds whose genotypes index a table.
+pub type Scope = List<Size>
+
+pub data Merge { left: Size, right: Size, merged: Size }
+
+// Tables are numbered by their place in `scopes`. The given ones come first, and the last is final.
+pub data Plan { scopes: List<Scope>, merges: List<Merge> }
+
+// The merged tables would have more cells than were allowed.
+pub data TooTangled {}
+
+// `counts` says how many genotypes each bird may have.
+pub fn Plan.new(scopes: [Scope], counts: [Size], max_cells: Int) -> Plan {
+  var planner = Planner { counts, cells_left: max_cells, holders: List.filled(counts.size, []) }
+  var links = Links.new(counts.size)
+  for scope in scopes {
+    _ = planner.add(scope)
+    links.link_all(scope)
+  }
+
+  while links.remove_cheapest() is some(bird) { planner.merge_all(copy planner.holders[bird]) }
+
+  // Parts of a family are independent if only birds of known genotype connect them.
+  planner.merge_all(planner.unmerged.keys())
+  planner.plan
+}
+
+type Planner {
+  counts: [Size],
+  cells_left: Int,
+  holders: List<List<Size>>,  // For each bird, the unmerged tables that have it.
+  unmerged: Set<Size> = Set(),
+  plan: Plan = Plan { scopes: [], merges: [] },
+}
+
+fn Planner.add(edit self, scope: Scope) -> Size {
+  added = @plan.scopes.size
+  @plan.scopes.push(scope)
+  _ = @unmerged.add(added)
+  for bird in scope { @holders[bird].push(added) }
+  added
+}
+
+// The smallest go first, so that a large table is gone through as few times as possible.
+fn Planner.merge_all(edit self, tables: [Size]) {
+  var waiting = Heap.of(tables.map(table => (@cells(@plan.scopes[table]), table)), (a, b) => a < b)
+  while waiting.pop((a, b) => a < b) is some((_, left))
+      and waiting.pop((a, b) => a < b) is some((_, right)) {
+    merged = @merge(left, right)
+    waiting.push((@cells(@plan.scopes[merged]), merged), (a, b) => a < b)
+  }
+}
+
+fn Planner.merge(edit self, left: Size, right: Size) -> Size {
+  for table in [left, right] { _ = @unmerged.swap_remove(table) }
+  var scope = union(@plan.scopes[left], @plan.scopes[right])
+  for bird in scope {
+    @holders[bird].retain(table => table != left and table != right)
+  }
+
+  scope.retain(bird => not @holders[bird].is_empty())
+
+  cells = @cells(scope)
+  if cells > @cells_left { fail TooTangled {} }
+  @cells_left -= cells
+  merged = @add(scope)
+  @plan.merges.push(Merge { left, right, merged })
+  merged
+}
+
+fn Planner.cells(self, scope: [Size]) -> Int {
+  var cells = 1
+  for bird in scope {
+    cells = cells.checked_mul(@counts[bird]) else fail TooTangled {}
+  }
+
+  cells
+}
+
+pub fn union(first: [Size], second: [Size]) -> Scope {
+  first + second.filter(bird => not first.has(bird))
+}
