@@ -100,7 +100,8 @@ spec fn is_candidate(genotype: Genotype?, candidates: [Candidates], parent: Size
   genotype is some(known) and at < candidates.size and candidates[at].has(known)
 }
 
-fn parent_candidates(candidates: [Candidates], parent: Size?) -> List<Genotype?> {
+// A parent that isn't recorded has the one candidate none.
+pub fn parent_candidates(candidates: [Candidates], parent: Size?) -> List<Genotype?> {
   claim every genotype: Genotype? {
     if is_candidate(genotype, candidates, parent) { result.has(genotype) }
   }

@@ -1,0 +1,57 @@
+import ./genetics { Inheritance }
+import ./model
+import ./samples { family_of, one_in_ten, random_birds }
+
+fn odds_of(inheritance: Inheritance, family: Family) -> Odds? {
+  gene = one_in_ten(inheritance)
+  Odds.of(gene, family, try deduction.deduce(gene, family.birds), 1_000_000)
+}
+
+// Each bird's chance, in the order of the rows, which has to put parents first.
+fn chances(inheritance: Inheritance, rows: Str) -> List<Text> {
+  family = family_of(rows)
+  odds = odds_of(inheritance, family) else return []
+  List.filled_by(family.birds.size, bird => odds.carrying(bird).fraction())
+}
+
+const colored_chick = "A,,ordinary,, B,,ordinary,, C,,colored,A,B"
+
+test "the ordinary sibling of a colored chick" {
+  expect chances(:recessive, "{colored_chick} D,,ordinary,A,B") == ["1", "1", "1", "2/3"]
+  expect chances(:sex_linked, "{colored_chick} D,m,ordinary,A,B E,f,ordinary,A,B F,,ordinary,A,B")
+    == ["1", "0", "1", "1/2", "0", "1/3"]
+}
+
+test "each ordinary chick from a colored mate halves the odds on a carrier" {
+  rows = "{colored_chick} D,m,ordinary,A,B E,f,colored,,"
+  expect chances(:recessive, "{rows} F,,ordinary,D,E")[3] == "1/2"
+  expect chances(:recessive, "{rows} F,,ordinary,D,E G,,ordinary,D,E")[3] == "1/3"
+
+  // 1 / (2^99 + 1), which no float or machine integer holds.
+  chicks = List.filled_by(100, i => "F{i},,ordinary,D,E").join(" ")
+  expect chances(:recessive, "{rows} {chicks}")[3] == "1/633825300114114700748351602689"
+}
+
+test "a bird with no relatives has the odds of any outsider with its looks" {
+  expect chances(:recessive, "A,,ordinary,,") == ["2/11"]
+  expect chances(:recessive, "A,,,,") == ["19/100"]
+  expect chances(:sex_linked, "A,f,,,") == ["1/10"]
+}
+
+test "every chance is the model's" (seed: u64, inheritance: Inheritance) {
+  birds = random_birds(seed, 6 + Int(seed % 2))
+  histories = model.histories(inheritance, birds)
+  odds = odds_of(inheritance, Family { birds }) else {
+    expect histories.is_empty()
+    return
+  }
+
+  total = histories.sum(history => history.weight)
+  for bird in 0..birds.size {
+    favorable =
+      histories.sum(history => if history.birds[bird].carries() { history.weight } else { 0 })
+    found = odds.carrying(bird)
+    expect found.favorable.mul(Nat.from_u64(u64(total)))
+      == found.total.mul(Nat.from_u64(u64(favorable)))
+  }
+}
