@@ -32,7 +32,7 @@ fn find_one(gene: Gene, birds: [Bird], suspects: [Size]) -> Conflict {
   while is_possible(gene, birds, conflict) {
     end = List
       .filled_by(end, i => i)
-      .partition_point(i => { is_possible(gene, birds, conflict + suspects[..i + 1]) })
+      .partition_point(i => { is_possible(gene, birds, copy conflict + suspects[..i + 1]) })
 
     conflict.insert(0, suspects[end])
   }

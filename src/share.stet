@@ -6,8 +6,19 @@ const max_term = 1_000_000_000
 pub type Term = Int where 0 <= it <= max_term
 pub data Share { numerator: Term, denominator: Term } where denominator > 0
 
+pub Share is Shown {
+  fn text(self) -> Text {
+    if @numerator == 0 { "0" } else { "{@numerator}/{@denominator}" }
+  }
+}
+
+pub Share is FromText {
+  misfit = "must be a percentage such as 12.5%, or a fraction such as 1/8"
+  fn read(text: Str) -> Share? { parse(text) }
+}
+
 // A bare number other than 0 is refused, since 12.5 could mean 12.5% or a hundred times that.
-pub fn parse(text: Str) -> Share? {
+fn parse(text: Str) -> Share? {
   if text == "0" { return Share { numerator: 0, denominator: 1 } }
   if text.strip_suffix("%") is some(percent) { return parse_percent(percent) }
   (numerator, denominator) = text.cut('/')
