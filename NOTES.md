@@ -28,3 +28,6 @@
 - A row that can't be read stops the whole run, since it may belong to any family.
 - A bird that is recorded as a father is taken to be male, and a mother female. A parent of the wrong
   sex, or a bird that is its own ancestor, makes its family impossible.
+- A clutch is judged by how many of its chicks are colored. They're taken to be too young to sex.
+- A clutch settles the question if it proves that one of its parents, which was in doubt, has the
+  gene or lacks it.
