@@ -55,3 +55,22 @@ test "every chance is the model's" (seed: u64, inheritance: Inheritance) {
       == found.total.mul(Nat.from_u64(u64(favorable)))
   }
 }
+
+test "two birds with an ordinary chick are less likely both to be carriers" {
+  family = family_of("A,,ordinary,, B,,ordinary,, C,,ordinary,A,B")
+  odds = odds_of(:recessive, family) else panic("the records are possible")
+  couples = odds.jointly(0).couples(1)
+  expect couples.map(couple => (couple.father, couple.mother))
+    == [(:clear, :clear), (:clear, :carrier), (:carrier, :clear), (:carrier, :carrier)]
+  expect couples.map(couple => couple.chance)
+    == [81.0 / 120.0, 18.0 / 120.0, 18.0 / 120.0, 3.0 / 120.0]
+}
+
+test "birds of different families are independent" {
+  fathers = odds_of(:sex_linked, family_of("A,m,ordinary,,")) else panic("the records are possible")
+  mothers = odds_of(:sex_linked, family_of("B,f,colored,,")) else panic("the records are possible")
+  expect independent_couples(fathers, 0, mothers, 0) == [
+    Couple { father: :clear, mother: :colored_hen, chance: 9.0 / 11.0 },
+    Couple { father: :carrier, mother: :colored_hen, chance: 2.0 / 11.0 },
+  ]
+}
