@@ -50,3 +50,51 @@ fn handed_down(history: History, parent: Size?, has_gap: Bool) -> List<(Allele, 
 
   if has_gap { [(:plain, 9), (:color, 1), (:gap, 10)] } else { [(:plain, 9), (:color, 1)] }
 }
+
+// What a clutch from this pair would tell about the whole flock, in bits, and its chance of proving
+// a doubtful parent's status. It tries every order of colored and ordinary chicks.
+pub fn clutch_value(
+  inheritance: Inheritance,
+  all: [History],
+  male: Size,
+  female: Size,
+  chicks: Int,
+) -> (F64, F64) {
+  total = F64(all.sum(history => history.weight))
+  colored_chick = Bird { name: "", line: 0, looks: :colored, father: male, mother: female }
+  rates = all.map(history => F64(hatch(inheritance, history, colored_chick).size) / 4.0)
+  before = all.map(history => F64(history.weight) / total)
+  var bits = entropy(before), settles = 0.0
+  for seen in 0..(1 << chicks) {
+    var after = copy before
+    for i, rate in rates {
+      for chick in 0..chicks {
+        after[i] *= if ((seen >> chick) & 1) == 1 { rate } else { 1.0 - rate }
+      }
+    }
+
+    chance = after.sum()
+    if chance == 0.0 { continue }
+    bits -= chance * entropy(after.map(part => part / chance))
+    if [male, female].any(
+      bird => is_in_doubt(all, before, bird) and not is_in_doubt(all, after, bird)
+    ) {
+      settles += chance
+    }
+  }
+
+  (bits, settles)
+}
+
+fn entropy(chances: [F64]) -> F64 {
+  chances.filter(chance => chance > 0.0).sum(chance => -chance * chance.log2())
+}
+
+fn is_in_doubt(all: [History], chances: [F64], bird: Size) -> Bool {
+  var answers = Set<Bool>()
+  for i, history in all {
+    if chances[i] > 0.0 { _ = answers.add(history.birds[bird].carries()) }
+  }
+
+  answers.size == 2
+}

@@ -1,0 +1,84 @@
+import ./family { Family }
+import ./genetics { Inheritance }
+import ./model
+import ./samples { birds_of, one_in_ten, random_birds }
+import ./survey { Survey }
+
+fn ranked(inheritance: Inheritance, birds: [Bird], wishes: Wishes) -> List<(Bird, Bird, Forecast)> {
+  gene = one_in_ten(inheritance)
+  families = Survey.of(gene, birds, 1_000_000).solved
+  rank(families, Clutch.new(gene, 3), wishes).best.map(pairing => {
+    (copy pairing.male.record(families), copy pairing.female.record(families), pairing.forecast)
+  })
+}
+
+fn wish(eighths: share.Term, rank_by: RankBy = :reveals, top: Size = 100) -> Wishes {
+  Wishes { max_related: Share { numerator: eighths, denominator: 8 }, rank_by, top }
+}
+
+fn pairs(rows: Str, wishes: Wishes) -> Text {
+  ranked(:recessive, birds_of(rows), wishes)
+    .map(((male, female, _)) => "{male.name}+{female.name}")
+    .join(" ")
+}
+
+const siblings = "A,,ordinary,, B,,ordinary,, Pale,f,colored,A,B Son,m,ordinary,A,B"
+
+test "a brother and sister are paired only if the keeper allows it" {
+  expect pairs(siblings, wish(3)) == ""
+  expect pairs(siblings, wish(4)) == "Son+Pale Son+B"
+  expect pairs(siblings, wish(4, top: 1)) == "Son+Pale"
+}
+
+test "a tie goes to the less related pair, and then to the earlier birds" {
+  expect pairs("{siblings} X,f,colored,, Y,f,colored,,", wish(4)) == "Son+X Son+Y Son+Pale Son+B"
+}
+
+test "a bird from an impossible family is never paired" {
+  expect pairs("{siblings} X,f,colored,, Y,,colored,, Z,f,ordinary,Y,X", wish(0)) == ""
+}
+
+test "the likeliest proof isn't always the most revealing pairing" {
+  // Likely is a carrier 2 times in 3, and Even, after one ordinary chick, 1 time in 2.
+  rows = "A,,ordinary,, B,,ordinary,, C,,colored,A,B Likely,m,ordinary,A,B Even,m,ordinary,A,B"
+    + " X,f,colored,, D,,ordinary,Even,X"
+
+  expect pairs(rows, wish(0, :reveals, 1)) == "Even+X"
+  expect pairs(rows, wish(0, :settles, 1)) == "Likely+X"
+}
+
+type Eighths = Int where 0 <= it <= 6
+
+test "the ranking is the model's" (
+  seed: u64,
+  inheritance: Inheritance,
+  eighths: Eighths,
+  rank_by: RankBy,
+) {
+  birds = random_birds(seed, 6)
+  histories = model.histories(inheritance, birds)
+  if histories.is_empty() { return }
+  found = ranked(inheritance, birds, wish(eighths, rank_by))
+  relatives = Kinship.of(Family { birds })
+  var expected_count = 0
+  for m, male in birds {
+    for f, female in birds {
+      if male.sex != :male or female.sex != :female or not male.can_breed or not female.can_breed {
+        continue
+      }
+
+      if relatives.between(m, f) > kinship.whole / 8 * eighths { continue }
+      (bits, settles) = model.clutch_value(inheritance, histories, m, f, 3)
+      if bits < 1e-9 { continue }
+      expected_count += 1
+      listed = found.first_where(pair => pair.0.name == male.name and pair.1.name == female.name)
+        else panic("{male.name} and {female.name} are missing")
+      expect (listed.2.bits - bits).abs() < 1e-9 and (listed.2.settles - settles).abs() < 1e-9
+    }
+  }
+
+  expect found.size == expected_count
+  scores = found.map(pair => if rank_by is :reveals { pair.2.bits } else { pair.2.settles })
+  for i in 1..scores.size { expect scores[i - 1] > scores[i] - 1e-9 }
+  expect ranked(inheritance, birds, wish(eighths, rank_by, 2)) == found.first_items(2)
+}
