@@ -2,24 +2,43 @@
 import cli
 import io
 import system
+import ./clutch { ChickCount, Clutch }
 import ./genetics { Gene, Inheritance }
+import ./pairings { RankBy, Wishes }
 import ./records
 import ./report
 import ./share { Share }
 import ./survey { Survey }
 
-// Gives each bird's chance of carrying a hidden color gene.
+// Gives each bird's chance of carrying a hidden color gene, and the pairings that would reveal
+// most.
 data Options {
-  file: cli.FileOrDash,  // the records: CSV with the columns name, sex, looks, father and mother
-  color: Inheritance,    // how the color is inherited
+  // the records: CSV with the columns name, sex, looks, father and mother
+  file: cli.FileOrDash,
+  // how the color is inherited
+  color: Inheritance,
   // how common the gene is in outside birds
   frequency: Frequency = Share { numerator: 1, denominator: 20 },
-  exact: Bool,                       // print each bird's fraction, however long it is
-  max_cases: Positive = 10_000_000,  // how many sums to hold in memory for one family
+  // how related a pair may be: first cousins are 12.5%, and siblings 50%
+  max_related: Share = Share { numerator: 0, denominator: 1 },
+  // how many chicks to expect from a pairing
+  clutch: ChickCount = 4,
+  // what makes a pairing best
+  rank_by: RankBy = :reveals,
+  // how many pairings to list
+  top: Positive = 10,
+  // print each bird's fraction, however long it is
+  exact: Bool,
+  // how many sums to hold in memory for one family
+  max_cases: Positive = 10_000_000,
 }
 
 Options is cli.Cli {
-  file as "FILE", color as "--color", frequency as "--frequency SHARE"
+  file as "FILE",
+  color as "--color",
+  frequency as "--frequency SHARE",
+  max_related as "--max-related SHARE",
+  rank_by as "--rank-by"
 }
 
 type Frequency = Share where 0 < it.numerator < it.denominator, "must be above 0% and below 100%"
@@ -57,7 +76,13 @@ fn main() -> u8 {
 fn full_report(options: Options, gene: Gene, found: Survey) -> Text {
   var sections: List<Text> = [report.assumptions(gene)]
   for unsolved in found.unsolved { sections.push(report.problem(unsolved)) }
-  if not found.solved.is_empty() { sections.push(report.chances(found.solved, options.exact)) }
+  if not found.solved.is_empty() {
+    wishes = Wishes { max_related: options.max_related, rank_by: options.rank_by, top: options.top }
+    ranking = pairings.rank(found.solved, Clutch.new(gene, options.clutch), wishes)
+    sections.push(report.chances(found.solved, options.exact))
+    sections.push(report.ranking(ranking, found.solved, options.clutch, options.max_related))
+  }
+
   sections.join("\n")
 }
 

@@ -11,7 +11,8 @@ fn run_on(rows: Str, options: Str) -> CommandResult {
 const pale_chick =
   "Putih,,pale,Bima,Sari Bima,,ordinary,, Sari,,ordinary,, Ayu,f,ordinary,Bima,Sari"
 
-test "each bird's chance is printed, in the order of the records" with scenarios {
+test "each bird's chance is printed in the order of the records, and then the pairings"
+    with scenarios {
   with_tool(() => {
     expect run_on("{pale_chick} Jaka,m,ordinary,,", "--color recessive --frequency 10%")
       == CommandResult {
@@ -24,6 +25,15 @@ test "each bird's chance is printed, in the order of the records" with scenarios
           Sari   female  ordinary          100%  1
           Ayu    female  ordinary        66.67%  2/3
           Jaka   male    ordinary        18.18%  2/11
+
+          The best pairings within --max-related 0, for a clutch of 4:
+
+          Rank  Male  Female  Related    Reveals  Settles
+             1  Jaka  Sari         0%  0.38 bits   12.43%
+             2  Jaka  Ayu          0%  0.30 bits    8.29%
+
+          Reveals: what the clutch would tell you on average. 1 bit answers a fifty-fifty question.
+          Settles: the chance that it proves whether a doubtful parent has the gene.
 
           """,
       }
@@ -46,8 +56,23 @@ test "an impossible family is reported and gets no odds, and the others still do
           Bird  Sex   Looks  Has the gene  Exactly
           Jaka  male  ?             9.75%  39/400
 
+          No pairing to suggest: no male and female that can breed are within --max-related 0.
+
           """,
       }
+  })
+}
+
+test "the keeper chooses how related a pair may be, the clutch and the ranking" with scenarios {
+  with_tool(() => {
+    father_and_daughter = "1  Bima  Ayu      50.00%  0.11 bits   16.67%\n\n"
+    options = "--color recessive --clutch 1 --top 1 --rank-by settles --max-related"
+    expect run_on(pale_chick, "{options} 50%").stdout.contains(father_and_daughter)
+    expect run_on(pale_chick, "{options} 49.9%").stdout
+      .ends_with("No pairing within --max-related 499/1000 would reveal anything.\n")
+    expect run_on(pale_chick, "{options} 12.5") == refused(
+      "--max-related must be a percentage such as 12.5%, or a fraction such as 1/8 (see --help)"
+    )
   })
 }
 

@@ -8,7 +8,7 @@ import ./share { Share }
 import ./survey { Solved }
 
 pub type RankBy = reveals | settles
-pub data Wishes { max_related: Share, rank_by: RankBy, top: Size }
+pub data Wishes { max_related: Share, rank_by: RankBy, top: Int }
 
 // A bird, by its family's position and its own position in that family.
 pub data Member { family: Size, bird: Size }

@@ -5,7 +5,10 @@ import ./chance { Chance }
 import ./conflicts { Conflict }
 import ./family { ImpossibleTree }
 import ./genetics { Gene }
+import ./kinship { Relatedness }
+import ./pairings { Ranking }
 import ./records { Bird }
+import ./share { Share }
 import ./survey { Solved, Unsolved }
 
 // A longer fraction would make the table too wide for a terminal.
@@ -44,6 +47,52 @@ pub fn chances(families: [Solved], shows_long_fractions: Bool) -> Text {
 fn fraction(carrying: Chance, shows_long_fractions: Bool) -> Text {
   text = carrying.fraction()
   if shows_long_fractions or text.size <= max_fraction_width { text } else { "(see --exact)" }
+}
+
+pub fn ranking(found: Ranking, families: [Solved], chicks: Int, max_related: Share) -> Text {
+  limit = "--max-related {max_related}"
+  if not found.has_permitted_pair {
+    return "No pairing to suggest: no male and female that can breed are within {limit}.\n"
+  }
+
+  if found.best.is_empty() { return "No pairing within {limit} would reveal anything.\n" }
+
+  var rows: List<List<Text>> = [["Rank", "Male", "Female", "Related", "Reveals", "Settles"]]
+  for place, pairing in found.best {
+    rows.push([
+      "{place + 1}",
+      pairing.male.record(families).name,
+      pairing.female.record(families).name,
+      relatedness_percent(pairing.relatedness),
+      "{two_places(pairing.forecast.bits)} bits",
+      settling_percent(pairing.forecast.settles),
+    ])
+  }
+
+  "The best pairings within {limit}, for a clutch of {chicks}:\n\n"
+    + unicode.format_table(rows, [:right, :left, :left, :right, :right, :right])
+    + "\nReveals: what the clutch would tell you on average. 1 bit answers a fifty-fifty question.\n"
+    + "Settles: the chance that it proves whether a doubtful parent has the gene.\n"
+}
+
+fn relatedness_percent(relatedness: Relatedness) -> Text {
+  if relatedness == 0 { return "0%" }
+  "{two_places(100.0 * F64(relatedness) / F64(kinship.whole))}%"
+}
+
+fn settling_percent(settles: F64) -> Text {
+  if settles == 0.0 {
+    "0%"
+  } else if settles > 0.9999 {
+    ">99.99%"
+  } else {
+    "{two_places(100.0 * settles)}%"
+  }
+}
+
+// For an amount that's known to be above 0.
+fn two_places(amount: F64) -> Text {
+  if amount < 0.005 { "<0.01" } else { amount.to_fixed(2) }
 }
 
 pub fn problem(unsolved: Unsolved) -> Text {
