@@ -1,15 +1,43 @@
-// Tables of exact weights, with a cell for each way to give some birds their genotypes.
+// Tables of weights, with a cell for each way to give some birds their genotypes.
 import big { Nat }
+import ./estimate { Estimate }
 import ./plan { Scope }
 
-// The last bird of `scope` varies fastest in `cells`.
-pub data Table { scope: Scope, cells: List<Nat> }
+// Each bird's own chance is exact. Pairings need many more sums, and use estimates.
+pub trait Weight: Copy + Owned {
+  whole(n: u64) -> Self
+  is_positive(self) -> Bool
+  plus(self, other: Self) -> Self
+  times(self, other: Self) -> Self
+}
 
-pub fn Table.one() -> Table { Table { scope: [], cells: [Nat.from_u64(1)] } }
+pub Nat is Weight {
+  fn whole(n: u64) -> Nat { Nat.from_u64(n) }
+  fn is_positive(self) -> Bool { not @is_zero() }
+  fn plus(self, other: Nat) -> Nat { @add(other) }
+  fn times(self, other: Nat) -> Nat { @mul(other) }
+}
+
+pub Estimate is Weight {
+  fn whole(n: u64) -> Estimate { Estimate.from_u64(n) }
+  fn is_positive(self) -> Bool { not @is_zero() }
+  fn plus(self, other: Estimate) -> Estimate { @add(other) }
+  fn times(self, other: Estimate) -> Estimate { @mul(other) }
+}
+
+// The last bird of `scope` varies fastest in `cells`.
+pub data Table<W> { scope: Scope, cells: List<W> }
+
+pub fn one<W: Weight>() -> Table<W> { Table { scope: [], cells: [W.whole(1)] } }
 
 // Multiplies two tables, and sums over every bird that isn't in `scope`. `counts` says how many
 // genotypes each bird may have.
-pub fn merge(left: Table, right: Table, scope: [Size], counts: [Size]) -> Table {
+pub fn merge<W: Weight>(
+  left: Table<W>,
+  right: Table<W>,
+  scope: [Size],
+  counts: [Size],
+) -> Table<W> {
   var dials = plan.union(scope, plan.union(left.scope, right.scope)).map(bird => Dial {
     count: counts[bird],
     left_stride: stride(bird, left.scope, counts),
@@ -17,10 +45,10 @@ pub fn merge(left: Table, right: Table, scope: [Size], counts: [Size]) -> Table 
     merged_stride: stride(bird, scope, counts),
   })
 
-  var cells = List.filled(cell_count(scope, counts), Nat.zero()), at = Position {}
+  var cells = List.filled(cell_count(scope, counts), W.whole(0)), at = Position {}
   loop {
-    if not left.cells[at.left].is_zero() and not right.cells[at.right].is_zero() {
-      cells[at.merged] = cells[at.merged].add(left.cells[at.left].mul(right.cells[at.right]))
+    if left.cells[at.left].is_positive() and right.cells[at.right].is_positive() {
+      cells[at.merged] = cells[at.merged].plus(left.cells[at.left].times(right.cells[at.right]))
     }
 
     if not at.advance(edit dials) { return Table { scope, cells } }

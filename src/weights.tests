@@ -1,4 +1,4 @@
-fn table_of(scope: [Size], cells: [u64]) -> Table {
+fn table_of(scope: [Size], cells: [u64]) -> Table<Nat> {
   Table { scope, cells: cells.map(cell => Nat.from_u64(cell)) }
 }
 
@@ -9,5 +9,5 @@ test "merging multiplies matching cells, and sums over the birds that are left o
   expect merge(both, second, [1, 0], counts) == table_of([1, 0], [1, 4, 20, 50, 300, 0])
   expect merge(both, second, [0], counts) == table_of([0], [321, 54])
   expect merge(both, second, [], counts) == table_of([], [375])
-  expect merge(second, Table.one(), [0], counts) == table_of([0], [111, 111])
+  expect merge(second, one<Nat>(), [0], counts) == table_of([0], [111, 111])
 }
