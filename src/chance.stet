@@ -4,8 +4,6 @@ import big { Nat }
 pub data Chance { favorable: Nat, total: Nat }
   where not total.is_zero() and favorable.compare(total) <= 0
 
-pub fn Chance.is_in_doubt(self) -> Bool { not @favorable.is_zero() and @favorable != @total }
-
 pub fn Chance.to_float(self) -> F64 {
   @favorable.to_integer().divide_to_float(@total.to_integer()) else panic("a chance is at most 1")
 }

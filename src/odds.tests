@@ -1,5 +1,7 @@
 import ./genetics { Inheritance }
+import ./kinship { Kinship }
 import ./model
+import ./records { Bird }
 import ./samples { family_of, one_in_ten, random_birds }
 
 fn odds_of(inheritance: Inheritance, family: Family) -> Odds? {
@@ -73,4 +75,16 @@ test "birds of different families are independent" {
     Couple { father: :clear, mother: :colored_hen, chance: 9.0 / 11.0 },
     Couple { father: :carrier, mother: :colored_hen, chance: 2.0 / 11.0 },
   ]
+}
+
+// These flocks are too large for the model. But if nobody saw any bird, its chance follows from its
+// parents' relatedness alone: it's 1/10 if its two copies are the same one, and otherwise 19/100.
+test "in a large inbred flock, the odds agree with the birds' relatedness" (seed: u64) {
+  family = Family { birds: random_birds(seed, 30).map(bird => Bird { ..bird, looks: none }) }
+  odds = odds_of(:recessive, family) else panic("nothing was seen")
+  relatives = Kinship.of(family)
+  for position, bird in family.birds {
+    same_copy = F64(relatives.between(bird.father, bird.mother)) / F64(2 * kinship.whole)
+    expect (odds.carrying(position).to_float() - (0.19 - 0.09 * same_copy)).abs() < 1e-12
+  }
 }

@@ -35,5 +35,9 @@ expect_text out 'no odds for the family of Bima, Sari, Putih, Ayu.'
 expect_exit 2 "$PROGRAM" missing --color recessive
 expect_text err 'no such file or folder'
 
+if [ -w /dev/full ]; then
+  expect_exit 3 sh -c '"$PROGRAM" birds.csv --color recessive > /dev/full'
+fi
+
 expect_exit 0 "$PROGRAM" --help
 expect_text out usage
