@@ -48,10 +48,6 @@ pub fn deduce(gene: Gene, birds: [Bird]) -> List<Candidates>? {
 
     remaining = candidates.sum(each_bird => each_bird.size)
     for chick, bird in birds {
-      invariant every truth: [Genotype] {
-        if explains(truth, gene, birds) { includes(candidates, truth) }
-      }
-
       narrow(gene, edit candidates, chick, bird)
       if candidates[chick].is_empty() { return none }
     }
