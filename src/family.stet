@@ -8,10 +8,13 @@ pub data Family { birds: List<Bird> } where every i in 0..birds.size { follows_p
 
 fn follows_parents(birds: [Bird], chick: Size) -> Bool {
   bird = birds.get(chick) else return false
-  (bird.father is none
-      or (bird.father is some(father) and father < chick and birds[father].sex == :male))
-    and (bird.mother is none
-      or (bird.mother is some(mother) and mother < chick and birds[mother].sex == :female))
+  is_earlier(bird.father, :male, birds[..chick])
+    and is_earlier(bird.mother, :female, birds[..chick])
+}
+
+fn is_earlier(parent: Size?, sex: Sex, earlier: [Bird]) -> Bool {
+  at = parent else return true
+  at < earlier.size and earlier[at].sex == sex
 }
 
 pub type ImpossibleTree =

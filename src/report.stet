@@ -30,12 +30,14 @@ pub fn chances(families: [Solved], shows_long_fractions: Bool) -> Text {
     for position, bird in solved.family.birds {
       carrying = solved.odds.carrying(position)
       exactly = fraction(carrying, shows_long_fractions)
-      rows.push(
-        (
-          bird.line,
-          [bird.name, sex(bird) else "?", looks(bird) else "?", carrying.percent(), exactly],
-        )
-      )
+      cells: List<Text> = [
+        bird.name,
+        sex(bird) else "?",
+        looks(bird) else "?",
+        carrying.percent(),
+        exactly,
+      ]
+      rows.push((bird.line, cells))
     }
   }
 
