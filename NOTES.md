@@ -34,3 +34,7 @@
 - Pairings that tie, to nine decimal places, are ordered by the other measure, then with the less
   related pair first, and then as in the records. One that would reveal nothing isn't listed.
 - A bird may be in several of the listed pairings, since each is judged by itself.
+- A bird whose sex isn't recorded, and that has had no chicks, is never paired, even if its color
+  implies its sex.
+- The birds of a family that gets no odds are never paired.
+- If one family is impossible and another is too interbred to sum, the exit code is 1.
