@@ -24,7 +24,7 @@ fn could_be_true(inheritance: Inheritance, take birds: List<Bird>, trusted: [Siz
     if not trusted.has(position) { birds[position].looks = none }
   }
 
-  not model.histories(inheritance, birds).is_empty()
+  not model.histories(one_in_ten(inheritance), birds).is_empty()
 }
 
 test "the model agrees on what's impossible, and on each conflict" (
@@ -33,7 +33,7 @@ test "the model agrees on what's impossible, and on each conflict" (
 ) {
   birds = random_birds(seed, 5)
   found = find_all(one_in_ten(inheritance), birds)
-  expect found.is_empty() == not model.histories(inheritance, birds).is_empty()
+  expect found.is_empty() == not model.histories(one_in_ten(inheritance), birds).is_empty()
   for conflict in found {
     expect not could_be_true(inheritance, birds, conflict)
     for doubted in conflict {

@@ -1,6 +1,7 @@
 // A slow, plain model of the spec, which shares no logic with the program. It lists every way that
-// each copy of the gene could have been handed down. One copy in ten from outside is the color.
-import ./genetics { Inheritance }
+// each copy of the gene could have been handed down.
+import big { Nat }
+import ./genetics { Gene }
 import ./records { Bird }
 
 // A female with a sex-linked color has a `gap` where a male has his mother's copy.
@@ -8,34 +9,34 @@ pub type Allele = plain | color | gap
 pub data Alleles { paternal: Allele, maternal: Allele }
 
 // One way that things could be, and its relative chance.
-pub data History { birds: List<Alleles>, weight: Int }
+pub data History { birds: List<Alleles>, weight: Nat }
 
 pub fn Alleles.carries(self) -> Bool { @paternal is :color or @maternal is :color }
 pub fn Alleles.shows(self) -> Bool { @paternal is not :plain and @maternal is not :plain }
 
 // Parents have to come before their chicks.
-pub fn histories(inheritance: Inheritance, birds: [Bird]) -> List<History> {
-  var so_far: List<History> = [History { birds: [], weight: 1 }]
+pub fn histories(gene: Gene, birds: [Bird]) -> List<History> {
+  var so_far: List<History> = [History { birds: [], weight: Nat.from_u64(1) }]
   for bird in birds {
-    so_far = so_far.flat_map(history => hatch(inheritance, history, bird))
+    so_far = so_far.flat_map(history => hatch(gene, history, bird))
   }
 
   so_far
 }
 
 // Returns each way that the history could go on to give this bird.
-pub fn hatch(inheritance: Inheritance, history: History, bird: Bird) -> List<History> {
-  is_sex_linked = inheritance is :sex_linked
+pub fn hatch(gene: Gene, history: History, bird: Bird) -> List<History> {
+  is_sex_linked = gene.inheritance is :sex_linked
   var longer = List<History>()
-  for (paternal, father_weight) in handed_down(history, bird.father, false) {
-    for (maternal, mother_weight) in handed_down(history, bird.mother, is_sex_linked) {
+  for (paternal, father_weight) in handed_down(gene, history, bird.father, false) {
+    for (maternal, mother_weight) in handed_down(gene, history, bird.mother, is_sex_linked) {
       chick = Alleles { paternal, maternal }
       if bird.looks is some(looks) and chick.shows() != (looks is :colored) { continue }
       if is_sex_linked and bird.sex is some(sex) and (maternal is :gap) != (sex is :female) {
         continue
       }
 
-      weight = history.weight * father_weight * mother_weight
+      weight = history.weight.mul(Nat.from_u64(u64(father_weight * mother_weight)))
       longer.push(History { birds: history.birds + [chick], weight })
     }
   }
@@ -43,27 +44,60 @@ pub fn hatch(inheritance: Inheritance, history: History, bird: Bird) -> List<His
   longer
 }
 
-fn handed_down(history: History, parent: Size?, has_gap: Bool) -> List<(Allele, Int)> {
+fn handed_down(gene: Gene, history: History, parent: Size?, has_gap: Bool) -> List<(Allele, Int)> {
   if parent is some(at) {
     return [(history.birds[at].paternal, 1), (history.birds[at].maternal, 1)]
   }
 
-  if has_gap { [(:plain, 9), (:color, 1), (:gap, 10)] } else { [(:plain, 9), (:color, 1)] }
+  (color, all) = (gene.frequency.numerator, gene.frequency.denominator)
+  var copies: List<(Allele, Int)> = [(:plain, all - color), (:color, color)]
+  if has_gap { copies.push((:gap, all)) }
+  copies
+}
+
+pub fn total_weight(all: [History]) -> Nat {
+  var total = Nat.zero()
+  for history in all { total = total.add(history.weight) }
+  total
+}
+
+// The weight of the histories in which the bird has the gene.
+pub fn carrying_weight(all: [History], bird: Size) -> Nat {
+  total_weight(all.filter(history => history.birds[bird].carries()))
+}
+
+fn share(part: Nat, total: Nat) -> F64 {
+  part.to_integer().divide_to_float(total.to_integer()) else panic("no history fits")
+}
+
+// How many of the 4 ways to make a chick of this pair give a colored one.
+fn colored_ways(gene: Gene, history: History, male: Size, female: Size) -> Int {
+  hatch(gene, history, Bird {
+    name: "",
+    line: 0,
+    looks: :colored,
+    father: male,
+    mother: female,
+  }).size
+}
+
+// Whether a colored chick of this pair is likelier in some histories than in others.
+pub fn could_reveal(gene: Gene, all: [History], male: Size, female: Size) -> Bool {
+  Set.of(all.map(history => colored_ways(gene, history, male, female))).size > 1
 }
 
 // What a clutch from this pair would tell about the whole flock, in bits, and its chance of proving
 // a doubtful parent's status. It tries every order of colored and ordinary chicks.
 pub fn clutch_value(
-  inheritance: Inheritance,
+  gene: Gene,
   all: [History],
   male: Size,
   female: Size,
   chicks: Int,
 ) -> (F64, F64) {
-  total = F64(all.sum(history => history.weight))
-  colored_chick = Bird { name: "", line: 0, looks: :colored, father: male, mother: female }
-  rates = all.map(history => F64(hatch(inheritance, history, colored_chick).size) / 4.0)
-  before = all.map(history => F64(history.weight) / total)
+  total = total_weight(all)
+  rates = all.map(history => F64(colored_ways(gene, history, male, female)) / 4.0)
+  before = all.map(history => share(history.weight, total))
   var bits = entropy(before), settles = 0.0
   for seen in 0..(1 << chicks) {
     var after = copy before

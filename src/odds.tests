@@ -2,17 +2,16 @@ import ./genetics { Inheritance }
 import ./kinship { Kinship }
 import ./model
 import ./records { Bird }
-import ./samples { family_of, one_in_ten, random_birds }
+import ./samples { family_of, one_in_ten, random_birds, random_gene }
 
-fn odds_of(inheritance: Inheritance, family: Family) -> Odds? {
-  gene = one_in_ten(inheritance)
+fn odds_of(gene: Gene, family: Family) -> Odds? {
   Odds.of(gene, family, try deduction.deduce(gene, family.birds), 1_000_000)
 }
 
 // Each bird's chance, in the order of the rows, which has to put parents first.
 fn chances(inheritance: Inheritance, rows: Str) -> List<Text> {
   family = family_of(rows)
-  odds = odds_of(inheritance, family) else return []
+  odds = odds_of(one_in_ten(inheritance), family) else return []
   List.filled_by(family.birds.size, bird => odds.carrying(bird).fraction())
 }
 
@@ -40,27 +39,25 @@ test "a bird with no relatives has the odds of any outsider with its looks" {
   expect chances(:sex_linked, "A,f,,,") == ["1/10"]
 }
 
-test "every chance is the model's" (seed: u64, inheritance: Inheritance) {
+test "every chance is the model's, at any frequency" (seed: u64, inheritance: Inheritance) {
+  gene = random_gene(seed, inheritance)
   birds = random_birds(seed, 6 + Int(seed % 2))
-  histories = model.histories(inheritance, birds)
-  odds = odds_of(inheritance, Family { birds }) else {
+  histories = model.histories(gene, birds)
+  odds = odds_of(gene, Family { birds }) else {
     expect histories.is_empty()
     return
   }
 
-  total = histories.sum(history => history.weight)
+  total = model.total_weight(histories)
   for bird in 0..birds.size {
-    favorable =
-      histories.sum(history => if history.birds[bird].carries() { history.weight } else { 0 })
     found = odds.carrying(bird)
-    expect found.favorable.mul(Nat.from_u64(u64(total)))
-      == found.total.mul(Nat.from_u64(u64(favorable)))
+    expect found.favorable.mul(total) == found.total.mul(model.carrying_weight(histories, bird))
   }
 }
 
 test "two birds with an ordinary chick are less likely both to be carriers" {
   family = family_of("A,,ordinary,, B,,ordinary,, C,,ordinary,A,B")
-  odds = odds_of(:recessive, family) else panic("the records are possible")
+  odds = odds_of(one_in_ten(:recessive), family) else panic("the records are possible")
   couples = odds.jointly(0).couples(1)
   expect couples.map(couple => (couple.father, couple.mother))
     == [(:clear, :clear), (:clear, :carrier), (:carrier, :clear), (:carrier, :carrier)]
@@ -69,8 +66,10 @@ test "two birds with an ordinary chick are less likely both to be carriers" {
 }
 
 test "birds of different families are independent" {
-  fathers = odds_of(:sex_linked, family_of("A,m,ordinary,,")) else panic("the records are possible")
-  mothers = odds_of(:sex_linked, family_of("B,f,colored,,")) else panic("the records are possible")
+  fathers = odds_of(one_in_ten(:sex_linked), family_of("A,m,ordinary,,"))
+    else panic("the records are possible")
+  mothers = odds_of(one_in_ten(:sex_linked), family_of("B,f,colored,,"))
+    else panic("the records are possible")
   expect independent_couples(fathers, 0, mothers, 0) == [
     Couple { father: :clear, mother: :colored_hen, chance: 9.0 / 11.0 },
     Couple { father: :carrier, mother: :colored_hen, chance: 2.0 / 11.0 },
@@ -81,7 +80,7 @@ test "birds of different families are independent" {
 // parents' relatedness alone: it's 1/10 if its two copies are the same one, and otherwise 19/100.
 test "in a large inbred flock, the odds agree with the birds' relatedness" (seed: u64) {
   family = Family { birds: random_birds(seed, 30).map(bird => Bird { ..bird, looks: none }) }
-  odds = odds_of(:recessive, family) else panic("nothing was seen")
+  odds = odds_of(one_in_ten(:recessive), family) else panic("nothing was seen")
   relatives = Kinship.of(family)
   for position, bird in family.birds {
     same_copy = F64(relatives.between(bird.father, bird.mother)) / F64(2 * kinship.whole)

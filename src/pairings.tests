@@ -1,11 +1,10 @@
 import ./family { Family }
-import ./genetics { Inheritance }
+import ./genetics { Gene, Inheritance }
 import ./model
-import ./samples { birds_of, one_in_ten, random_birds }
+import ./samples { birds_of, one_in_ten, random_birds, random_gene }
 import ./survey { Survey }
 
-fn ranked(inheritance: Inheritance, birds: [Bird], wishes: Wishes) -> List<(Bird, Bird, Forecast)> {
-  gene = one_in_ten(inheritance)
+fn ranked(gene: Gene, birds: [Bird], wishes: Wishes) -> List<(Bird, Bird, Forecast)> {
   families = Survey.of(gene, birds, 1_000_000).solved
   rank(families, Clutch.new(gene, 3), wishes).best.map(pairing => {
     (copy pairing.male.record(families), copy pairing.female.record(families), pairing.forecast)
@@ -17,7 +16,7 @@ fn wish(eighths: share.Term, rank_by: RankBy = :reveals, top: Size = 100) -> Wis
 }
 
 fn pairs(rows: Str, wishes: Wishes) -> Text {
-  ranked(:recessive, birds_of(rows), wishes)
+  ranked(one_in_ten(:recessive), birds_of(rows), wishes)
     .map(((male, female, _)) => "{male.name}+{female.name}")
     .join(" ")
 }
@@ -49,16 +48,17 @@ test "the likeliest proof isn't always the most revealing pairing" {
 
 type Eighths = Int where 0 <= it <= 6
 
-test "the ranking is the model's" (
+test "the ranking is the model's, at any frequency" (
   seed: u64,
   inheritance: Inheritance,
   eighths: Eighths,
   rank_by: RankBy,
 ) {
+  gene = random_gene(seed, inheritance)
   birds = random_birds(seed, 6)
-  histories = model.histories(inheritance, birds)
+  histories = model.histories(gene, birds)
   if histories.is_empty() { return }
-  found = ranked(inheritance, birds, wish(eighths, rank_by))
+  found = ranked(gene, birds, wish(eighths, rank_by))
   relatives = Kinship.of(Family { birds })
   var expected_count = 0
   for m, male in birds {
@@ -68,8 +68,8 @@ test "the ranking is the model's" (
       }
 
       if relatives.between(m, f) > kinship.whole / 8 * eighths { continue }
-      (bits, settles) = model.clutch_value(inheritance, histories, m, f, 3)
-      if bits < 1e-9 { continue }
+      (bits, settles) = model.clutch_value(gene, histories, m, f, 3)
+      if not model.could_reveal(gene, histories, m, f) { continue }
       expected_count += 1
       listed = found.first_where(pair => pair.0.name == male.name and pair.1.name == female.name)
         else panic("{male.name} and {female.name} are missing")
@@ -80,5 +80,5 @@ test "the ranking is the model's" (
   expect found.size == expected_count
   scores = found.map(pair => if rank_by is :reveals { pair.2.bits } else { pair.2.settles })
   for i in 1..scores.size { expect scores[i - 1] > scores[i] - 1e-9 }
-  expect ranked(inheritance, birds, wish(eighths, rank_by, 2)) == found.first_items(2)
+  expect ranked(gene, birds, wish(eighths, rank_by, 2)) == found.first_items(2)
 }

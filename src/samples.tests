@@ -19,6 +19,15 @@ pub fn one_in_ten(inheritance: Inheritance) -> Gene {
   Gene { inheritance, frequency: Share { numerator: 1, denominator: 10 } }
 }
 
+// It's as likely to have few digits as many, and may be as near to 0 or 1 as the keeper can type.
+pub fn random_gene(seed: u64, inheritance: Inheritance) -> Gene {
+  var rng = random.new(~seed)
+  most = Int(10).pow(rng.between(1, 9))
+  denominator = [rng.between(2, most), most][rng.below(2)]
+  numerator = [1, rng.between(1, denominator - 1), denominator - 1][rng.below(3)]
+  Gene { inheritance, frequency: Share { numerator, denominator } }
+}
+
 // Parents come first. They're drawn from the earlier birds, so inbreeding is common. Some birds
 // lack a parent, a sex or looks, and some of these flocks are impossible.
 pub fn random_birds(seed: u64, count: Size) -> List<Bird> {
