@@ -8,8 +8,12 @@ import ./records { Bird }
 pub type Allele = plain | color | gap
 pub data Alleles { paternal: Allele, maternal: Allele }
 
-// One way that things could be, and its relative chance.
-pub data History { birds: List<Alleles>, weight: Nat }
+// One way that things could be, and its relative chance. It has each bird's position and copies.
+pub data History { birds: List<(Size, Alleles)>, weight: Nat }
+
+fn History.of(self, bird: Size) -> Alleles {
+  (@birds.first_where(known => known.0 == bird) else panic("bird {bird} was forgotten")).1
+}
 
 pub fn Alleles.carries(self) -> Bool { @paternal is :color or @maternal is :color }
 pub fn Alleles.shows(self) -> Bool { @paternal is not :plain and @maternal is not :plain }
@@ -17,15 +21,39 @@ pub fn Alleles.shows(self) -> Bool { @paternal is not :plain and @maternal is no
 // Parents have to come before their chicks.
 pub fn histories(gene: Gene, birds: [Bird]) -> List<History> {
   var so_far: List<History> = [History { birds: [], weight: Nat.from_u64(1) }]
-  for bird in birds {
-    so_far = so_far.flat_map(history => hatch(gene, history, bird))
+  for position, bird in birds {
+    so_far = so_far.flat_map(history => hatch(gene, history, position, bird))
+  }
+
+  so_far
+}
+
+// The same, but about the `watched` birds alone. Any other is forgotten after its last chick, and
+// histories that are then alike are added up. So a flock can be large, if few breed at a time.
+pub fn histories_of(gene: Gene, birds: [Bird], watched: [Size]) -> List<History> {
+  var needed_until = List.filled(birds.size, 0)
+  for position, bird in birds {
+    if bird.father is some(father) { needed_until[father] = position }
+    if bird.mother is some(mother) { needed_until[mother] = position }
+  }
+
+  var so_far: List<History> = [History { birds: [], weight: Nat.from_u64(1) }]
+  for position, bird in birds {
+    var sums = Map<List<(Size, Alleles)>, Nat>()
+    for history in so_far.flat_map(shorter => hatch(gene, shorter, position, bird)) {
+      kept = history.birds.filter(((at, _)) => watched.has(at) or needed_until[at] > position)
+      edit sum = sums.get_or_insert(kept, Nat.zero())
+      sum = sum.add(history.weight)
+    }
+
+    so_far = sums.map((kept, weight) => History { birds: kept, weight })
   }
 
   so_far
 }
 
 // Returns each way that the history could go on to give this bird.
-pub fn hatch(gene: Gene, history: History, bird: Bird) -> List<History> {
+fn hatch(gene: Gene, history: History, position: Size, bird: Bird) -> List<History> {
   is_sex_linked = gene.inheritance is :sex_linked
   var longer = List<History>()
   for (paternal, father_weight) in handed_down(gene, history, bird.father, false) {
@@ -37,7 +65,7 @@ pub fn hatch(gene: Gene, history: History, bird: Bird) -> List<History> {
       }
 
       weight = history.weight.mul(Nat.from_u64(u64(father_weight * mother_weight)))
-      longer.push(History { birds: history.birds + [chick], weight })
+      longer.push(History { birds: history.birds + [(position, chick)], weight })
     }
   }
 
@@ -46,7 +74,7 @@ pub fn hatch(gene: Gene, history: History, bird: Bird) -> List<History> {
 
 fn handed_down(gene: Gene, history: History, parent: Size?, has_gap: Bool) -> List<(Allele, Int)> {
   if parent is some(at) {
-    return [(history.birds[at].paternal, 1), (history.birds[at].maternal, 1)]
+    return [(history.of(at).paternal, 1), (history.of(at).maternal, 1)]
   }
 
   (color, all) = (gene.frequency.numerator, gene.frequency.denominator)
@@ -63,7 +91,7 @@ pub fn total_weight(all: [History]) -> Nat {
 
 // The weight of the histories in which the bird has the gene.
 pub fn carrying_weight(all: [History], bird: Size) -> Nat {
-  total_weight(all.filter(history => history.birds[bird].carries()))
+  total_weight(all.filter(history => history.of(bird).carries()))
 }
 
 fn share(part: Nat, total: Nat) -> F64 {
@@ -72,13 +100,8 @@ fn share(part: Nat, total: Nat) -> F64 {
 
 // How many of the 4 ways to make a chick of this pair give a colored one.
 fn colored_ways(gene: Gene, history: History, male: Size, female: Size) -> Int {
-  hatch(gene, history, Bird {
-    name: "",
-    line: 0,
-    looks: :colored,
-    father: male,
-    mother: female,
-  }).size
+  chick = Bird { name: "", line: 0, looks: :colored, father: male, mother: female }
+  hatch(gene, history, 0, chick).size
 }
 
 // Whether a colored chick of this pair is likelier in some histories than in others.
@@ -127,7 +150,7 @@ fn entropy(chances: [F64]) -> F64 {
 fn is_in_doubt(all: [History], chances: [F64], bird: Size) -> Bool {
   var answers = Set<Bool>()
   for i, history in all {
-    if chances[i] > 0.0 { _ = answers.add(history.birds[bird].carries()) }
+    if chances[i] > 0.0 { _ = answers.add(history.of(bird).carries()) }
   }
 
   answers.size == 2

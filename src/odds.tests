@@ -2,7 +2,7 @@ import ./genetics { Inheritance }
 import ./kinship { Kinship }
 import ./model
 import ./records { Bird }
-import ./samples { family_of, one_in_ten, random_birds, random_gene }
+import ./samples { bred_birds, family_of, one_in_ten, random_birds, random_gene }
 
 fn odds_of(gene: Gene, family: Family) -> Odds? {
   Odds.of(gene, family, try deduction.deduce(gene, family.birds), 1_000_000)
@@ -39,6 +39,12 @@ test "a bird with no relatives has the odds of any outsider with its looks" {
   expect chances(:sex_linked, "A,f,,,") == ["1/10"]
 }
 
+fn expect_chance(odds: Odds, bird: Size, histories: [model.History]) {
+  found = odds.carrying(bird)
+  expect found.favorable.mul(model.total_weight(histories))
+    == found.total.mul(model.carrying_weight(histories, bird))
+}
+
 test "every chance is the model's, at any frequency" (seed: u64, inheritance: Inheritance) {
   gene = random_gene(seed, inheritance)
   birds = random_birds(seed, 6 + Int(seed % 2))
@@ -48,10 +54,27 @@ test "every chance is the model's, at any frequency" (seed: u64, inheritance: In
     return
   }
 
-  total = model.total_weight(histories)
+  for bird in 0..birds.size { expect_chance(odds, bird, histories) }
+}
+
+test "every chance in a large inbred flock is the model's" (seed: u64, inheritance: Inheritance) {
+  gene = random_gene(seed, inheritance)
+  birds = bred_birds(seed, inheritance, 40)
+  odds = odds_of(gene, Family { birds }) else panic("the flock was really bred")
   for bird in 0..birds.size {
-    found = odds.carrying(bird)
-    expect found.favorable.mul(total) == found.total.mul(model.carrying_weight(histories, bird))
+    expect_chance(odds, bird, model.histories_of(gene, birds, [bird]))
+  }
+}
+
+test "so are chances from all through a flock of hundreds" {
+  inheritance = each(Inheritance.all)
+  gene = random_gene(7, inheritance)
+  birds = bred_birds(7, inheritance, 400)
+  odds = odds_of(gene, Family { birds }) else panic("the flock was really bred")
+  doubtful = List.filled_by(400, bird => bird).filter(bird => odds.outcomes[bird].size > 1)
+  expect doubtful.size > 100
+  for i in 0..doubtful.size by 10 {
+    expect_chance(odds, doubtful[i], model.histories_of(gene, birds, [doubtful[i]]))
   }
 }
 
@@ -76,8 +99,9 @@ test "birds of different families are independent" {
   ]
 }
 
-// These flocks are too large for the model. But if nobody saw any bird, its chance follows from its
-// parents' relatedness alone: it's 1/10 if its two copies are the same one, and otherwise 19/100.
+// These flocks are too tangled for the model. But if nobody saw any bird, its chance follows from
+// its parents' relatedness alone: it's 1/10 if its two copies are the same one, and otherwise
+// 19/100.
 test "in a large inbred flock, the odds agree with the birds' relatedness" (seed: u64) {
   family = Family { birds: random_birds(seed, 30).map(bird => Bird { ..bird, looks: none }) }
   odds = odds_of(one_in_ten(:recessive), family) else panic("nothing was seen")

@@ -1,7 +1,8 @@
 // Helpers that the tests of several modules share.
 import random
 import ./family { Family }
-import ./genetics { Gene, Inheritance, Looks }
+import ./genetics { Gene, Inheritance, Looks, Sex }
+import ./model { Allele, Alleles }
 import ./records { Bird }
 import ./share { Share }
 
@@ -48,4 +49,46 @@ pub fn random_birds(seed: u64, count: Size) -> List<Bird> {
   }
 
   birds
+}
+
+// A flock as a keeper would breed it. Each chick is from two cocks and two hens, or now and then
+// from a parent that isn't recorded, and one in three then takes the place of one of those four.
+// The gene is really handed down, so the records are possible, and most birds' looks are recorded.
+pub fn bred_birds(seed: u64, inheritance: Inheritance, count: Size) -> List<Bird> {
+  var rng = random.new(seed), birds = List<Bird>(), truth = List<Alleles>()
+  var breeders: [[Size?; 2]; 2] = [[none; 2]; 2]
+  for position in 0..count {
+    sex = Sex.all[if position < 4 { position % 2 } else { rng.below(2) }]
+    var bird = Bird { name: "b{position}", line: position + 2 }
+    if rng.below(10) > 0 { bird.father = breeders[Int(Sex.male)][rng.below(2)] }
+    if rng.below(10) > 0 { bird.mother = breeders[Int(Sex.female)][rng.below(2)] }
+
+    // A sex-linked mother gives a son her one copy, which is her father's.
+    paternal = random_copy(edit rng, bird.father.map(at => truth[at]))
+    maternal = if inheritance is :sex_linked and sex is :female {
+      Allele.gap
+    } else {
+      random_copy(edit rng, bird.mother.map(at => truth[at]))
+    }
+
+    truth.push(Alleles { paternal, maternal })
+    if rng.below(5) > 0 {
+      bird.looks = if truth[position].shows() { :colored } else { :ordinary }
+    }
+
+    is_kept = position < 4 or rng.below(3) == 0
+    if is_kept or rng.below(2) == 0 { bird.sex = sex }
+    if is_kept {
+      breeders[Int(sex)][if position < 4 { position / 2 } else { rng.below(2) }] = position
+    }
+
+    birds.push(bird)
+  }
+
+  birds
+}
+
+fn random_copy(edit rng: random.Rng, parent: Alleles?) -> Allele {
+  known = parent else return if rng.below(3) == 0 { :color } else { :plain }
+  if known.maternal is :gap or rng.below(2) == 0 { known.paternal } else { known.maternal }
 }
