@@ -155,3 +155,27 @@ fn is_in_doubt(all: [History], chances: [F64], bird: Size) -> Bool {
 
   answers.size == 2
 }
+
+// Wright's formula. Each pair of lines that first meet at a shared ancestor counts for a half for
+// each step along them, and for more if that ancestor is inbred. The rows may be in any order.
+pub fn relatedness(birds: [Bird], first: Size?, second: Size?) -> F64 {
+  var sum = 0.0
+  for mine in lines_of_descent(birds, first) {
+    for theirs in lines_of_descent(birds, second) {
+      if mine[0] != theirs[0] or mine[1..].any(bird => theirs.has(bird)) { continue }
+      inbreeding = relatedness(birds, birds[mine[0]].father, birds[mine[0]].mother) / 2.0
+      sum += 0.5.powi(mine.size + theirs.size - 2) * (1.0 + inbreeding)
+    }
+  }
+
+  sum
+}
+
+// Each way down to the bird from one of its ancestors, or from itself.
+fn lines_of_descent(birds: [Bird], chick: Size?) -> List<List<Size>> {
+  at = chick else return []
+  above = lines_of_descent(birds, birds[at].father) + lines_of_descent(birds, birds[at].mother)
+  var lines = above.map(line => line + [at])
+  lines.push([at])
+  lines
+}

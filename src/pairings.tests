@@ -1,7 +1,6 @@
-import ./family { Family }
 import ./genetics { Gene, Inheritance }
 import ./model
-import ./samples { birds_of, one_in_ten, random_birds, random_gene }
+import ./samples { birds_of, one_in_ten, random_birds, random_gene, shuffled }
 import ./survey { Survey }
 
 fn ranked(gene: Gene, birds: [Bird], wishes: Wishes) -> List<(Bird, Bird, Forecast)> {
@@ -46,6 +45,10 @@ test "the likeliest proof isn't always the most revealing pairing" {
   expect pairs(rows, wish(0, :settles, 1)) == "Likely+X"
 }
 
+fn is_breeding_pair(male: Bird, female: Bird) -> Bool {
+  male.sex == :male and female.sex == :female and male.can_breed and female.can_breed
+}
+
 type Eighths = Int where 0 <= it <= 6
 
 test "the ranking is the model's, at any frequency" (
@@ -59,15 +62,11 @@ test "the ranking is the model's, at any frequency" (
   histories = model.histories(gene, birds)
   if histories.is_empty() { return }
   found = ranked(gene, birds, wish(eighths, rank_by))
-  relatives = Kinship.of(Family { birds })
   var expected_count = 0
   for m, male in birds {
     for f, female in birds {
-      if male.sex != :male or female.sex != :female or not male.can_breed or not female.can_breed {
-        continue
-      }
-
-      if relatives.between(m, f) > kinship.whole / 8 * eighths { continue }
+      if not is_breeding_pair(male, female) { continue }
+      if model.relatedness(birds, m, f) > F64(eighths) / 8.0 { continue }
       (bits, settles) = model.clutch_value(gene, histories, m, f, 3)
       if not model.could_reveal(gene, histories, m, f) { continue }
       expected_count += 1
@@ -81,4 +80,33 @@ test "the ranking is the model's, at any frequency" (
   scores = found.map(pair => if rank_by is :reveals { pair.2.bits } else { pair.2.settles })
   for i in 1..scores.size { expect scores[i - 1] > scores[i] - 1e-9 }
   expect ranked(gene, birds, wish(eighths, rank_by, 2)) == found.first_items(2)
+}
+
+// No looks are recorded, so any pair would reveal something.
+test "just the pairs within the limit are listed, whatever the order of the rows" (
+  seed: u64,
+  eighths: Eighths,
+) {
+  birds = shuffled(seed, random_birds(seed, 16).map(bird => Bird { ..bird, looks: none }))
+  var expected = Map<(Size, Size), F64>()
+  for m, male in birds {
+    for f, female in birds {
+      related = model.relatedness(birds, m, f)
+      if is_breeding_pair(male, female) and related <= F64(eighths) / 8.0 {
+        expected[(male.line, female.line)] = related
+      }
+    }
+  }
+
+  gene = one_in_ten(:recessive)
+  families = Survey.of(gene, birds, 1_000_000).solved
+  best = rank(families, Clutch.new(gene, 1), wish(eighths)).best
+  expect best.size == expected.size
+  expect expected == Map.of(
+    best,
+    pairing => (
+      (pairing.male.record(families).line, pairing.female.record(families).line),
+      F64(pairing.relatedness) / F64(kinship.whole),
+    ),
+  )
 }

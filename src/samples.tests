@@ -51,6 +51,19 @@ pub fn random_birds(seed: u64, count: Size) -> List<Bird> {
   birds
 }
 
+// The same flock, with its rows in another order.
+pub fn shuffled(seed: u64, birds: [Bird]) -> List<Bird> {
+  var order = List.filled_by(birds.size, position => Size(position)), rng = random.new(seed)
+  rng.shuffle(edit order)
+  moved = List.filled_by(birds.size, was => Size(order.find(was) else panic("it's a shuffle")))
+  List.filled_by(birds.size, position => Bird {
+    ..birds[order[position]],
+    line: position + 2,
+    father: birds[order[position]].father.map(was => moved[was]),
+    mother: birds[order[position]].mother.map(was => moved[was]),
+  })
+}
+
 // A flock as a keeper would breed it. Each chick is from two cocks and two hens, or now and then
 // from a parent that isn't recorded, and one in three then takes the place of one of those four.
 // The gene is really handed down, so the records are possible, and most birds' looks are recorded.
