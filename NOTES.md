@@ -31,6 +31,7 @@
 - A clutch is judged by how many of its chicks are colored. They're taken to be too young to sex.
 - A clutch settles the question if it proves that one of its parents, which was in doubt, has the
   gene or lacks it.
+- Settles is shown as 0% only if no clutch could settle the question, and is never shown as 100%.
 - Pairings that tie, to nine decimal places, are ordered by the other measure, then with the less
   related pair first, and then as in the records. One that would reveal nothing isn't listed.
 - A bird may be in several of the listed pairings, since each is judged by itself.

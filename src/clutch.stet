@@ -12,6 +12,7 @@ pub data Forecast {
   // more is learned about the rest of the flock than this, since only the pair affects the clutch.
   bits: F64,
   // The chance of proving whether the father has the gene, or the mother, where that's in doubt.
+  // It's 0 only if no clutch could prove that.
   settles: F64,
 }
 
@@ -49,7 +50,11 @@ pub fn Clutch.forecast(self, couples: [Couple]) -> Forecast? {
       if likelihood[rates[i]] > 0.0 { after.include(couple) }
     }
 
-    if after.birds_in_doubt() < before.birds_in_doubt() { settles += chance }
+    is_possible = after != Doubt {}
+    if is_possible and after.birds_in_doubt() < before.birds_in_doubt() {
+      settles += max(chance, F64.smallest_normal())  // `chance` may have been rounded to 0.
+    }
+
     for i, couple in couples {
       both = couple.chance * likelihood[rates[i]]
       if both > 0.0 { bits += both * (likelihood[rates[i]].log2() - chance.log2()) }

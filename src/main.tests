@@ -114,6 +114,24 @@ test "a long fraction is printed only with --exact" with scenarios {
   })
 }
 
+test "Settles is 0% only if no clutch could prove anything, and is never 100%" with scenarios {
+  chicks = List.filled_by(1100, i => "C{i},,ordinary,A,B").join(" ")
+  with_tool(() => {
+    expect run_on("A,,ordinary,, B,,colored,, {chicks}", "--color recessive").stdout
+      .contains("<0.01 bits   <0.01%\n")
+
+    // The cock that nobody saw has the gene, but may have one copy or two.
+    unseen = "P,,colored,, A,m,,P, B,f,colored,,"
+    expect run_on(unseen, "--color recessive").stdout.contains(" bits       0%\n")
+
+    // An ordinary chick is all but certain, and would prove that this hen lacks the gene.
+    expect run_on(
+      "A,m,colored,, B,f,,,",
+      "--color sex-linked --clutch 100 --frequency 0.001%",
+    ).stdout.contains(" bits  >99.99%\n")
+  })
+}
+
 fn refused(message: Str) -> CommandResult {
   CommandResult { exit_code: 2, stderr: "aviary: {message}\n" }
 }

@@ -109,48 +109,55 @@ pub fn could_reveal(gene: Gene, all: [History], male: Size, female: Size) -> Boo
   Set.of(all.map(history => colored_ways(gene, history, male, female))).size > 1
 }
 
-// What a clutch from this pair would tell about the whole flock, in bits, and its chance of proving
-// a doubtful parent's status. It tries every order of colored and ordinary chicks.
+// `settles` may round to 0 even though the clutch `could_settle` the question.
+pub data ClutchValue { bits: F64, settles: F64 = 0.0, could_settle: Bool = false }
+
+// What a clutch from this pair would tell about the birds in the histories, in bits, and its chance
+// of proving a doubtful parent's status. It tries every order of colored and ordinary chicks.
 pub fn clutch_value(
   gene: Gene,
   all: [History],
   male: Size,
   female: Size,
   chicks: Int,
-) -> (F64, F64) {
+) -> ClutchValue {
   total = total_weight(all)
   rates = all.map(history => F64(colored_ways(gene, history, male, female)) / 4.0)
   before = all.map(history => share(history.weight, total))
-  var bits = entropy(before), settles = 0.0
+  doubtful = [male, female].filter(bird => is_in_doubt(all, List.filled(all.size, 1.0), bird))
+  var value = ClutchValue { bits: entropy(before) }
   for seen in 0..(1 << chicks) {
-    var after = copy before
+    var likelihoods = List.filled(all.size, 1.0)
     for i, rate in rates {
       for chick in 0..chicks {
-        after[i] *= if ((seen >> chick) & 1) == 1 { rate } else { 1.0 - rate }
+        likelihoods[i] *= if ((seen >> chick) & 1) == 1 { rate } else { 1.0 - rate }
       }
     }
 
+    if likelihoods.sum() == 0.0 { continue }
+    after = List.filled_by(all.size, i => before[i] * likelihoods[i])
     chance = after.sum()
-    if chance == 0.0 { continue }
-    bits -= chance * entropy(after.map(part => part / chance))
-    if [male, female].any(
-      bird => is_in_doubt(all, before, bird) and not is_in_doubt(all, after, bird)
-    ) {
-      settles += chance
+    if chance > 0.0 {
+      value.bits -= chance * entropy(after.map(part => part / chance))
+    }
+
+    if doubtful.any(bird => not is_in_doubt(all, likelihoods, bird)) {
+      value.settles += chance
+      value.could_settle = true
     }
   }
 
-  (bits, settles)
+  value
 }
 
 fn entropy(chances: [F64]) -> F64 {
   chances.filter(chance => chance > 0.0).sum(chance => -chance * chance.log2())
 }
 
-fn is_in_doubt(all: [History], chances: [F64], bird: Size) -> Bool {
+fn is_in_doubt(all: [History], likelihoods: [F64], bird: Size) -> Bool {
   var answers = Set<Bool>()
   for i, history in all {
-    if chances[i] > 0.0 { _ = answers.add(history.of(bird).carries()) }
+    if likelihoods[i] > 0.0 { _ = answers.add(history.of(bird).carries()) }
   }
 
   answers.size == 2

@@ -1,6 +1,8 @@
 import ./genetics { Gene, Inheritance }
 import ./model
-import ./samples { birds_of, one_in_ten, random_birds, random_gene, shuffled }
+import ./samples {
+  birds_of, bred_birds, family_of, one_in_ten, random_birds, random_gene, shuffled,
+}
 import ./survey { Survey }
 
 fn ranked(gene: Gene, birds: [Bird], wishes: Wishes) -> List<(Bird, Bird, Forecast)> {
@@ -51,6 +53,40 @@ fn is_breeding_pair(male: Bird, female: Bird) -> Bool {
 
 type Eighths = Int where 0 <= it <= 6
 
+// `histories` is given a male and a female, and returns the model's histories of at least those
+// two.
+fn expect_model_ranking(
+  gene: Gene,
+  birds: [Bird],
+  eighths: Eighths,
+  rank_by: RankBy,
+  histories: fn(Size, Size) -> List<model.History>,
+) {
+  found = ranked(gene, birds, wish(eighths, rank_by))
+  var expected_count = 0
+  for m, male in birds {
+    for f, female in birds {
+      if not is_breeding_pair(male, female) { continue }
+      if model.relatedness(birds, m, f) > F64(eighths) / 8.0 { continue }
+      all = histories(m, f)
+      if not model.could_reveal(gene, all, m, f) { continue }
+      expected_count += 1
+      expected = model.clutch_value(gene, all, m, f, 3)
+      (_, _, listed) = found.first_where(
+        pair => pair.0.name == male.name and pair.1.name == female.name
+      ) else panic("{male.name} and {female.name} are missing")
+      expect (listed.bits - expected.bits).abs() < 1e-9
+      expect (listed.settles - expected.settles).abs() < 1e-9
+      expect (listed.settles > 0.0) == expected.could_settle
+    }
+  }
+
+  expect found.size == expected_count
+  scores = found.map(pair => if rank_by is :reveals { pair.2.bits } else { pair.2.settles })
+  for i in 1..scores.size { expect scores[i - 1] > scores[i] - 1e-9 }
+  expect ranked(gene, birds, wish(eighths, rank_by, 2)) == found.first_items(2)
+}
+
 test "the ranking is the model's, at any frequency" (
   seed: u64,
   inheritance: Inheritance,
@@ -61,25 +97,35 @@ test "the ranking is the model's, at any frequency" (
   birds = random_birds(seed, 6)
   histories = model.histories(gene, birds)
   if histories.is_empty() { return }
-  found = ranked(gene, birds, wish(eighths, rank_by))
-  var expected_count = 0
-  for m, male in birds {
-    for f, female in birds {
-      if not is_breeding_pair(male, female) { continue }
-      if model.relatedness(birds, m, f) > F64(eighths) / 8.0 { continue }
-      (bits, settles) = model.clutch_value(gene, histories, m, f, 3)
-      if not model.could_reveal(gene, histories, m, f) { continue }
-      expected_count += 1
-      listed = found.first_where(pair => pair.0.name == male.name and pair.1.name == female.name)
-        else panic("{male.name} and {female.name} are missing")
-      expect (listed.2.bits - bits).abs() < 1e-9 and (listed.2.settles - settles).abs() < 1e-9
-    }
-  }
+  expect_model_ranking(gene, birds, eighths, rank_by, (_, _) => histories)
+}
 
-  expect found.size == expected_count
-  scores = found.map(pair => if rank_by is :reveals { pair.2.bits } else { pair.2.settles })
-  for i in 1..scores.size { expect scores[i - 1] > scores[i] - 1e-9 }
-  expect ranked(gene, birds, wish(eighths, rank_by, 2)) == found.first_items(2)
+fn expect_model_ranking_of_large_flock(gene: Gene, birds: [Bird]) {
+  // The sums are larger than any float.
+  expect Survey.of(gene, birds, 1_000_000).solved
+    .any(solved => { solved.odds.carrying(0).total.bit_length() > 1024 })
+
+  expect_model_ranking(gene, birds, 6, :reveals, (male, female) => {
+    model.histories_of(gene, birds, [male, female])
+  })
+}
+
+test "so is that of a few breeders with hundreds of chicks" (seed: u64, inheritance: Inheritance) {
+  var birds = bred_birds(seed, inheritance, 600, kept_one_in: 200)
+  for position in 2..596 { birds[position].can_breed = false }
+  expect_model_ranking_of_large_flock(random_gene(seed, inheritance), birds)
+}
+
+// A and B had a daughter that nobody saw, and her chick is colored, so one of them is a carrier.
+// But each has had only ordinary chicks by a colored mate, so any history is far less likely than
+// the smallest float. With equal numbers it's an even bet, and otherwise all but certain.
+test "so is that of birds whose every history is unlikely" {
+  (from_a, from_b) = each((1100, 1100), (1100, 1103), (0, 1100), (1300, 100))
+  rows = "A,,ordinary,, B,,ordinary,, X,,colored,, Y,,colored,, D,,,A,B E,,colored,Y,D"
+    + List.filled_by(from_a, i => " a{i},,ordinary,A,X").join("")
+    + List.filled_by(from_b, i => " b{i},,ordinary,Y,B").join("")
+
+  expect_model_ranking_of_large_flock(one_in_ten(:recessive), family_of(rows).birds)
 }
 
 // No looks are recorded, so any pair would reveal something.

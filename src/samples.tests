@@ -65,9 +65,14 @@ pub fn shuffled(seed: u64, birds: [Bird]) -> List<Bird> {
 }
 
 // A flock as a keeper would breed it. Each chick is from two cocks and two hens, or now and then
-// from a parent that isn't recorded, and one in three then takes the place of one of those four.
-// The gene is really handed down, so the records are possible, and most birds' looks are recorded.
-pub fn bred_birds(seed: u64, inheritance: Inheritance, count: Size) -> List<Bird> {
+// from a parent that isn't recorded, and one in `kept_one_in` then takes the place of one of those
+// four. The gene is really handed down, so the records are possible. Most looks are recorded.
+pub fn bred_birds(
+  seed: u64,
+  inheritance: Inheritance,
+  count: Size,
+  kept_one_in: Int = 3,
+) -> List<Bird> {
   var rng = random.new(seed), birds = List<Bird>(), truth = List<Alleles>()
   var breeders: [[Size?; 2]; 2] = [[none; 2]; 2]
   for position in 0..count {
@@ -89,7 +94,7 @@ pub fn bred_birds(seed: u64, inheritance: Inheritance, count: Size) -> List<Bird
       bird.looks = if truth[position].shows() { :colored } else { :ordinary }
     }
 
-    is_kept = position < 4 or rng.below(3) == 0
+    is_kept = position < 4 or rng.below(kept_one_in) == 0
     if is_kept or rng.below(2) == 0 { bird.sex = sex }
     if is_kept {
       breeders[Int(sex)][if position < 4 { position / 2 } else { rng.below(2) }] = position
