@@ -1,5 +1,9 @@
 // These tests run the real main on a simulated machine.
+import big { Nat }
 import server/scenarios { CommandResult, run_command }
+import ./model
+import ./records { Bird }
+import ./samples { random_birds, random_gene, shuffled }
 
 fn with_tool(scene: fn()) { scenarios.run(main, autostart: false, scene) }
 
@@ -173,4 +177,107 @@ test "damaged records never crash or hang it" (position: u16, new_byte: u8?, col
   with_tool(() => {
     expect run_command("- --color {color.name.replace("_", "-")}", input: input).exit_code <= 2
   })
+}
+
+fn rows_of(birds: [Bird]) -> Text {
+  birds
+    .map(
+      bird => [
+        copy bird.name,
+        bird.sex.map(sex => copy sex.name) else "",
+        bird.looks.map(looks => copy looks.name) else "",
+        bird.father.map(at => copy birds[at].name) else "",
+        bird.mother.map(at => copy birds[at].name) else "",
+        if bird.can_breed { "yes" } else { "no" },
+      ].join(",")
+    )
+    .join("\n")
+}
+
+// The flock as it would be if every other bird were a stranger of which nothing is known.
+fn only(birds: [Bird], chosen: [Size]) -> List<Bird> {
+  List.filled_by(birds.size, at => {
+    if chosen.has(at) { birds[at] } else { Bird { name: "", line: 0 } }
+  })
+}
+
+// Each printed line that has this many words, and has a bird's name at this place among them.
+fn printed_rows(report: Str, word_count: Int, name_at: Int) -> List<List<Text>> {
+  rows = report.lines().map(line => line.words().map(word => copy word))
+  rows.filter(row => row.size == word_count and row[name_at].starts_with("b"))
+}
+
+test "the whole report is the model's" (seed: u64, color: Inheritance, sixteenths: Sixteenths)
+    with scenarios {
+  gene = random_gene(seed, color)
+  birds = random_birds(seed, 9)
+  rows = shuffled(seed, birds)
+  options = "--color {color.name.replace("_", "-")} --frequency {gene.frequency} --exact"
+    + " --max-related {sixteenths}/16 --clutch 2 --top 100"
+
+  with_tool(() => {
+    found = run_command("- {options}", input: "name,sex,looks,father,mother,breed\n{rows_of(rows)}")
+    possible = expect_model_chances(found.stdout, gene, birds, rows)
+    expect found.exit_code == if possible.size == birds.size { 0 } else { 1 }
+    expect_model_pairings(found.stdout, gene, only(birds, possible), F64(sixteenths) / 16.0)
+  })
+}
+
+type Sixteenths = Int where 0 <= it <= 12
+
+// Returns the birds whose families are possible.
+fn expect_model_chances(report: Str, gene: Gene, birds: [Bird], rows: [Bird]) -> List<Size> {
+  printed = printed_rows(report, 5, 0)
+  var possible = List<Size>()
+  for row, bird in rows {
+    at = birds.find_where(other => other.name == bird.name) else panic("they're the same birds")
+    histories = model.histories_of(gene, only(birds, model.family_of(birds, at)), [at])
+    if histories.is_empty() {
+      members = model.family_of(rows, row).map(member => rows[member].name).join(", ")
+      expect report.contains("Impossible records, so no odds for the family of {members}.\n")
+      continue
+    }
+
+    expect printed[possible.size][0] == bird.name
+    (numerator, denominator) = printed[possible.size][4].cut('/')
+    expect number(numerator).mul(model.total_weight(histories))
+      == number(denominator else "1").mul(model.carrying_weight(histories, at))
+    possible.push(at)
+  }
+
+  expect printed.size == possible.size
+  possible
+}
+
+fn number(digits: Str) -> Nat {
+  Nat.parse_decimal(digits) else panic("{digits} isn't a number")
+}
+
+fn expect_model_pairings(report: Str, gene: Gene, birds: [Bird], limit: F64) {
+  printed = printed_rows(report, 7, 1)
+  var expected_count = 0
+  for m, male in birds {
+    for f, female in birds {
+      related = model.relatedness(birds, m, f)
+      if not model.is_breeding_pair(male, female) or related > limit { continue }
+      histories = model.histories_of(gene, birds, [m, f])
+      if not model.could_reveal(gene, histories, m, f) { continue }
+      expected_count += 1
+      expected = model.clutch_value(gene, histories, m, f, 2)
+      row = printed.first_where(words => words[1] == male.name and words[2] == female.name)
+        else panic("{male.name} and {female.name} are missing")
+      expect shows(row[3], 100.0 * related)
+      expect shows(row[4], expected.bits)
+      expect shows(row[6], 100.0 * expected.settles)
+    }
+  }
+
+  expect printed.size == expected_count
+}
+
+// Whether this is the amount, to two places.
+fn shows(cell: Str, amount: F64) -> Bool {
+  if cell.starts_with("<0.01") { return amount < 0.01 }
+  if cell == ">99.99%" { return amount > 99.99 - 1e-9 }
+  cell.trim_suffix("%").to_float() is some(shown) and (shown - amount).abs() < 0.005 + 1e-9
 }

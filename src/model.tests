@@ -186,3 +186,22 @@ fn lines_of_descent(birds: [Bird], chick: Size?) -> List<List<Size>> {
   lines.push([at])
   lines
 }
+
+// The birds that are linked to this one through parents and chicks, in the order of the rows.
+pub fn family_of(birds: [Bird], member: Size) -> List<Size> {
+  var linked: List<Size> = [member]
+  for _ in birds {
+    for position, bird in birds {
+      trio = [some(position), bird.father, bird.mother].filter_map(at => at)
+      if trio.any(at => linked.has(at)) {
+        for at in trio { linked.push_unique(at) }
+      }
+    }
+  }
+
+  linked.sorted()
+}
+
+pub fn is_breeding_pair(male: Bird, female: Bird) -> Bool {
+  male.sex == :male and female.sex == :female and male.can_breed and female.can_breed
+}

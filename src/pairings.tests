@@ -47,10 +47,6 @@ test "the likeliest proof isn't always the most revealing pairing" {
   expect pairs(rows, wish(0, :settles, 1)) == "Likely+X"
 }
 
-fn is_breeding_pair(male: Bird, female: Bird) -> Bool {
-  male.sex == :male and female.sex == :female and male.can_breed and female.can_breed
-}
-
 type Eighths = Int where 0 <= it <= 6
 
 // `histories` is given a male and a female, and returns the model's histories of at least those
@@ -66,7 +62,7 @@ fn expect_model_ranking(
   var expected_count = 0
   for m, male in birds {
     for f, female in birds {
-      if not is_breeding_pair(male, female) { continue }
+      if not model.is_breeding_pair(male, female) { continue }
       if model.relatedness(birds, m, f) > F64(eighths) / 8.0 { continue }
       all = histories(m, f)
       if not model.could_reveal(gene, all, m, f) { continue }
@@ -138,7 +134,7 @@ test "just the pairs within the limit are listed, whatever the order of the rows
   for m, male in birds {
     for f, female in birds {
       related = model.relatedness(birds, m, f)
-      if is_breeding_pair(male, female) and related <= F64(eighths) / 8.0 {
+      if model.is_breeding_pair(male, female) and related <= F64(eighths) / 8.0 {
         expected[(male.line, female.line)] = related
       }
     }
