@@ -1,5 +1,6 @@
 // Rules out the genotypes that a bird can't have, given its looks and its relatives'.
-import ./genetics { Gene, Genotype }
+import ./family
+import ./genetics { Gene, Genotype, Sex }
 import ./records { Bird }
 
 // The genotypes that one bird may still have.
@@ -25,16 +26,57 @@ spec fn includes(candidates: [Candidates], truth: [Genotype]) -> Bool {
   candidates.size == truth.size and every i in 0..truth.size { candidates[i].has(truth[i]) }
 }
 
+// The candidate that leaves the most open for a bird's relatives. A carrier can pass on either
+// copy, and no looks can show that a bird with two copies is clear, so nothing ever calls for
+// `clear`.
+spec fn safest(candidates: [Genotype]) -> Genotype {
+  if candidates.has(:carrier) { return :carrier }
+  if candidates.has(:clear_hen) { return :clear_hen }
+  if candidates.has(:colored_hen) { :colored_hen } else { :colored }
+}
+
+spec fn safest_parent(candidates: [Candidates], parent: Size?) -> Genotype? {
+  if parent is some(at) and at < candidates.size { safest(candidates[at]) } else { none }
+}
+
+// Each candidate fits the bird's own record, and a bird that may be clear may be a carrier.
+spec fn suits(gene: Gene, candidates: [Genotype], bird: Bird) -> Bool {
+  (every genotype in candidates { gene.allows(genotype, bird.sex, bird.looks) })
+    and (candidates.has(:carrier) or not candidates.has(:clear))
+}
+
+spec fn all_suit(gene: Gene, candidates: [Candidates], birds: [Bird]) -> Bool {
+  candidates.size == birds.size
+    and every i in 0..birds.size { suits(gene, candidates[i], birds[i]) }
+}
+
+// The chick's safest candidate could come from those of its parents.
+spec fn is_settled(gene: Gene, candidates: [Candidates], chick: Int, bird: Bird) -> Bool {
+  0 <= chick < candidates.size
+    and candidates[chick].has(safest(candidates[chick]))
+    and gene.weight(
+      safest(candidates[chick]),
+      safest_parent(candidates, bird.father),
+      safest_parent(candidates, bird.mother),
+    ) > 0
+}
+
+spec fn count(candidates: [Candidates]) -> Int { candidates.sum(each_bird => each_bird.size) }
+
 // Returns each bird's candidates, or none if the records are impossible.
 //
 // It only looks at one chick and its parents at a time, but that finds every contradiction, even in
-// an inbred family. If it finds none, then making each bird a carrier where it may be one, and
-// otherwise clear where it may be that, explains the records.
+// an inbred family. If it finds none, then each bird's safest candidate explains the records.
 pub fn deduce(gene: Gene, birds: [Bird]) -> List<Candidates>? {
   // Records that could be true are never called impossible, and nothing that could be true of a
   // bird is ruled out.
   claim every truth: [Genotype] {
     if explains(truth, gene, birds) { result is some(found) and includes(found, truth) }
+  }
+
+  // Impossible records are always found.
+  claim if family.is_in_order(birds) and result is some(found) {
+    explains(found.map(each_bird => safest(each_bird)), gene, birds)
   }
 
   var candidates = birds.map(bird => {
@@ -46,9 +88,17 @@ pub fn deduce(gene: Gene, birds: [Bird]) -> List<Candidates>? {
       if explains(truth, gene, birds) { includes(candidates, truth) }
     }
 
+    invariant if family.is_in_order(birds) { all_suit(gene, candidates, birds) }
+
     remaining = candidates.sum(each_bird => each_bird.size)
-    for chick, bird in birds {
-      narrow(gene, edit candidates, chick, bird)
+    for chick in 0..birds.size {
+      invariant count(candidates) <= remaining
+      invariant if family.is_in_order(birds) { all_suit(gene, candidates, birds) }
+      invariant if family.is_in_order(birds) and count(candidates) == remaining {
+        every i in 0..chick { is_settled(gene, candidates, i, birds[i]) }
+      }
+
+      narrow(gene, edit candidates, birds, chick)
       if candidates[chick].is_empty() { return none }
     }
 
@@ -57,38 +107,119 @@ pub fn deduce(gene: Gene, birds: [Bird]) -> List<Candidates>? {
 }
 
 // Keeps only the genotypes of a chick and its parents that can go together.
-fn narrow(gene: Gene, edit candidates: List<Candidates>, chick: Size, bird: Bird) {
+fn narrow(gene: Gene, edit candidates: List<Candidates>, birds: [Bird], chick: Size) {
+  require chick < birds.size
   claim every truth: [Genotype] {
-    if includes(old candidates, truth)
-        and chick < truth.size
-        and gene.weight(
-          truth[chick],
-          true_parent(truth, bird.father),
-          true_parent(truth, bird.mother),
-        ) > 0 {
+    if includes(old candidates, truth) and explains(truth, gene, birds) {
       includes(candidates, truth)
     }
   }
 
+  claim count(candidates) <= count(old candidates)
+  claim if count(candidates) == count(old candidates) { candidates == old candidates }
+  claim if family.is_in_order(birds) and all_suit(gene, old candidates, birds) {
+    all_suit(gene, candidates, birds)
+      and (candidates != old candidates
+        or candidates[chick].is_empty()
+        or is_settled(gene, candidates, chick, birds[chick]))
+  }
+
+  bird = birds[chick]
   fathers = parent_candidates(candidates, bird.father)
   mothers = parent_candidates(candidates, bird.mother)
-  chicks = candidates[chick].filter(genotype => {
-    fathers.any(father => mothers.any(mother => gene.weight(genotype, father, mother) > 0))
-  })
+  chicks = possible_chicks(gene, candidates[chick], fathers, mothers)
+  proof settled_if_stable(gene, candidates, birds, chick, fathers, mothers)
+  spec before = candidates
+  spec was_suited = family.is_in_order(birds) and all_suit(gene, candidates, birds)
+  prove every truth: [Genotype] {
+    if includes(before, truth) and explains(truth, gene, birds) {
+      fathers.has(true_parent(truth, bird.father))
+        and mothers.has(true_parent(truth, bird.mother))
+        and chicks.has(truth[chick])
+    }
+  }
 
+  prove if was_suited { not fathers.has(:clear_hen) }
+  prove if was_suited { suits(gene, chicks, bird) }
   if bird.father is some(at) {
-    candidates[at].retain(father => {
-      chicks.any(genotype => mothers.any(mother => gene.weight(genotype, father, mother) > 0))
-    })
+    keep_parents(gene, edit candidates[at], :male, chicks, mothers)
   }
 
+  prove every truth: [Genotype] {
+    if includes(before, truth) and explains(truth, gene, birds) { includes(candidates, truth) }
+  }
+
+  prove if was_suited { all_suit(gene, candidates, birds) }
   if bird.mother is some(at) {
-    candidates[at].retain(mother => {
-      chicks.any(genotype => fathers.any(father => gene.weight(genotype, father, mother) > 0))
-    })
+    keep_parents(gene, edit candidates[at], :female, chicks, fathers)
   }
 
+  prove if was_suited { all_suit(gene, candidates, birds) }
   candidates[chick] = chicks
+}
+
+// The genotypes among `chicks` that one of these fathers could have by one of these mothers.
+fn possible_chicks(
+  gene: Gene,
+  chicks: [Genotype],
+  fathers: [Genotype?],
+  mothers: [Genotype?],
+) -> Candidates {
+  claim result.size < chicks.size or result == chicks
+  claim every chick: Genotype {
+    result.has(chick)
+      == (chicks.has(chick) and any father in fathers {
+        any mother in mothers { gene.weight(chick, father, mother) > 0 }
+      })
+  }
+
+  claim if result.has(:clear)
+      and chicks.has(:carrier)
+      and not fathers.has(:clear_hen)
+      and (fathers.has(:carrier) or not fathers.has(:clear)) {
+    result.has(:carrier)
+  }
+
+  chicks.filter(chick => {
+    fathers.any(father => mothers.any(mother => gene.weight(chick, father, mother) > 0))
+  })
+}
+
+spec fn could_have(
+  gene: Gene,
+  parent: Genotype,
+  sex: Sex,
+  chick: Genotype,
+  mate: Genotype?,
+) -> Bool {
+  match sex {
+    :male => gene.weight(chick, parent, mate) > 0
+    :female => gene.weight(chick, mate, parent) > 0
+  }
+}
+
+// Keeps the genotypes with which a parent could have had one of these chicks by one of these mates.
+fn keep_parents(
+  gene: Gene,
+  edit parents: Candidates,
+  sex: Sex,
+  chicks: [Genotype],
+  mates: [Genotype?],
+) {
+  claim parents.size < old parents.size or parents == old parents
+  claim every parent: Genotype {
+    parents.has(parent)
+      == ((old parents).has(parent) and any chick in chicks {
+        any mate in mates { could_have(gene, parent, sex, chick, mate) }
+      })
+  }
+
+  claim if parents.has(:clear) and (old parents).has(:carrier) { parents.has(:carrier) }
+
+  parents.retain(parent => chicks.any(chick => mates.any(mate => match sex {
+    :male => gene.weight(chick, parent, mate) > 0
+    :female => gene.weight(chick, mate, parent) > 0
+  })))
 }
 
 spec fn is_candidate(genotype: Genotype?, candidates: [Candidates], parent: Size?) -> Bool {
@@ -99,8 +230,53 @@ spec fn is_candidate(genotype: Genotype?, candidates: [Candidates], parent: Size
 // A parent that isn't recorded has the one candidate none.
 pub fn parent_candidates(candidates: [Candidates], parent: Size?) -> List<Genotype?> {
   claim every genotype: Genotype? {
-    if is_candidate(genotype, candidates, parent) { result.has(genotype) }
+    result.has(genotype) == is_candidate(genotype, candidates, parent)
   }
 
   if parent is some(at) { candidates[at].map(genotype => some(genotype)) } else { [none] }
+}
+
+// Once nothing more can be ruled out of a chick or its mother, its safest candidate can come from
+// those of its parents.
+proof fn settled_if_stable(
+  gene: Gene,
+  candidates: [Candidates],
+  birds: [Bird],
+  chick: Size,
+  fathers: [Genotype?],
+  mothers: [Genotype?],
+) {
+  require chick < birds.size, chick < candidates.size
+  require every father: Genotype? {
+    fathers.has(father) == is_candidate(father, candidates, birds[chick].father)
+  }
+
+  require every mother: Genotype? {
+    mothers.has(mother) == is_candidate(mother, candidates, birds[chick].mother)
+  }
+
+  spec chicks = candidates[chick]
+  spec is_stable = family.is_in_order(birds)
+    and all_suit(gene, candidates, birds)
+    and not chicks.is_empty()
+    and (every genotype in chicks {
+      any father in fathers {
+        any mother in mothers { gene.weight(genotype, father, mother) > 0 }
+      }
+    })
+    and every mother in mothers {
+      mother is none or any genotype in chicks {
+        any father in fathers { gene.weight(genotype, father, mother) > 0 }
+      }
+    }
+
+  claim if is_stable { is_settled(gene, candidates, chick, birds[chick]) }
+
+  if is_stable {
+    cock = safest_parent(candidates, birds[chick].father)
+    hen = safest_parent(candidates, birds[chick].mother)
+    prove not fathers.has(:clear_hen) and not fathers.has(:colored_hen)
+    prove mothers.has(hen)
+    prove gene.weight(safest(chicks), cock, hen) > 0
+  }
 }

@@ -6,6 +6,19 @@ import ./records { Bird }
 // Parents come before their chicks, and every parent's sex is filled in.
 pub data Family { birds: List<Bird> } where every i in 0..birds.size { follows_parents(birds, i) }
 
+// The same rule, for claims.
+pub spec fn is_in_order(birds: [Bird]) -> Bool {
+  every chick in 0..birds.size { has_earlier_parents(birds, chick) }
+}
+
+pub spec fn has_earlier_parents(birds: [Bird], chick: Int) -> Bool {
+  0 <= chick < birds.size
+    and (birds[chick].father is none
+      or (birds[chick].father is some(at) and at < chick and birds[at].sex == :male))
+    and (birds[chick].mother is none
+      or (birds[chick].mother is some(at) and at < chick and birds[at].sex == :female))
+}
+
 fn follows_parents(birds: [Bird], chick: Size) -> Bool {
   bird = birds.get(chick) else return false
   is_earlier(bird.father, :male, birds[..chick])
