@@ -1,7 +1,10 @@
 // Rules out the genotypes that a bird can't have, given its looks and its relatives'.
+part proofs/deduction
+
 import ./family
 import ./genetics { Gene, Genotype, Sex }
 import ./records { Bird }
+import ./stories { Allele, Life, Story }
 
 // The genotypes that one bird may still have.
 pub type Candidates = List<Genotype>
@@ -68,15 +71,22 @@ spec fn count(candidates: [Candidates]) -> Int { candidates.sum(each_bird => eac
 // It only looks at one chick and its parents at a time, but that finds every contradiction, even in
 // an inbred family. If it finds none, then each bird's safest candidate explains the records.
 pub fn deduce(gene: Gene, birds: [Bird]) -> List<Candidates>? {
-  // Records that could be true are never called impossible, and nothing that could be true of a
-  // bird is ruled out.
-  claim every truth: [Genotype] {
-    if explains(truth, gene, birds) { result is some(found) and includes(found, truth) }
+  // Impossible records are always found, and no others are called impossible.
+  claim if family.is_in_order(birds) {
+    (result is not none) == stories.is_possible(gene.inheritance, birds)
+  } by {
+    if result is some(found) {
+      genotypes_give_a_story(found.map(each_bird => safest(each_bird)), gene, birds)
+    } else {
+      prove every story: Story { not story.accounts_for_all(gene.inheritance, birds) } by {
+        story_gives_genotypes(story, gene, birds)
+      }
+    }
   }
 
-  // Impossible records are always found.
-  claim if family.is_in_order(birds) and result is some(found) {
-    explains(found.map(each_bird => safest(each_bird)), gene, birds)
+  // Nothing that could be true of a bird is ruled out.
+  claim every truth: [Genotype] {
+    if explains(truth, gene, birds) { result is some(found) and includes(found, truth) }
   }
 
   var candidates = birds.map(bird => {
@@ -93,7 +103,6 @@ pub fn deduce(gene: Gene, birds: [Bird]) -> List<Candidates>? {
     remaining = candidates.sum(each_bird => each_bird.size)
     for chick in 0..birds.size {
       invariant count(candidates) <= remaining
-      invariant if family.is_in_order(birds) { all_suit(gene, candidates, birds) }
       invariant if family.is_in_order(birds) and count(candidates) == remaining {
         every i in 0..chick { is_settled(gene, candidates, i, birds[i]) }
       }
@@ -234,49 +243,4 @@ pub fn parent_candidates(candidates: [Candidates], parent: Size?) -> List<Genoty
   }
 
   if parent is some(at) { candidates[at].map(genotype => some(genotype)) } else { [none] }
-}
-
-// Once nothing more can be ruled out of a chick or its mother, its safest candidate can come from
-// those of its parents.
-proof fn settled_if_stable(
-  gene: Gene,
-  candidates: [Candidates],
-  birds: [Bird],
-  chick: Size,
-  fathers: [Genotype?],
-  mothers: [Genotype?],
-) {
-  require chick < birds.size, chick < candidates.size
-  require every father: Genotype? {
-    fathers.has(father) == is_candidate(father, candidates, birds[chick].father)
-  }
-
-  require every mother: Genotype? {
-    mothers.has(mother) == is_candidate(mother, candidates, birds[chick].mother)
-  }
-
-  spec chicks = candidates[chick]
-  spec is_stable = family.is_in_order(birds)
-    and all_suit(gene, candidates, birds)
-    and not chicks.is_empty()
-    and (every genotype in chicks {
-      any father in fathers {
-        any mother in mothers { gene.weight(genotype, father, mother) > 0 }
-      }
-    })
-    and every mother in mothers {
-      mother is none or any genotype in chicks {
-        any father in fathers { gene.weight(genotype, father, mother) > 0 }
-      }
-    }
-
-  claim if is_stable { is_settled(gene, candidates, chick, birds[chick]) }
-
-  if is_stable {
-    cock = safest_parent(candidates, birds[chick].father)
-    hen = safest_parent(candidates, birds[chick].mother)
-    prove not fathers.has(:clear_hen) and not fathers.has(:colored_hen)
-    prove mothers.has(hen)
-    prove gene.weight(safest(chicks), cock, hen) > 0
-  }
 }

@@ -1,0 +1,51 @@
+// What it means for records to be possible. This is only for claims, and uses none of the program's
+// rules of inheritance, so that a slip in those can't hide in it.
+import ./genetics { Inheritance, Looks, Sex }
+import ./records { Bird }
+
+// A female with a sex-linked color has a `gap` where a male has his mother's copy.
+pub type Allele = plain | color | gap
+
+// The truth about one bird. `hatched` is a time, in any unit.
+pub spec data Life { hatched: Int, sex: Sex, paternal: Allele, maternal: Allele }
+
+// A life for each row of the records.
+pub spec data Story { lives: [Life] }
+
+// Whether some story accounts for what's recorded in each of these rows.
+pub spec fn could_be_true(inheritance: Inheritance, birds: [Bird], rows: [Size]) -> Bool {
+  any story: Story {
+    every row in rows { story.accounts_for(inheritance, birds, row) }
+  }
+}
+
+// The same, for all of the rows.
+pub spec fn is_possible(inheritance: Inheritance, birds: [Bird]) -> Bool {
+  any story: Story { story.accounts_for_all(inheritance, birds) }
+}
+
+pub spec fn Story.accounts_for_all(self, inheritance: Inheritance, birds: [Bird]) -> Bool {
+  every row in 0..birds.size { @accounts_for(inheritance, birds, row) }
+}
+
+pub spec fn Story.accounts_for(self, inheritance: Inheritance, birds: [Bird], row: Int) -> Bool {
+  bird = birds.get(row) else return false
+  life = @lives.get(row) else return false
+  (bird.sex is none or bird.sex == life.sex)
+    and (bird.looks is none or (bird.looks == :colored) == life.shows_color())
+    and life.paternal is not :gap
+    and (life.maternal is :gap) == (inheritance is :sex_linked and life.sex is :female)
+    and @hands_down(bird.father, :male, life.paternal, life.hatched)
+    and @hands_down(bird.mother, :female, life.maternal, life.hatched)
+}
+
+pub spec fn Life.shows_color(self) -> Bool { @paternal is not :plain and @maternal is not :plain }
+
+// A recorded parent is of the right sex, is older than its chick, and gives it one of its own two.
+pub spec fn Story.hands_down(self, parent: Size?, sex: Sex, allele: Allele, hatched: Int) -> Bool {
+  row = parent else return true
+  life = @lives.get(row) else return false
+  life.sex == sex
+    and life.hatched < hatched
+    and (allele == life.paternal or allele == life.maternal)
+}
