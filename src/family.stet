@@ -35,9 +35,89 @@ pub type ImpossibleTree =
   | father_and_mother(Bird)
   | own_ancestor(List<Bird>)  // Each is a chick of the next, and the last is a chick of the first.
 
-// Returns the groups of birds that are linked through parents and chicks, in the records' order.
-pub fn split(birds: [Bird]) -> List<List<Bird>> {
-  parent_graph(birds).connected_components().to_lists().map(members => select(birds, members))
+// Returns the rows of each group of birds that are linked through parents and chicks, in the
+// records' order.
+pub fn split(birds: [Bird]) -> List<List<Size>> {
+  // Each bird is in one group, once.
+  claim every row in 0..birds.size { result.count(rows => rows.has(row)) == 1 }
+  claim every rows in result {
+    rows.all_distinct(row => row) and every row in rows { row < birds.size }
+  }
+
+  // A bird's parents are in its group, and a group has no birds that aren't linked.
+  claim every rows in result { has_all_parents(birds, rows) and are_linked(birds, rows) }
+
+  labels = family_labels(birds)
+  List.filled_by(birds.size, row => Size(row)).group_by(row => labels[row]).values()
+}
+
+spec fn has_all_parents(birds: [Bird], rows: [Size]) -> Bool {
+  every chick in rows {
+    every parent in 0..birds.size {
+      if is_parent(birds, parent, chick) { rows.has(parent) }
+    }
+  }
+}
+
+pub spec fn is_parent(birds: [Bird], parent: Size, chick: Int) -> Bool {
+  birds.get(chick) is some(bird) and (bird.father == parent or bird.mother == parent)
+}
+
+// However the flock is divided in two with each chick on its parents' side, these stay together.
+pub spec fn are_linked(birds: [Bird], rows: [Size]) -> Bool {
+  every side: [Size] {
+    if keeps_chicks_with_parents(birds, side) {
+      every a in rows {
+        every b in rows { side.has(a) == side.has(b) }
+      }
+    }
+  }
+}
+
+spec fn keeps_chicks_with_parents(birds: [Bird], side: [Size]) -> Bool {
+  every chick in 0..birds.size {
+    every parent: Size {
+      if is_parent(birds, parent, chick) { side.has(parent) == side.has(chick) }
+    }
+  }
+}
+
+// For each bird, the first bird of its family.
+fn family_labels(birds: [Bird]) -> List<Size> {
+  claim result.size == birds.size
+  claim every chick in 0..birds.size {
+    every parent in 0..birds.size {
+      if is_parent(birds, parent, chick) { result[parent] == result[chick] }
+    }
+  }
+
+  claim every side: [Size] {
+    if keeps_chicks_with_parents(birds, side) {
+      every row in 0..birds.size { side.has(result[row]) == side.has(row) }
+    }
+  }
+
+  var families = graph.UnionFind.new()
+  for chick, bird in birds {
+    invariant every earlier in 0..chick {
+      every parent in 0..birds.size {
+        if is_parent(birds, parent, earlier) {
+          families.smallest_in_set(parent) == families.smallest_in_set(earlier)
+        }
+      }
+    }
+
+    invariant every side: [Size] {
+      if keeps_chicks_with_parents(birds, side) {
+        every row: Size { side.has(families.smallest_in_set(row)) == side.has(row) }
+      }
+    }
+
+    if bird.father is some(father) { _ = families.union(chick, father) }
+    if bird.mother is some(mother) { _ = families.union(chick, mother) }
+  }
+
+  families.labels(birds.size)
 }
 
 pub fn Family.of(birds: [Bird]) -> Family {
@@ -45,7 +125,7 @@ pub fn Family.of(birds: [Bird]) -> Family {
     fail ImpossibleTree.own_ancestor(cycle.nodes.map(node => birds[node]))
   }
 
-  Family { birds: select(with_parents_sexed(birds), order.map(node => Int(node))) }
+  Family { birds: select(with_parents_sexed(birds), order.map(node => Size(node))) }
 }
 
 fn parent_graph(birds: [Bird]) -> graph.Graph {
@@ -55,8 +135,8 @@ fn parent_graph(birds: [Bird]) -> graph.Graph {
 }
 
 // Returns these birds in this order, with their parents renumbered to match.
-fn select(birds: [Bird], chosen: [Int]) -> List<Bird> {
-  var positions = Map<Int, Size>()
+pub fn select(birds: [Bird], chosen: [Size]) -> List<Bird> {
+  var positions = Map<Size, Size>()
   for position, original in chosen { positions[original] = position }
   chosen.map(original => Bird {
     ..birds[original],
@@ -65,7 +145,7 @@ fn select(birds: [Bird], chosen: [Int]) -> List<Bird> {
   })
 }
 
-fn renumber(parent: Size?, positions: Map<Int, Size>) -> Size? {
+fn renumber(parent: Size?, positions: Map<Size, Size>) -> Size? {
   positions.get(try parent) else panic("a bird's parents are chosen with it")
 }
 

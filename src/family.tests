@@ -1,10 +1,18 @@
-import ./samples { birds_of, family_of, names }
+import ./model
+import ./samples { birds_of, family_of, names, random_birds, shuffled }
 
 test "birds that share a chick are one family, and a lone bird is its own" {
-  groups = split(birds_of("A,,,, Lone,,,, X,,,, C,,,A,B Y,,,X, B,,,,"))
+  birds = birds_of("A,,,, Lone,,,, X,,,, C,,,A,B Y,,,X, B,,,,")
+  groups = split(birds).map(rows => select(birds, rows))
   expect groups.map(group => names(group)) == ["A C B", "Lone", "X Y"]
   expect groups[0][1].parents() == [0, 2]
   expect split([]).is_empty()
+}
+
+test "the groups are the model's, in the order of the rows" (seed: u64) {
+  birds = shuffled(seed, random_birds(seed, 12))
+  groups = List.filled_by(birds.size, row => model.family_of(birds, row))
+  expect split(birds) == Set.of(groups).keys()
 }
 
 test "parents come first, and their sex follows from their role" {

@@ -15,8 +15,8 @@ pub type Reason = impossible_tree(ImpossibleTree) | impossible_looks(List<Confli
 
 pub fn Survey.of(gene: Gene, birds: [Bird], max_cells: Int) -> Survey {
   var survey = Survey {}
-  for members in family.split(birds) {
-    survey.solved.push(solve(gene, members, max_cells)) catch unsolved {
+  for rows in family.split(birds) {
+    survey.solved.push(solve(gene, family.select(birds, rows), max_cells)) catch unsolved {
       survey.unsolved.push(unsolved)
     }
   }
