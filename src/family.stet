@@ -1,10 +1,13 @@
 // Groups birds into families, and checks that each family's tree could exist.
 import graph
+import ./copies
 import ./genetics { Sex }
 import ./records { Bird }
 
-// Parents come before their chicks, and every parent's sex is filled in.
-pub data Family { birds: List<Bird> } where every i in 0..birds.size { follows_parents(birds, i) }
+// Parents come before their chicks, and every parent's sex is filled in. `rows` says where each
+// bird is in the records.
+pub data Family { birds: List<Bird>, rows: ProofOnly<List<Size>> = proof_only([]) }
+  where every i in 0..birds.size { follows_parents(birds, i) }
 
 // The same rule, for claims.
 pub spec fn is_in_order(birds: [Bird]) -> Bool {
@@ -120,12 +123,44 @@ fn family_labels(birds: [Bird]) -> List<Size> {
   families.labels(birds.size)
 }
 
-pub fn Family.of(birds: [Bird]) -> Family {
-  order = parent_graph(birds).reverse_toposort() catch cycle {
+// `rows` has to be one of the groups from `split`.
+pub fn Family.of(flock: [Bird], rows: [Size]) -> Family {
+  proved require rows.all_distinct(row => row)
+
+  // It has just these birds, each with the record and the parents that the keeper wrote down.
+  claim if succeeds {
+    copies.are_true_copies(result.birds, result.rows, flock)
+      and every row: Size { result.rows.has(row) == rows.has(row) }
+  }
+
+  birds = select(flock, rows)
+  order = parents_first(birds)
+  sexed = with_parents_sexed(birds)
+  ordered = select(sexed, order)
+  spec ordered_rows = order.map(at => rows[at])
+  prove every at in 0..order.size { copies.is_true_copy(ordered, ordered_rows, flock, at) } by {
+    prove is_renumbered(ordered, order, sexed, at) and is_renumbered(birds, rows, flock, order[at])
+    prove every chick in 0..rows.size {
+      is_renumbered(birds, rows, flock, chick) and ordered_rows.has(rows[chick])
+    }
+  }
+
+  Family { birds: ordered, rows: proof_only(ordered_rows) }
+}
+
+// Returns every bird's position, with each chick's after its parents'.
+fn parents_first(birds: [Bird]) -> List<Size> {
+  claim if succeeds {
+    result.all_distinct(at => at) and every at: Size { result.has(at) == (at < birds.size) }
+  }
+
+  nodes = parent_graph(birds).reverse_toposort() catch cycle {
     fail ImpossibleTree.own_ancestor(cycle.nodes.map(node => birds[node]))
   }
 
-  Family { birds: select(with_parents_sexed(birds), order.map(node => Size(node))) }
+  order = nodes.map(node => Size(node))
+  proof pigeonhole(range_list(0, birds.size), at => at, order.map(at => Int(at)))
+  order
 }
 
 fn parent_graph(birds: [Bird]) -> graph.Graph {
@@ -136,6 +171,9 @@ fn parent_graph(birds: [Bird]) -> graph.Graph {
 
 // Returns these birds in this order, with their parents renumbered to match.
 pub fn select(birds: [Bird], chosen: [Size]) -> List<Bird> {
+  claim result.size == chosen.size
+  claim every at in 0..chosen.size { is_renumbered(result, chosen, birds, at) }
+
   var positions = Map<Size, Size>()
   for position, original in chosen { positions[original] = position }
   chosen.map(original => Bird {
@@ -145,13 +183,35 @@ pub fn select(birds: [Bird], chosen: [Size]) -> List<Bird> {
   })
 }
 
+pub spec fn is_renumbered(selected: [Bird], chosen: [Size], birds: [Bird], at: Int) -> Bool {
+  (some(copied), some(row)) = (selected.get(at), chosen.get(at)) else return false
+  bird = birds.get(row) else return false
+  copied == Bird { ..bird, father: copied.father, mother: copied.mother }
+    and copies.is_same_parent(copied.father, bird.father, chosen)
+    and copies.is_same_parent(copied.mother, bird.mother, chosen)
+}
+
 fn renumber(parent: Size?, positions: Map<Size, Size>) -> Size? {
   positions.get(try parent) else panic("a bird's parents are chosen with it")
 }
 
+// The bird is as it was, unless its sex was blank and a chick's record implies it.
+spec fn is_sexed(sexed: [Bird], birds: [Bird], at: Size) -> Bool {
+  (some(now), some(was)) = (sexed.get(at), birds.get(at)) else return false
+  now == Bird { ..was, sex: now.sex }
+    and (now.sex == was.sex
+      or (was.sex is none and any chick in birds { copies.has_parent(chick, now.sex, at) }))
+}
+
 fn with_parents_sexed(birds: [Bird]) -> List<Bird> {
+  claim if succeeds {
+    result.size == birds.size and every at in 0..birds.size { is_sexed(result, birds, at) }
+  }
+
   var sexed = copy birds
   for chick in birds {
+    invariant sexed.size == birds.size and every at in 0..birds.size { is_sexed(sexed, birds, at) }
+
     for (recorded_parent, sex) in [(chick.father, Sex.male), (chick.mother, Sex.female)] {
       parent = recorded_parent else continue
       if birds[parent].sex is some(recorded) and recorded != sex {

@@ -23,7 +23,7 @@ test "parents come first, and their sex follows from their role" {
 }
 
 fn fault(rows: Str) -> Text {
-  _ = Family.of(birds_of(rows)) catch e {
+  _ = family_of(rows) catch e {
     return match e {
       :wrong_sex(parent, chick) => "wrong sex: {parent.name} {chick.name}"
       :father_and_mother(parent) => "both: {parent.name}"

@@ -12,7 +12,11 @@ pub fn birds_of(rows: Str) -> List<Bird> {
   records.parse(text).birds catch e { panic("line {e.line} of the sample is wrong") }
 }
 
-pub fn family_of(rows: Str) -> Family { Family.of(birds_of(rows)) }
+// The rows are taken to be one family.
+pub fn family_of(rows: Str) -> Family {
+  birds = birds_of(rows)
+  Family.of(birds, List.filled_by(birds.size, row => Size(row)))
+}
 
 pub fn names(birds: [Bird]) -> Text { birds.map(bird => bird.name).join(" ") }
 

@@ -13,10 +13,10 @@ pub data Unsolved { birds: List<Bird>, reason: Reason }
 
 pub type Reason = impossible_tree(ImpossibleTree) | impossible_looks(List<Conflict>) | too_tangled
 
-pub fn Survey.of(gene: Gene, birds: [Bird], max_cells: Int) -> Survey {
+pub fn Survey.of(gene: Gene, flock: [Bird], max_cells: Int) -> Survey {
   var survey = Survey {}
-  for rows in family.split(birds) {
-    survey.solved.push(solve(gene, family.select(birds, rows), max_cells)) catch unsolved {
+  for rows in family.split(flock) {
+    survey.solved.push(solve(gene, flock, rows, max_cells)) catch unsolved {
       survey.unsolved.push(unsolved)
     }
   }
@@ -24,9 +24,11 @@ pub fn Survey.of(gene: Gene, birds: [Bird], max_cells: Int) -> Survey {
   survey
 }
 
-fn solve(gene: Gene, members: [Bird], max_cells: Int) -> Solved {
-  checked = Family.of(members) catch fault {
-    fail Unsolved { birds: members, reason: :impossible_tree(fault) }
+fn solve(gene: Gene, flock: [Bird], rows: [Size], max_cells: Int) -> Solved {
+  proved require rows.all_distinct(row => row)
+
+  checked = Family.of(flock, rows) catch fault {
+    fail Unsolved { birds: family.select(flock, rows), reason: :impossible_tree(fault) }
   }
 
   birds = checked.birds
