@@ -1,8 +1,9 @@
 // Groups birds into families, and checks that each family's tree could exist.
 import graph
 import ./copies
-import ./genetics { Sex }
+import ./genetics { Inheritance, Sex }
 import ./records { Bird }
+import ./stories { Story }
 
 // Parents come before their chicks, and every parent's sex is filled in. `rows` says where each
 // bird is in the records.
@@ -133,7 +134,18 @@ pub fn Family.of(flock: [Bird], rows: [Size]) -> Family {
       and every row: Size { result.rows.has(row) == rows.has(row) }
   }
 
+  // A tree that could exist is never refused.
+  claim every inheritance: Inheritance {
+    if fails { not stories.could_be_true(inheritance, flock, rows) }
+  }
+
   birds = select(flock, rows)
+  prove every inheritance: Inheritance {
+    stories.is_possible(inheritance, birds) == stories.could_be_true(inheritance, flock, rows)
+  } by {
+    copies.are_as_possible(inheritance, birds, rows, flock)
+  }
+
   order = parents_first(birds)
   sexed = with_parents_sexed(birds)
   ordered = select(sexed, order)
@@ -154,13 +166,51 @@ fn parents_first(birds: [Bird]) -> List<Size> {
     result.all_distinct(at => at) and every at: Size { result.has(at) == (at < birds.size) }
   }
 
+  claim every inheritance: Inheritance {
+    if fails { not stories.is_possible(inheritance, birds) }
+  }
+
   nodes = parent_graph(birds).reverse_toposort() catch cycle {
-    fail ImpossibleTree.own_ancestor(cycle.nodes.map(node => birds[node]))
+    // The library doesn't claim that this is a cycle.
+    ring = cycle.nodes.map(node => Size(node))
+    if not is_ring(birds, ring) { panic("each of these is a chick of the next") }
+    prove every inheritance: Inheritance {
+      every story: Story { not story.accounts_for_all(inheritance, birds) }
+    } by {
+      no_bird_is_its_own_ancestor(story, inheritance, birds, ring)
+    }
+
+    fail ImpossibleTree.own_ancestor(ring.map(at => birds[at]))
   }
 
   order = nodes.map(node => Size(node))
   proof pigeonhole(range_list(0, birds.size), at => at, order.map(at => Int(at)))
   order
+}
+
+// Whether each of these birds is a chick of the next, and the last is a chick of the first.
+fn is_ring(birds: [Bird], ring: [Size]) -> Bool {
+  not ring.is_empty() and every i in 0..ring.size {
+    next = if i + 1 < ring.size { ring[i + 1] } else { ring[0] }
+    birds.get(ring[i]) is some(chick) and (chick.father == next or chick.mother == next)
+  }
+}
+
+proof fn no_bird_is_its_own_ancestor(
+  story: Story,
+  inheritance: Inheritance,
+  birds: [Bird],
+  ring: [Size],
+) {
+  require ring.size > 0, is_parent(birds, ring[0], ring[ring.size - 1])
+  require every i in 1..ring.size { is_parent(birds, ring[i], ring[i - 1]) }
+  claim not story.accounts_for_all(inheritance, birds)
+
+  if story.accounts_for_all(inheritance, birds) {
+    prove every i in 1..ring.size {
+      story.lives[ring[i]].hatched < story.lives[ring[i - 1]].hatched
+    }
+  }
 }
 
 fn parent_graph(birds: [Bird]) -> graph.Graph {
@@ -206,6 +256,10 @@ spec fn is_sexed(sexed: [Bird], birds: [Bird], at: Size) -> Bool {
 fn with_parents_sexed(birds: [Bird]) -> List<Bird> {
   claim if succeeds {
     result.size == birds.size and every at in 0..birds.size { is_sexed(result, birds, at) }
+  }
+
+  claim every inheritance: Inheritance {
+    if fails { not stories.is_possible(inheritance, birds) }
   }
 
   var sexed = copy birds

@@ -22,6 +22,13 @@ test "parents come first, and their sex follows from their role" {
   expect birds[2].parents() == [0, 1]
 }
 
+test "a ring that the graph library reports is checked" {
+  birds = birds_of("A,,,B, B,,,,C C,,,A, D,,,A,")
+  expect is_ring(birds, each([0, 1, 2], [1, 2, 0]))
+  expect not is_ring(birds, []) and not is_ring(birds, [0, 1]) and not is_ring(birds, [2, 1, 0])
+  expect not is_ring(birds, [3, 0, 1, 2])
+}
+
 fn fault(rows: Str) -> Text {
   _ = family_of(rows) catch e {
     return match e {
