@@ -1,21 +1,58 @@
 // Sorts the families into those that have odds, and those that can't be given any.
 import ./conflicts { Conflict }
+import ./copies
 import ./deduction
 import ./family { Family, ImpossibleTree }
-import ./genetics { Gene }
+import ./genetics { Gene, Inheritance }
 import ./odds { Odds }
 import ./plan { TooTangled }
 import ./records { Bird }
+import ./stories
 
 pub data Survey { solved: List<Solved> = [], unsolved: List<Unsolved> = [] }
 pub data Solved { family: Family, odds: Odds }
-pub data Unsolved { birds: List<Bird>, reason: Reason }
+
+// `rows` says where each bird is in the records.
+pub data Unsolved { birds: List<Bird>, rows: ProofOnly<List<Size>>, reason: Reason }
 
 pub type Reason = impossible_tree(ImpossibleTree) | impossible_looks(List<Conflict>) | too_tangled
 
+// How many of the families have the bird in this row of the records.
+pub spec fn Survey.times_listed(self, row: Size) -> Int {
+  @solved.count(solved => solved.family.rows.has(row))
+    + @unsolved.count(unsolved => unsolved.rows.has(row))
+}
+
+// These are birds of the flock as they were recorded, with their parents, and all of one family.
+pub spec fn is_family(birds: [Bird], rows: [Size], flock: [Bird]) -> Bool {
+  copies.are_true_copies(birds, rows, flock) and family.are_linked(flock, rows)
+}
+
+// Only a family whose records could be true gets odds.
+pub spec fn Solved.is_right(self, inheritance: Inheritance, flock: [Bird]) -> Bool {
+  is_family(@family.birds, @family.rows, flock)
+    and stories.could_be_true(inheritance, flock, @family.rows)
+}
+
+// A family is called impossible just if its records are.
+pub spec fn Unsolved.is_right(self, inheritance: Inheritance, flock: [Bird]) -> Bool {
+  is_family(@birds, @rows, flock)
+    and stories.could_be_true(inheritance, flock, @rows) == (@reason is :too_tangled)
+}
+
 pub fn Survey.of(gene: Gene, flock: [Bird], max_cells: Int) -> Survey {
+  // Each bird is in exactly one family, so an impossible family is reported, and gets no odds.
+  claim every row in 0..flock.size { result.times_listed(row) == 1 }
+  claim every solved in result.solved { solved.is_right(gene.inheritance, flock) }
+  claim every unsolved in result.unsolved { unsolved.is_right(gene.inheritance, flock) }
+
+  groups = family.split(flock)
   var survey = Survey {}
-  for rows in family.split(flock) {
+  for done, rows in groups {
+    invariant every row: Size {
+      survey.times_listed(row) == groups[..done].count(group => group.has(row))
+    }
+
     survey.solved.push(solve(gene, flock, rows, max_cells)) catch unsolved {
       survey.unsolved.push(unsolved)
     }
@@ -25,18 +62,33 @@ pub fn Survey.of(gene: Gene, flock: [Bird], max_cells: Int) -> Survey {
 }
 
 fn solve(gene: Gene, flock: [Bird], rows: [Size], max_cells: Int) -> Solved {
-  proved require rows.all_distinct(row => row)
+  proved require rows.all_distinct(row => row) and family.are_linked(flock, rows)
+  claim if succeeds {
+    result.is_right(gene.inheritance, flock)
+      and every row: Size { result.family.rows.has(row) == rows.has(row) }
+  }
+
+  claim if fails Unsolved(unsolved) {
+    unsolved.is_right(gene.inheritance, flock)
+      and every row: Size { unsolved.rows.has(row) == rows.has(row) }
+  }
 
   checked = Family.of(flock, rows) catch fault {
-    fail Unsolved { birds: family.select(flock, rows), reason: :impossible_tree(fault) }
+    members = family.select(flock, rows)
+    fail Unsolved { birds: members, rows: proof_only(rows), reason: :impossible_tree(fault) }
   }
 
   birds = checked.birds
-  candidates = deduction.deduce(gene, birds)
-    else fail Unsolved { birds, reason: :impossible_looks(conflicts.find_all(gene, birds)) }
+  prove family.is_in_order(birds)
+  prove family.are_linked(flock, checked.rows)
+  proof copies.are_as_possible(gene.inheritance, birds, checked.rows, flock)
+  candidates = deduction.deduce(gene, birds) else {
+    reason = Reason.impossible_looks(conflicts.find_all(gene, birds))
+    fail Unsolved { birds, rows: checked.rows, reason }
+  }
 
   found = Odds.of(gene, checked, candidates, max_cells) catch TooTangled {} {
-    fail Unsolved { birds, reason: :too_tangled }
+    fail Unsolved { birds, rows: checked.rows, reason: :too_tangled }
   }
 
   Solved { family: checked, odds: found }
