@@ -37,11 +37,42 @@ spec fn is_breeder(member: Member, sex: Sex, families: [Solved]) -> Bool {
   bird.sex == sex and bird.can_breed
 }
 
+// A forecast's measure, to nine decimal places.
+spec fn score(measure: F64) -> Int { (measure * 1e9).round().to_int() else 0 }
+
+spec fn line_of(member: Member, families: [Solved]) -> Int {
+  solved = families.get(member.family) else return 0
+  bird = solved.family.birds.get(member.bird) else return 0
+  bird.line
+}
+
+// Whether `a` may be listed above `b`.
+spec fn is_as_good(a: Pairing, b: Pairing, families: [Solved], rank_by: RankBy) -> Bool {
+  more_revealed = score(a.forecast.bits) - score(b.forecast.bits)
+  more_settled = score(a.forecast.settles) - score(b.forecast.settles)
+  if rank_by is :settles and more_settled != 0 { return more_settled > 0 }
+  if more_revealed != 0 { return more_revealed > 0 }
+  if more_settled != 0 { return more_settled > 0 }
+  if a.relatedness != b.relatedness { return a.relatedness < b.relatedness }
+  males_apart = line_of(b.male, families) - line_of(a.male, families)
+  if males_apart != 0 { return males_apart > 0 }
+  line_of(a.female, families) <= line_of(b.female, families)
+}
+
+spec fn is_in_order(best: [Pairing], families: [Solved], rank_by: RankBy) -> Bool {
+  every lower in 0..best.size {
+    every higher in 0..lower { is_as_good(best[higher], best[lower], families, rank_by) }
+  }
+}
+
 pub fn rank(families: [Solved], next_clutch: Clutch, wishes: Wishes) -> Ranking {
   // A suggested pairing never joins birds more closely related than the keeper allows.
   claim every pairing in result.best {
     is_permitted(pairing.male, pairing.female, families, wishes.max_related)
   }
+
+  // No pairing is better than one that's listed above it.
+  claim is_in_order(result.best, families, wishes.rank_by)
 
   females = breeders(families, :female)
   var ranking = Ranking {}
@@ -93,6 +124,8 @@ fn couples(
 }
 
 fn Ranking.offer(edit self, pairing: Pairing, families: [Solved], wishes: Wishes) {
+  proved require is_in_order(@best, families, wishes.rank_by)
+  claim is_in_order(@best, families, wishes.rank_by)
   claim every kept in @best {
     (kept.male, kept.female) == (pairing.male, pairing.female)
       or any was in old @best { (kept.male, kept.female) == (was.male, was.female) }
@@ -100,6 +133,8 @@ fn Ranking.offer(edit self, pairing: Pairing, families: [Solved], wishes: Wishes
 
   key = sort_key(pairing, families, wishes.rank_by)
   place = @best.partition_point(kept => sort_key(kept, families, wishes.rank_by) < key)
+  prove place == 0 or is_as_good(@best[place - 1], pairing, families, wishes.rank_by)
+  prove place == @best.size or is_as_good(pairing, @best[place], families, wishes.rank_by)
   @best.insert(place, pairing)
   @best.truncate(wishes.top)
 }
@@ -125,5 +160,7 @@ fn sort_key(pairing: Pairing, families: [Solved], rank_by: RankBy) -> (Int, Int,
 
 // Rounding keeps the noise in a float's last digits from breaking a tie.
 fn billionths(measure: F64) -> Int {
+  claim result == score(measure)
+
   (measure * 1e9).round().to_int() else panic("a forecast is at most 2")
 }
