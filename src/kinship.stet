@@ -38,10 +38,12 @@ pub spec fn Kinship.describes(self, birds: [Bird]) -> Bool {
   }
 }
 
+pub fn Kinship.empty() -> Kinship { Kinship { rows: [] } }
+
 pub fn Kinship.of(family: Family) -> Kinship {
   claim result.describes(family.birds)
 
-  var kinship = Kinship { rows: [] }
+  var kinship = Kinship.empty()
   for position, bird in family.birds {
     invariant kinship.rows.size == position and kinship.describes(family.birds)
 

@@ -1,4 +1,6 @@
 // Chooses the permitted pairings whose next clutch would tell the keeper most.
+part pairing_terms
+
 import ./clutch { Clutch, Couple, Forecast }
 import ./genetics { Sex }
 import ./kinship { Kinship, Relatedness }
@@ -8,7 +10,8 @@ import ./share { Share }
 import ./survey { Solved }
 
 pub type RankBy = reveals | settles
-pub data Wishes { max_related: Share, rank_by: RankBy, top: Int }
+pub type Top = Int where it >= 0
+pub data Wishes { max_related: Share, rank_by: RankBy, top: Top }
 
 // A bird, by its family's position and its own position in that family.
 pub data Member { family: Size, bird: Size }
@@ -22,49 +25,6 @@ pub data Pairing { male: Member, female: Member, relatedness: Relatedness, forec
 // `best` leaves out any pairing that would reveal nothing.
 pub data Ranking { best: List<Pairing> = [], has_permitted_pair: Bool = false }
 
-spec fn is_permitted(male: Member, female: Member, families: [Solved], limit: Share) -> Bool {
-  is_breeder(male, :male, families)
-    and is_breeder(female, :female, families)
-    and (male.family != female.family
-      or kinship.related(families[male.family].family.birds, male.bird, female.bird)
-          * limit.denominator
-        <= limit.numerator * kinship.whole)
-}
-
-spec fn is_breeder(member: Member, sex: Sex, families: [Solved]) -> Bool {
-  solved = families.get(member.family) else return false
-  bird = solved.family.birds.get(member.bird) else return false
-  bird.sex == sex and bird.can_breed
-}
-
-// A forecast's measure, to nine decimal places.
-spec fn score(measure: F64) -> Int { (measure * 1e9).round().to_int() else 0 }
-
-spec fn line_of(member: Member, families: [Solved]) -> Int {
-  solved = families.get(member.family) else return 0
-  bird = solved.family.birds.get(member.bird) else return 0
-  bird.line
-}
-
-// Whether `a` may be listed above `b`.
-spec fn is_as_good(a: Pairing, b: Pairing, families: [Solved], rank_by: RankBy) -> Bool {
-  more_revealed = score(a.forecast.bits) - score(b.forecast.bits)
-  more_settled = score(a.forecast.settles) - score(b.forecast.settles)
-  if rank_by is :settles and more_settled != 0 { return more_settled > 0 }
-  if more_revealed != 0 { return more_revealed > 0 }
-  if more_settled != 0 { return more_settled > 0 }
-  if a.relatedness != b.relatedness { return a.relatedness < b.relatedness }
-  males_apart = line_of(b.male, families) - line_of(a.male, families)
-  if males_apart != 0 { return males_apart > 0 }
-  line_of(a.female, families) <= line_of(b.female, families)
-}
-
-spec fn is_in_order(best: [Pairing], families: [Solved], rank_by: RankBy) -> Bool {
-  every lower in 0..best.size {
-    every higher in 0..lower { is_as_good(best[higher], best[lower], families, rank_by) }
-  }
-}
-
 pub fn rank(families: [Solved], next_clutch: Clutch, wishes: Wishes) -> Ranking {
   // A suggested pairing never joins birds more closely related than the keeper allows.
   claim every pairing in result.best {
@@ -74,20 +34,80 @@ pub fn rank(families: [Solved], next_clutch: Clutch, wishes: Wishes) -> Ranking 
   // No pairing is better than one that's listed above it.
   claim is_in_order(result.best, families, wishes.rank_by)
 
+  // It lists as many as were asked for, if there are that many, and leaves out none that's better.
+  claim result.best.size <= wishes.top and has_no_repeats(result.best)
+  claim every pairing in result.best {
+    is_candidate(pairing, families, next_clutch, wishes.max_related)
+  }
+
+  claim every pairing: Pairing {
+    if is_candidate(pairing, families, next_clutch, wishes.max_related) {
+      is_listed_or_beaten(result.best, pairing, families, wishes)
+    }
+  }
+
+  // The keeper is told that no pair is within the limit only if that's so.
+  claim every male: Member {
+    every female: Member {
+      if is_permitted(male, female, families, wishes.max_related) { result.has_permitted_pair }
+    }
+  }
+
+  males = breeders(families, :male)
   females = breeders(families, :female)
-  var ranking = Ranking {}
-  for males in breeders(families, :male).chunks_by(male => male.family) {
-    relatives = Kinship.of(families[males[0].family].family)
-    for male in males {
-      var joint: JointOdds? = none
-      for female in females {
-        is_same_family = male.family == female.family
-        relatedness = if is_same_family { relatives.between(male.bird, female.bird) } else { 0 }
-        if not kinship.is_within(relatedness, wishes.max_related) { continue }
-        ranking.has_permitted_pair = true
-        forecast = next_clutch.forecast(couples(families, male, female, edit joint)) else continue
-        ranking.offer(Pairing { male, female, relatedness, forecast }, families, wishes)
+  var ranking = Ranking {}, relatives = Kinship.empty()
+  for m, male in males {
+    invariant m == 0 or relatives.describes(families[males[m - 1].family].family.birds)
+    invariant is_best_of(
+      ranking.best,
+      families,
+      next_clutch,
+      wishes,
+      done => males[..m].has(done.male),
+    )
+
+    invariant ranking.has_permitted_pair or every earlier in males[..m] {
+      every female in females {
+        not is_permitted(earlier, female, families, wishes.max_related)
       }
+    }
+
+    is_new_family = m == 0 or males[m - 1].family != male.family
+    if is_new_family { relatives = Kinship.of(families[male.family].family) }
+
+    // The male's joint odds are costly, and are only needed for a permitted mate in his own family.
+    needs_joint = females.any(
+      female => female.family == male.family
+        and kinship.is_within(relatives.between(male.bird, female.bird), wishes.max_related)
+    )
+    joint = if needs_joint { some(families[male.family].odds.jointly(male.bird)) } else { none }
+    for f, female in females {
+      invariant is_best_of(ranking.best, families, next_clutch, wishes, done => {
+        males[..m].has(done.male) or (done.male == male and females[..f].has(done.female))
+      })
+
+      invariant ranking.has_permitted_pair
+        or ((every earlier in males[..m] {
+          every other in females {
+            not is_permitted(earlier, other, families, wishes.max_related)
+          }
+        })
+          and every other in females[..f] {
+            not is_permitted(male, other, families, wishes.max_related)
+          })
+
+      is_same_family = male.family == female.family
+      relatedness = if is_same_family { relatives.between(male.bird, female.bird) } else { 0 }
+      prove relatedness == relatedness_of(male, female, families)
+      if not kinship.is_within(relatedness, wishes.max_related) { continue }
+      ranking.has_permitted_pair = true
+      found = next_clutch.forecast(couples(families, male, female, joint))
+      prove identical(found, forecast_for(families, next_clutch, male, female))
+      forecast = found else continue
+      pairing = Pairing { male, female, relatedness, forecast }
+      prove is_candidate(pairing, families, next_clutch, wishes.max_related)
+      prove not males[..m].has(male) and not females[..f].has(female)
+      ranking.offer(pairing, families, wishes)
     }
   }
 
@@ -95,11 +115,23 @@ pub fn rank(families: [Solved], next_clutch: Clutch, wishes: Wishes) -> Ranking 
 }
 
 fn breeders(families: [Solved], sex: Sex) -> List<Member> {
-  claim every member in result { is_breeder(member, sex, families) }
+  claim every member: Member { result.has(member) == is_breeder(member, sex, families) }
+  claim result.all_distinct(member => member)
 
   var members = List<Member>()
   for family, solved in families {
+    invariant members.all_distinct(member => member)
+    invariant every member: Member {
+      members.has(member) == (is_breeder(member, sex, families) and member.family < family)
+    }
+
     for position, bird in solved.family.birds {
+      invariant every member: Member {
+        members.has(member)
+          == (is_breeder(member, sex, families)
+            and (member.family < family or (member.family == family and member.bird < position)))
+      }
+
       if bird.sex == sex and bird.can_breed { members.push(Member { family, bird: position }) }
     }
   }
@@ -107,28 +139,32 @@ fn breeders(families: [Solved], sex: Sex) -> List<Member> {
   members
 }
 
-// `joint` keeps the male's joint odds, which are costly, from the first time that they're needed.
-fn couples(
-  families: [Solved],
-  male: Member,
-  female: Member,
-  edit joint: JointOdds?,
-) -> List<Couple> {
-  fathers = families[male.family].odds
-  if male.family != female.family {
-    return odds.independent_couples(fathers, male.bird, families[female.family].odds, female.bird)
+fn couples(families: [Solved], male: Member, female: Member, joint: JointOdds?) -> List<Couple> {
+  if male.family == female.family {
+    return (joint else panic("a mate in his family needs joint odds")).couples(female.bird)
   }
 
-  if joint is none { joint = fathers.jointly(male.bird) }
-  (joint else panic("it was just set")).couples(female.bird)
+  odds.independent_couples(
+    families[male.family].odds,
+    male.bird,
+    families[female.family].odds,
+    female.bird,
+  )
 }
 
 fn Ranking.offer(edit self, pairing: Pairing, families: [Solved], wishes: Wishes) {
-  proved require is_in_order(@best, families, wishes.rank_by)
-  claim is_in_order(@best, families, wishes.rank_by)
+  proved require is_valid_list(@best, families, wishes)
+  proved require every kept in @best { not is_same_pair(kept, pairing) }
+  claim is_valid_list(@best, families, wishes)
   claim every kept in @best {
-    (kept.male, kept.female) == (pairing.male, pairing.female)
-      or any was in old @best { (kept.male, kept.female) == (was.male, was.female) }
+    identical(kept, pairing) or any was in old @best { identical(kept, was) }
+  }
+
+  claim is_listed_or_beaten(@best, pairing, families, wishes)
+  claim every other: Pairing {
+    if is_listed_or_beaten(old @best, other, families, wishes) {
+      is_listed_or_beaten(@best, other, families, wishes)
+    }
   }
 
   key = sort_key(pairing, families, wishes.rank_by)

@@ -1,0 +1,127 @@
+// The terms that the ranking's claims use. The program itself runs none of this.
+part of pairings
+
+spec fn is_permitted(male: Member, female: Member, families: [Solved], limit: Share) -> Bool {
+  is_breeder(male, :male, families)
+    and is_breeder(female, :female, families)
+    and (male.family != female.family
+      or kinship.related(families[male.family].family.birds, male.bird, female.bird)
+          * limit.denominator
+        <= limit.numerator * kinship.whole)
+}
+
+spec fn is_breeder(member: Member, sex: Sex, families: [Solved]) -> Bool {
+  solved = families.get(member.family) else return false
+  bird = solved.family.birds.get(member.bird) else return false
+  bird.sex == sex and bird.can_breed
+}
+
+// A forecast's measure, to nine decimal places.
+spec fn score(measure: F64) -> Int { (measure * 1e9).round().to_int() else 0 }
+
+spec fn line_of(member: Member, families: [Solved]) -> Int {
+  solved = families.get(member.family) else return 0
+  bird = solved.family.birds.get(member.bird) else return 0
+  bird.line
+}
+
+// Whether `a` may be listed above `b`.
+spec fn is_as_good(a: Pairing, b: Pairing, families: [Solved], rank_by: RankBy) -> Bool {
+  more_revealed = score(a.forecast.bits) - score(b.forecast.bits)
+  more_settled = score(a.forecast.settles) - score(b.forecast.settles)
+  if rank_by is :settles and more_settled != 0 { return more_settled > 0 }
+  if more_revealed != 0 { return more_revealed > 0 }
+  if more_settled != 0 { return more_settled > 0 }
+  if a.relatedness != b.relatedness { return a.relatedness < b.relatedness }
+  males_apart = line_of(b.male, families) - line_of(a.male, families)
+  if males_apart != 0 { return males_apart > 0 }
+  line_of(a.female, families) <= line_of(b.female, families)
+}
+
+spec fn is_in_order(best: [Pairing], families: [Solved], rank_by: RankBy) -> Bool {
+  every lower in 0..best.size {
+    every higher in 0..lower { is_as_good(best[higher], best[lower], families, rank_by) }
+  }
+}
+
+// What a pair's clutch would reveal, worked out afresh, or none if it would reveal nothing.
+fn forecast_for(
+  families: [Solved],
+  next_clutch: Clutch,
+  male: Member,
+  female: Member,
+) -> Forecast? {
+  fathers = families[male.family].odds
+  next_clutch.forecast(
+    if male.family == female.family {
+      fathers.jointly(male.bird).couples(female.bird)
+    } else {
+      odds.independent_couples(fathers, male.bird, families[female.family].odds, female.bird)
+    }
+  )
+}
+
+spec fn relatedness_of(male: Member, female: Member, families: [Solved]) -> Int {
+  solved = families.get(male.family) else return 0
+  if male.family == female.family {
+    kinship.related(solved.family.birds, male.bird, female.bird)
+  } else {
+    0
+  }
+}
+
+// The pairing is permitted, would reveal something, and has that pair's own figures.
+spec fn is_candidate(
+  pairing: Pairing,
+  families: [Solved],
+  next_clutch: Clutch,
+  limit: Share,
+) -> Bool {
+  is_permitted(pairing.male, pairing.female, families, limit)
+    and pairing.relatedness == relatedness_of(pairing.male, pairing.female, families)
+    and forecast_for(families, next_clutch, pairing.male, pairing.female) is some(forecast)
+    and identical(forecast, pairing.forecast)
+}
+
+spec fn is_same_pair(a: Pairing, b: Pairing) -> Bool { a.male == b.male and a.female == b.female }
+
+spec fn has_no_repeats(best: [Pairing]) -> Bool {
+  every lower in 0..best.size {
+    every higher in 0..lower { not is_same_pair(best[higher], best[lower]) }
+  }
+}
+
+// The pairing is listed, or else the list is full of ones that are as good.
+spec fn is_listed_or_beaten(
+  best: [Pairing],
+  pairing: Pairing,
+  families: [Solved],
+  wishes: Wishes,
+) -> Bool {
+  (any kept in best { identical(kept, pairing) })
+    or (best.size == wishes.top
+      and every kept in best { is_as_good(kept, pairing, families, wishes.rank_by) })
+}
+
+// `rank`'s claims, for just the pairings that it has been through.
+spec fn is_best_of(
+  best: [Pairing],
+  families: [Solved],
+  next_clutch: Clutch,
+  wishes: Wishes,
+  is_done: fn(Pairing) -> Bool,
+) -> Bool {
+  is_valid_list(best, families, wishes)
+    and (every kept in best {
+      is_candidate(kept, families, next_clutch, wishes.max_related) and is_done(kept)
+    })
+    and every pairing: Pairing {
+      if is_candidate(pairing, families, next_clutch, wishes.max_related) and is_done(pairing) {
+        is_listed_or_beaten(best, pairing, families, wishes)
+      }
+    }
+}
+
+spec fn is_valid_list(best: [Pairing], families: [Solved], wishes: Wishes) -> Bool {
+  best.size <= wishes.top and has_no_repeats(best) and is_in_order(best, families, wishes.rank_by)
+}
