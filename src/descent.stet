@@ -136,8 +136,37 @@ pub proof fn is_never_understated(
 
     prove relatedness(flock, rows[a], rows[b], steps) * kinship.whole
       <= by_father * half + by_mother * half
-    prove by_father + by_mother <= 2 * kinship.related(birds, a, b)
   }
+}
+
+// Any ancestor that two birds share counts for at least a half for each generation between them.
+pub proof fn shared_ancestor_counts(
+  birds: [Bird],
+  rows: [Size],
+  flock: [Bird],
+  a: Size,
+  b: Size,
+  ancestor: Size,
+  above_a: Int,
+  above_b: Int,
+) {
+  require copies.are_true_copies(birds, rows, flock), family.is_in_order(birds)
+  require a < birds.size, b < birds.size, above_a >= 0, above_b >= 0
+  require descends(flock, rows[a], ancestor, above_a), descends(flock, rows[b], ancestor, above_b)
+  claim kinship.related(birds, a, b) * (1 << (above_a + above_b)) >= kinship.whole
+  decreases (above_a + above_b, Int(a < b))
+
+  if a == b { return }
+
+  if a < b {
+    shared_ancestor_counts(birds, rows, flock, b, a, ancestor, above_b, above_a)
+    return
+  }
+
+  ancestors_are_copied(birds, rows, flock, b, ancestor, above_b)
+  is_by_father = descends(flock, flock[rows[a]].father, ancestor, above_a - 1)
+  parent = (if is_by_father { birds[a].father } else { birds[a].mother }) else 0
+  shared_ancestor_counts(birds, rows, flock, parent, b, ancestor, above_a - 1, above_b)
 }
 
 // Two birds with no ancestor in common aren't related at all.

@@ -1,7 +1,7 @@
 // The terms that the ranking's claims use. The program itself runs none of this.
 part of pairings
 
-spec fn is_permitted(male: Member, female: Member, families: [Solved], limit: Share) -> Bool {
+pub spec fn is_permitted(male: Member, female: Member, families: [Solved], limit: Share) -> Bool {
   is_breeder(male, :male, families)
     and is_breeder(female, :female, families)
     and (male.family != female.family
@@ -10,7 +10,7 @@ spec fn is_permitted(male: Member, female: Member, families: [Solved], limit: Sh
         <= limit.numerator * kinship.whole)
 }
 
-spec fn is_breeder(member: Member, sex: Sex, families: [Solved]) -> Bool {
+pub spec fn is_breeder(member: Member, sex: Sex, families: [Solved]) -> Bool {
   solved = families.get(member.family) else return false
   bird = solved.family.birds.get(member.bird) else return false
   bird.sex == sex and bird.can_breed

@@ -1,0 +1,134 @@
+// What the keeper is promised, from the rows that were read to the results that are printed.
+part proofs/promises
+
+import ./clutch { Clutch }
+import ./copies
+import ./descent
+import ./family
+import ./genetics { Gene, Inheritance, Sex }
+import ./kinship
+import ./pairings { Member, Wishes }
+import ./records { Bird }
+import ./share { Share }
+import ./stories { Story }
+import ./survey { Solved, Survey }
+
+// Records that could be true are never called impossible.
+pub proof fn possible_records_are_believed(gene: Gene, flock: [Bird], max_cells: Int) {
+  require stories.is_possible(gene.inheritance, flock)
+  claim if Survey.of(gene, flock, max_cells) returns found {
+    every unsolved in found.unsolved { unsolved.reason is :too_tangled }
+  }
+}
+
+// A suggested pairing never joins birds more closely related than the keeper allows.
+pub proof fn pairings_are_safe(
+  gene: Gene,
+  flock: [Bird],
+  max_cells: Int,
+  next_clutch: Clutch,
+  wishes: Wishes,
+) {
+  claim if Survey.of(gene, flock, max_cells) returns found {
+    if pairings.rank(found.solved, next_clutch, wishes) returns ranking {
+      every pairing in ranking.best {
+        is_safe_pair(
+          flock,
+          row_of(pairing.male, found),
+          row_of(pairing.female, found),
+          wishes.max_related,
+        )
+      }
+    }
+  }
+
+  prove every found: Survey {
+    every pairing: pairings.Pairing {
+      if is_right(found, gene.inheritance, flock)
+          and pairings.is_permitted(
+            pairing.male, pairing.female, found.solved, wishes.max_related,
+          ) {
+        is_safe_pair(
+          flock,
+          row_of(pairing.male, found),
+          row_of(pairing.female, found),
+          wishes.max_related,
+        )
+      }
+    }
+  } by {
+    permitted_pair_is_safe(
+      gene.inheritance, flock, found, pairing.male, pairing.female, wishes.max_related,
+    )
+  }
+}
+
+// The row of the records that has this bird, whose name is the one that's printed.
+spec fn row_of(member: Member, found: Survey) -> Size {
+  solved = found.solved.get(member.family) else return 0
+  solved.family.rows.get(member.bird) else 0
+}
+
+spec fn is_safe_pair(flock: [Bird], male: Size, female: Size, limit: Share) -> Bool {
+  can_breed_as(flock, male, :male)
+    and can_breed_as(flock, female, :female)
+    and (every steps: Size {
+      descent.relatedness(flock, male, female, steps) * limit.denominator
+        <= limit.numerator * (1 << steps)
+    })
+    // So a limit of 0 allows no shared ancestor, and one below 25% no shared parent.
+    and every link: Link {
+      if link.joins(flock, male, female) {
+        limit.denominator <= limit.numerator * (1 << link.length())
+      }
+    }
+}
+
+// An ancestor of both birds, or one of the two, and how many generations it is above each.
+data Link { ancestor: Size, above_male: Size, above_female: Size }
+
+spec fn Link.length(self) -> Int { @above_male + @above_female }
+
+spec fn Link.joins(self, flock: [Bird], male: Size, female: Size) -> Bool {
+  descent.descends(flock, male, @ancestor, @above_male)
+    and descent.descends(flock, female, @ancestor, @above_female)
+}
+
+// It's recorded to be of this sex, or its sex is blank and it's recorded as such a parent.
+spec fn can_breed_as(flock: [Bird], row: Size, sex: Sex) -> Bool {
+  bird = flock.get(row) else return false
+  bird.can_breed
+    and (bird.sex == sex
+      or (bird.sex is none and any chick in flock { copies.has_parent(chick, sex, row) }))
+}
+
+// Birds of different families share no ancestor, and neither is the other's.
+pub proof fn families_share_no_ancestor(
+  gene: Gene,
+  flock: [Bird],
+  max_cells: Int,
+  a: Member,
+  b: Member,
+  ancestor: Size,
+) {
+  require a.family != b.family
+  claim if Survey.of(gene, flock, max_cells) returns found {
+    not (has_ancestor(flock, found, a, ancestor) and has_ancestor(flock, found, b, ancestor))
+  }
+
+  prove every found: Survey {
+    if is_right(found, gene.inheritance, flock) and is_member(a, found) and is_member(b, found) {
+      not (has_ancestor(flock, found, a, ancestor) and has_ancestor(flock, found, b, ancestor))
+    }
+  } by {
+    are_strangers(gene.inheritance, flock, found, a, b, ancestor)
+  }
+}
+
+spec fn has_ancestor(flock: [Bird], found: Survey, member: Member, ancestor: Size) -> Bool {
+  is_member(member, found) and descent.is_in_line(flock, row_of(member, found), ancestor)
+}
+
+spec fn is_member(member: Member, found: Survey) -> Bool {
+  found.solved.get(member.family) is some(solved) and member.bird < solved.family.birds.size
+}

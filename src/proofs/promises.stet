@@ -1,0 +1,111 @@
+part of promises
+
+// What `Survey.of` claims of the families that get odds.
+spec fn is_right(found: Survey, inheritance: Inheritance, flock: [Bird]) -> Bool {
+  (every row in 0..flock.size { found.times_listed(row) == 1 })
+    and every solved in found.solved { solved.is_right(inheritance, flock) }
+}
+
+proof fn is_listed_twice(families: [Solved], first: Size, second: Size, row: Size) {
+  require first < second < families.size
+  require families[first].family.rows.has(row), families[second].family.rows.has(row)
+  claim families.count(solved => solved.family.rows.has(row)) >= 2
+}
+
+proof fn ancestor_is_in_family(flock: [Bird], members: family.Family, chick: Size, ancestor: Size) {
+  require copies.are_true_copies(members.birds, members.rows, flock), chick < members.birds.size
+  claim if descent.is_in_line(flock, members.rows[chick], ancestor) {
+    members.rows.has(ancestor) and ancestor < flock.size
+  }
+
+  prove every up: descent.Generations {
+    if descent.descends(flock, members.rows[chick], ancestor, up.count) {
+      members.rows.has(ancestor)
+    }
+  } by {
+    descent.ancestors_are_copied(members.birds, members.rows, flock, chick, ancestor, up.count)
+  }
+}
+
+proof fn are_strangers(
+  inheritance: Inheritance,
+  flock: [Bird],
+  found: Survey,
+  a: Member,
+  b: Member,
+  ancestor: Size,
+) {
+  require is_right(found, inheritance, flock),
+    a.family != b.family,
+    is_member(a, found),
+    is_member(b, found)
+  claim not (descent.is_in_line(flock, row_of(a, found), ancestor)
+    and descent.is_in_line(flock, row_of(b, found), ancestor))
+
+  ancestor_is_in_family(flock, found.solved[a.family].family, a.bird, ancestor)
+  ancestor_is_in_family(flock, found.solved[b.family].family, b.bird, ancestor)
+  if descent.is_in_line(flock, row_of(a, found), ancestor)
+      and descent.is_in_line(flock, row_of(b, found), ancestor) {
+    is_listed_twice(found.solved, min(a.family, b.family), max(a.family, b.family), ancestor)
+  }
+}
+
+proof fn scaled(x: Int, y: Int, scale: Int, limit: Share) {
+  require scale >= 0,
+    x * kinship.whole <= y * scale,
+    y * limit.denominator <= limit.numerator * kinship.whole
+  claim x * limit.denominator <= limit.numerator * scale
+
+  prove x * kinship.whole * limit.denominator <= y * scale * limit.denominator
+}
+
+proof fn permitted_pair_is_safe(
+  inheritance: Inheritance,
+  flock: [Bird],
+  found: Survey,
+  male: Member,
+  female: Member,
+  limit: Share,
+) {
+  require is_right(found, inheritance, flock),
+    pairings.is_permitted(male, female, found.solved, limit)
+  claim is_safe_pair(flock, row_of(male, found), row_of(female, found), limit)
+
+  (cock, hen) = (row_of(male, found), row_of(female, found))
+  his_family = found.solved[male.family].family
+  her_family = found.solved[female.family].family
+  prove copies.is_true_copy(his_family.birds, his_family.rows, flock, male.bird)
+  prove copies.is_true_copy(her_family.birds, her_family.rows, flock, female.bird)
+  if male.family != female.family {
+    prove every ancestor: Size {
+      not (descent.is_in_line(flock, cock, ancestor) and descent.is_in_line(flock, hen, ancestor))
+    } by {
+      are_strangers(inheritance, flock, found, male, female, ancestor)
+    }
+
+    prove every steps: Size { descent.relatedness(flock, cock, hen, steps) == 0 } by {
+      descent.strangers_are_unrelated(flock, cock, hen, steps)
+    }
+
+    return
+  }
+
+  (birds, rows) = (his_family.birds, his_family.rows)
+  related = kinship.related(birds, male.bird, female.bird)
+  prove every steps: Size {
+    descent.relatedness(flock, cock, hen, steps) * limit.denominator
+      <= limit.numerator * (1 << steps)
+  } by {
+    descent.is_never_understated(birds, rows, flock, male.bird, female.bird, steps)
+    scaled(descent.relatedness(flock, cock, hen, steps), related, 1 << steps, limit)
+  }
+
+  prove every link: Link {
+    if link.joins(flock, cock, hen) { limit.denominator <= limit.numerator * (1 << link.length()) }
+  } by {
+    descent.shared_ancestor_counts(
+      birds, rows, flock, male.bird, female.bird, link.ancestor, link.above_male, link.above_female,
+    )
+    scaled(1, related, 1 << link.length(), limit)
+  }
+}
