@@ -89,11 +89,14 @@ pub fn deduce(gene: Gene, birds: [Bird]) -> List<Candidates>? {
     if explains(truth, gene, birds) { result is some(found) and includes(found, truth) }
   }
 
+  claim terminates
+
   var candidates = birds.map(bird => {
     Genotype.all.filter(genotype => gene.allows(genotype, bird.sex, bird.looks))
   })
 
   loop {
+    decreases count(candidates)
     invariant every truth: [Genotype] {
       if explains(truth, gene, birds) { includes(candidates, truth) }
     }

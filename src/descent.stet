@@ -87,8 +87,6 @@ pub proof fn is_never_understated(
     <= kinship.related(birds, a, b) * (1 << steps)
   decreases steps
 
-  prove copies.is_true_copy(birds, rows, flock, b) and family.has_earlier_parents(birds, b)
-
   if a > b { younger_is_no_ancestor(birds, rows, flock, b, a) }
   if a < b {
     younger_is_no_ancestor(birds, rows, flock, a, b)

@@ -106,9 +106,30 @@ fn wrong_word(reader: csv.Reader, column: Str, choices: Str) -> Unreadable {
   Unreadable { line: reader.line, message }
 }
 
+// The parent is the bird that has this name, or none if the name is blank.
+spec fn is_named(parent: Size?, name: Str, rows: [Row]) -> Bool {
+  at = parent else return is_unrecorded(name)
+  not is_unrecorded(name)
+    and at < rows.size
+    and unicode.name_key(rows[at].bird.name) == unicode.name_key(name)
+}
+
 fn link_parents(rows: [Row]) -> List<Bird> {
+  // Each bird has its own row's record, and the parents that are named there.
+  claim if succeeds {
+    result.size == rows.size and every at, bird in result {
+      bird == Bird { ..rows[at].bird, father: bird.father, mother: bird.mother }
+        and is_named(bird.father, rows[at].father, rows)
+        and is_named(bird.mother, rows[at].mother, rows)
+    }
+  }
+
   var positions = Map<Text, Size>()
   for position, row in rows {
+    invariant every key, at in positions {
+      at < rows.size and unicode.name_key(rows[at].bird.name) == key
+    }
+
     key = unicode.name_key(row.bird.name)
     if positions.get(key) is some(earlier) {
       message = "\"{row.bird.name}\" is already on line {rows[earlier].bird.line}"
