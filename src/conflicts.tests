@@ -1,6 +1,6 @@
 import ./genetics { Inheritance }
 import ./model
-import ./samples { family_of, names, one_in_ten, random_birds }
+import ./samples { bred_birds, family_of, names, one_in_ten, random_birds }
 
 fn conflicts(inheritance: Inheritance, rows: Str) -> List<Text> {
   birds = family_of(rows).birds
@@ -24,20 +24,35 @@ fn could_be_true(inheritance: Inheritance, take birds: List<Bird>, trusted: [Siz
     if not trusted.has(position) { birds[position].looks = none }
   }
 
-  not model.histories(one_in_ten(inheritance), birds).is_empty()
+  not model.histories_of(one_in_ten(inheritance), birds, []).is_empty()
 }
 
-test "the model agrees on what's impossible, and on each conflict" (
-  seed: u64,
-  inheritance: Inheritance,
-) {
-  birds = random_birds(seed, 5)
+fn expect_model_conflicts(inheritance: Inheritance, birds: [Bird]) {
   found = find_all(one_in_ten(inheritance), birds)
-  expect found.is_empty() == not model.histories(one_in_ten(inheritance), birds).is_empty()
+  expect found.is_empty() == not model.histories_of(one_in_ten(inheritance), birds, []).is_empty()
   for conflict in found {
     expect not could_be_true(inheritance, birds, conflict)
     for doubted in conflict {
       expect could_be_true(inheritance, birds, conflict.filter(position => position != doubted))
     }
   }
+}
+
+test "the model agrees on what's impossible, and on each conflict" (
+  seed: u64,
+  inheritance: Inheritance,
+) {
+  expect_model_conflicts(inheritance, random_birds(seed, 5))
+}
+
+test "so it does in a large inbred flock with a few wrong records" (
+  seed: u64,
+  inheritance: Inheritance,
+) {
+  var birds = bred_birds(seed, inheritance, 30)
+  for position in 2..birds.size by 7 {
+    birds[position].looks = if birds[position].looks == :colored { :ordinary } else { :colored }
+  }
+
+  expect_model_conflicts(inheritance, birds)
 }

@@ -107,6 +107,21 @@ test "a family that needs too many cases isn't called impossible" with scenarios
   })
 }
 
+test "an impossible family sets the exit code, even beside one that needs too many cases"
+    with scenarios {
+  tangled = "A,,,, B,,,, C,,,A,B"
+  impossible = "X,,pale,, Y,,pale,, Z,,ordinary,X,Y"
+  rows = each("{tangled} {impossible}", "{impossible} {tangled}")
+  with_tool(() => {
+    found = run_on(rows, "--color recessive --max-cases 2")
+    expect found.exit_code == 1 and not found.stdout.contains("Has the gene")
+    expect found.stdout.contains(
+      "Too interbred to sum exactly, so no odds for the family of A, B, C."
+    )
+    expect found.stdout.contains("Impossible records, so no odds for the family of X, Y, Z.")
+  })
+}
+
 test "a long fraction is printed only with --exact" with scenarios {
   chicks = List.filled_by(100, i => "C{i},,ordinary,A,B").join(" ")
   with_tool(() => {
