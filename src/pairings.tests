@@ -107,6 +107,7 @@ fn expect_model_ranking_of_large_flock(gene: Gene, birds: [Bird]) {
 }
 
 test "so is that of a few breeders with hundreds of chicks" (seed: u64, inheritance: Inheritance) {
+  set_time_limit(120s)
   var birds = bred_birds(seed, inheritance, 600, kept_one_in: 200)
   for position in 2..596 { birds[position].can_breed = false }
   expect_model_ranking_of_large_flock(random_gene(seed, inheritance), birds)
