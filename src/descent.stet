@@ -47,6 +47,28 @@ pub spec fn relatedness(flock: [Bird], first: Size?, second: Size?, steps: Int) 
   }
 }
 
+// A check on that definition: the chicks of two birds from outside are related by exactly a half.
+pub proof fn siblings_are_half_related(
+  flock: [Bird],
+  father: Size,
+  mother: Size,
+  a: Size,
+  b: Size,
+) {
+  require father < flock.size,
+    mother < flock.size,
+    a < flock.size,
+    b < flock.size,
+    father != mother,
+    a != b
+  require every row in [father, mother] { flock[row].father is none and flock[row].mother is none }
+  require every row in [a, b] { flock[row].father == father and flock[row].mother == mother }
+  claim relatedness(flock, a, b, 2) == 2 and relatedness(flock, a, b, 3) == 4
+
+  prove not is_in_line(flock, b, a)
+  prove is_in_line(flock, b, father) and is_in_line(flock, b, mother)
+}
+
 // A bird's ancestors are all in its family, and come before it.
 pub proof fn ancestors_are_copied(
   birds: [Bird],
