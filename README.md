@@ -81,23 +81,41 @@ interbred generations took 4 seconds, or 36 if all could still breed. A family t
 generations of twenty pairs was too many.
 
 ## What's checked
-**Proved**
-- The ranking holds only pairs of a male and a female that can breed, and if they're in one family,
-  their relatedness is within your limit. A parent and its chick count as at least 50% related, and
-  birds that share a parent as at least 25%. Grouping birds into families is only tested.
+**Proved.** These are about the birds as they were read from your rows, and the results as they're
+handed over to be printed. src/promises.stet has the main ones.
+- **Families.** Each bird is in exactly one family, with its own record and the parents that you
+  named. A family has only birds that are linked through parents and chicks, and birds of different
+  families share no ancestor.
+- **Impossible records.** A family is called impossible if, and only if, no sexes, order of hatching
+  and handing down of the gene could give what you recorded. Such a family gets no odds and no
+  pairings. src/stories.stet says what "could give" means, without using the program's rules.
+- **Relatedness.** A listed pair is a male and a female that can breed, and their relatedness,
+  worked out from your rows with no rounding, is within your limit. So a limit of 0 allows no shared
+  ancestor, one below 25% no shared parent, and one below 50% no parent with its chick.
+- **The ranking** is in order, to nine decimal places, and has no pair twice. Each pairing has that
+  pair's own Reveals and Settles. One that's permitted and would reveal something is left out only
+  if the list is full of ones that are as good. The proof takes the program's Reveals, Settles and
+  relatedness as given, and assumes that working out the first two doesn't crash.
 - For a sex-linked color, a male has two copies, and a female has one, which is her father's and
   always shows. A chick of two recorded parents gets the gene only from a parent that has it.
-- The search for conflicting looks never rejects a family that some inheritance could explain. That
-  the rules it uses allow every bird and every chick that could occur is only tested.
-- A bird's chance is rounded to the nearest 0.01%, and never to 0% or 100% unless it's certain.
+- A bird's fraction is rounded to the nearest 0.01%, and to 0% or 100% only if it's exactly 0 or 1.
 
-**Only tested**
-- The chances themselves, that every impossible family is found, and the ranking. They're compared
-  with a model that lists every inheritance, on random flocks of up to seven birds. A bird's chance
-  has to match exactly. Reveals and Settles are worked out in floating point, and have to match to
-  nine places.
-- Reading the records, finding parents of the wrong sex or birds that are their own ancestors, and
-  printing the report.
+No proof rules out a crash, or says how long a run takes.
 
-**Checked on every run:** a bird's chance is between 0 and 1, and at least one inheritance fits its
-family.
+**Only tested,** the first four against the model in src/model.tests, which shares no logic with the
+program.
+- **The chances themselves,** including which are certain. They have to match exactly, at
+  frequencies from one in a billion to nearly all. Every bird is compared in random flocks of up to
+  40, and a sample in flocks of 400. In the larger flocks, four birds breed at a time.
+- **Reveals and Settles,** and whether a pair would reveal anything. They're worked out in floating
+  point, and have to match to nine places, in small flocks, and in families of 1,100 to 2,200 birds
+  whose sums outgrow a float.
+- **That relatedness isn't overstated,** which would leave out a pair that you allow.
+- **Which birds are named as conflicting,** and that each of them is needed for the conflict.
+- That a possible family gets odds unless it really needs more than `--max-cases`.
+- Reading the options and the CSV's cells, printing the report, and the exit code. One test sends
+  random flocks through the whole command, and compares what it prints with the model.
+
+**Checked on every run,** where a failure stops the program: a bird's chance is between 0 and 1, a
+family's birds are ordered with parents before their chicks, and a bird that's called its own
+ancestor really is. The proofs above rely on the last two.

@@ -106,11 +106,27 @@ fn expect_model_ranking_of_large_flock(gene: Gene, birds: [Bird]) {
   })
 }
 
-test "so is that of a few breeders with hundreds of chicks" (seed: u64, inheritance: Inheritance) {
-  set_time_limit(120s)
+// Only the first pair and four late chicks can breed. The looks of 600 birds nearly always make the
+// sums outgrow a float, and 520 more chicks that nobody saw make sure, as each multiplies them
+// by 4.
+fn expect_model_ranking_of_few_breeders(seed: u64, inheritance: Inheritance) {
   var birds = bred_birds(seed, inheritance, 600, kept_one_in: 200)
   for position in 2..596 { birds[position].can_breed = false }
+  sibling = copy birds.last_where(bird => bird.parents().size == 2) else panic("they have bred")
+  for position in 600..1120 {
+    birds.push(Bird { ..sibling, name: "b{position}", line: position + 2, sex: none, looks: none })
+  }
+
   expect_model_ranking_of_large_flock(random_gene(seed, inheritance), birds)
+}
+
+test "so is that of a few breeders with hundreds of chicks" (seed: u64, inheritance: Inheritance) {
+  set_time_limit(120s)
+  expect_model_ranking_of_few_breeders(seed, inheritance)
+}
+
+test "even if their recorded chicks add little to the sums" {
+  expect_model_ranking_of_few_breeders(4339048139905491660, :recessive)
 }
 
 // A and B had a daughter that nobody saw, and her chick is colored, so one of them is a carrier.
