@@ -67,6 +67,32 @@ test "an impossible family is reported and gets no odds, and the others still do
   })
 }
 
+test "a conflict names the chick's own parents, and not their ancestors" with scenarios {
+  rows = "A,,pale,, B,,pale,, C,,pale,, D,,pale,, P,,pale,A,B Q,,pale,C,D X,,ordinary,P,Q"
+  with_tool(() => {
+    expect run_on(rows, "--color recessive").stdout.lines()[3..] == [
+      "  These can't all be true:",
+      "    P (line 6) is colored and male, a chick of A and B",
+      "    Q (line 7) is colored and female, a chick of C and D",
+      "    X (line 8) is ordinary, a chick of P and Q",
+    ]
+  })
+}
+
+test "a conflict names a bird that nobody saw, if it depends on that bird's parents"
+    with scenarios {
+  rows = "A,,pale,, B,,ordinary,, C,,,A,B D,,pale,, E,,ordinary,D,C"
+  with_tool(() => {
+    expect run_on(rows, "--color sex-linked").stdout.lines()[3..] == [
+      "  These can't all be true:",
+      "    A (line 2) is colored and male",
+      "    C (line 4) is female, a chick of A and B",
+      "    D (line 5) is colored and male",
+      "    E (line 6) is ordinary, a chick of D and C",
+    ]
+  })
+}
+
 test "the keeper chooses how related a pair may be, the clutch and the ranking" with scenarios {
   with_tool(() => {
     father_and_daughter = "1  Bima  Ayu      50.00%  0.11 bits   16.67%\n\n"
