@@ -19,9 +19,13 @@ test "a conflict may skip a bird that nobody saw" {
   expect conflicts(:recessive, rows).is_empty()
 }
 
+// Whether these birds' records could be true, if nothing were known of any other bird. Each keeps
+// its sex, which only matters for a parent, and then follows from its chick's row.
 fn could_be_true(inheritance: Inheritance, take birds: List<Bird>, trusted: [Size]) -> Bool {
   for position in 0..birds.size {
-    if not trusted.has(position) { birds[position].looks = none }
+    if not trusted.has(position) {
+      birds[position] = Bird { name: "", line: 0, sex: birds[position].sex }
+    }
   }
 
   not model.histories_of(one_in_ten(inheritance), birds, []).is_empty()
