@@ -28,6 +28,8 @@
 - A row that can't be read stops the whole run, since it may belong to any family.
 - A bird that is recorded as a father is taken to be male, and a mother female. A parent of the wrong
   sex, or a bird that is its own ancestor, makes its family impossible.
+- A conflict lists rows that can't all be true, whatever the other rows say, and no row that isn't
+  needed for that. Its last bird is in no later conflict, so mending it may bring another to light.
 - A clutch is judged by how many of its chicks are colored. They're taken to be too young to sex.
 - A clutch settles the question if it proves that one of its parents, which was in doubt, has the
   gene or lacks it.

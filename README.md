@@ -111,7 +111,7 @@ program.
   point, and have to match to nine places, in small flocks, and in families of 1,100 to 2,200 birds
   whose sums outgrow a float.
 - **That relatedness isn't overstated,** which would leave out a pair that you allow.
-- **Which birds are named as conflicting,** and that each of them is needed for the conflict.
+- **Which birds are named as conflicting:** their rows alone are impossible, and each is needed.
 - That a possible family gets odds unless it really needs more than `--max-cases`.
 - Reading the options and the CSV's cells, printing the report, and the exit code. One test sends
   random flocks through the whole command, and compares what it prints with the model.

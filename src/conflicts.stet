@@ -3,21 +3,17 @@ import ./deduction
 import ./genetics { Gene }
 import ./records { Bird }
 
-// The positions of some birds whose recorded looks can't all be true. If any one of them were
-// unrecorded, the rest could be.
+// The positions of some birds whose recorded looks and parents can't all be true, whatever the
+// other rows say. If any one of them were unrecorded, the rest could be.
 pub type Conflict = List<Size>
 
 // After each conflict it sets aside that conflict's last bird, and looks for another, so that one
 // run shows every chick that's in doubt. Parents have to come before their chicks.
 pub fn find_all(gene: Gene, birds: [Bird]) -> List<Conflict> {
-  var trusted = List<Size>(), found = List<Conflict>()
-  for position, bird in birds {
-    if bird.looks is not none { trusted.push(position) }
-  }
-
+  var trusted = List.filled_by(birds.size, position => Size(position)), found = List<Conflict>()
   while not is_possible(gene, birds, trusted) {
     conflict = find_one(gene, birds, trusted)
-    last = conflict.last() else panic("with no looks recorded, any tree is possible")
+    last = conflict.last() else panic("with nothing recorded, any flock is possible")
     trusted.retain(position => position != last)
     found.push(conflict)
   }
@@ -40,9 +36,9 @@ fn find_one(gene: Gene, birds: [Bird], suspects: [Size]) -> Conflict {
   conflict
 }
 
-// Whether the looks of just these birds could all be true.
+// Whether the records of just these birds could all be true.
 fn is_possible(gene: Gene, birds: [Bird], trusted: [Size]) -> Bool {
-  var believed = birds.map(bird => Bird { ..bird, looks: none })
-  for position in trusted { believed[position].looks = birds[position].looks }
+  var believed = birds.map(bird => Bird { ..bird, looks: none, father: none, mother: none })
+  for position in trusted { believed[position] = birds[position] }
   deduction.deduce(gene, believed) is not none
 }

@@ -13,9 +13,9 @@ test "each chick that can't be is named, with only the relatives that rule it ou
   expect conflicts(:sex_linked, rows) == ["A B C", "A E"]
 }
 
-test "a conflict may skip a bird that nobody saw" {
+test "a conflict may pass through a bird that nobody saw" {
   rows = "A,,colored,, B,,ordinary,, C,f,,A,B D,,colored,, E,,ordinary,D,C"
-  expect conflicts(:sex_linked, rows) == ["A D E"]
+  expect conflicts(:sex_linked, rows) == ["A C D E"]
   expect conflicts(:recessive, rows).is_empty()
 }
 
