@@ -34,6 +34,18 @@ test "a tie goes to the less related pair, and then to the earlier birds" {
   expect pairs("{siblings} X,f,colored,, Y,f,colored,,", wish(4)) == "Son+X Son+Y Son+Pale Son+B"
 }
 
+// The son is a carrier 1 time in 3, so either hen settles it with a chance of 0.3330078125, which
+// is just halfway between two billionths. His mother's other chicks only add noise to the sums.
+test "a tie holds even if it's halfway between two roundings" {
+  rows = "{siblings} X,f,colored,, Y,f,colored,, D,,ordinary,Son,Y E,,ordinary,Son,Y"
+    + List.filled_by(each(0..20), i => " o{i},m,ordinary,, c{i},,ordinary,o{i},B").join("")
+
+  gene = one_in_ten(:recessive)
+  families = Survey.of(gene, birds_of(rows), 1_000_000).solved
+  best = rank(families, Clutch.new(gene, 10), wish(4, top: 3)).best
+  expect best.map(pairing => pairing.female.record(families).name).join(" ") == "X Y Pale"
+}
+
 test "a bird from an impossible family is never paired" {
   expect pairs("{siblings} X,f,colored,, Y,,colored,, Z,f,ordinary,Y,X", wish(0)) == ""
 }
