@@ -181,3 +181,13 @@ test "just the pairs within the limit are listed, whatever the order of the rows
     ),
   )
 }
+
+// Exact ties are nearly always at simple fractions, and two sums reach them with different noise.
+test "noise doesn't change how any simple fraction is ranked" {
+  for denominator in 1..=2048 {
+    for numerator in 0..=denominator {
+      exact = F64(numerator) / F64(denominator)
+      expect billionths(exact * (1.0 - 5e-14)) == billionths(exact * (1.0 + 5e-14))
+    }
+  }
+}
