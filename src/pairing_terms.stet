@@ -16,8 +16,8 @@ pub spec fn is_breeder(member: Member, sex: Sex, families: [Solved]) -> Bool {
   bird.sex == sex and bird.can_breed
 }
 
-// A forecast's measure, to nine decimal places.
-spec fn score(measure: F64) -> Int { (measure * 1e9).round().to_int() else 0 }
+// A forecast's measure, to nine decimal places. What's halfway but for noise is rounded up.
+spec fn score(measure: F64) -> Int { (measure * 1e9 + 1e-4).round().to_int() else 0 }
 
 spec fn line_of(member: Member, families: [Solved]) -> Int {
   solved = families.get(member.family) else return 0

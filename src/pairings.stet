@@ -194,9 +194,10 @@ fn sort_key(pairing: Pairing, families: [Solved], rank_by: RankBy) -> (Int, Int,
   )
 }
 
-// Rounding keeps the noise in a float's last digits from breaking a tie.
+// Rounding keeps the noise in a float's last digits from breaking a tie. Chances such as 1/1024
+// are just halfway between two billionths, so the nudge rounds them up, whatever their noise.
 fn billionths(measure: F64) -> Int {
   claim result == score(measure)
 
-  (measure * 1e9).round().to_int() else panic("a forecast is at most 2")
+  (measure * 1e9 + 1e-4).round().to_int() else panic("a forecast is at most 2")
 }
