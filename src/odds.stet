@@ -1,5 +1,6 @@
 // Each bird's exact chance of having the gene, and the chances of a pair's genotypes.
 import big { Nat }
+import parallel
 import ./chance { Chance }
 import ./clutch { Couple }
 import ./deduction { Candidates }
@@ -42,14 +43,13 @@ fn total_weight(outcomes: [Outcome<Nat>]) -> Nat {
 pub type JointOdds { cases: List<(Genotype, List<List<Outcome<Estimate>>>)>, total: Estimate }
 
 pub fn Odds.jointly(self, father: Size) -> JointOdds {
-  var joint = JointOdds { cases: [], total: Estimate.from_u64(0) }
-  for (genotype, _) in @chances[father] {
-    outcomes = @sums.outcomes<Estimate>((father, genotype))
-    joint.total = joint.total.add(outcomes[father][0].weight)
-    joint.cases.push((genotype, outcomes))
-  }
+  cases = parallel.map(@outcomes[father], case => {
+    (case.genotype, @sums.outcomes<Estimate>((father, case.genotype)))
+  })
 
-  joint
+  var total = Estimate.from_u64(0)
+  for (_, outcomes) in cases { total = total.add(outcomes[father][0].weight) }
+  JointOdds { cases, total }
 }
 
 pub fn JointOdds.couples(self, mother: Size) -> List<Couple> {

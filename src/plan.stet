@@ -65,6 +65,7 @@ fn Planner.merge(edit self, left: Size, right: Size) -> Size {
   }
 
   scope.retain(bird => not @holders[bird].is_empty())
+  scope.sort()  // `weights.merge` is fastest if large tables have their birds in order.
 
   cells = @cells(scope)
   if cells > @cells_left { fail TooTangled {} }

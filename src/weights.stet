@@ -38,42 +38,47 @@ pub fn merge<W: Weight>(
   scope: [Size],
   counts: [Size],
 ) -> Table<W> {
-  var dials = plan.union(scope, plan.union(left.scope, right.scope)).map(bird => Dial {
+  birds = plan.union(scope, plan.union(left.scope, right.scope)).sorted()
+  dials = birds.map(bird => Dial {
     count: counts[bird],
     left_stride: stride(bird, left.scope, counts),
     right_stride: stride(bird, right.scope, counts),
     merged_stride: stride(bird, scope, counts),
   })
 
-  var cells = List.filled(cell_count(scope, counts), W.whole(0)), at = Position {}
-  loop {
-    if left.cells[at.left].is_positive() and right.cells[at.right].is_positive() {
+  // Nearly all of the program's time goes here. Each half of the dials has few enough settings to
+  // list, so that a step only has to add two positions.
+  var cells = List.filled(cell_count(scope, counts), W.whole(0))
+  offsets = positions(dials[dials.size / 2..])
+  for start in positions(dials[..dials.size / 2]) {
+    for offset in offsets {
+      at = start.plus(offset)
       cells[at.merged] = cells[at.merged].plus(left.cells[at.left].times(right.cells[at.right]))
     }
-
-    if not at.advance(edit dials) { return Table { scope, cells } }
   }
+
+  Table { scope, cells }
 }
 
 // One wheel of an odometer that counts through the birds' genotypes.
-data Dial { count: Size, left_stride: Int, right_stride: Int, merged_stride: Int, turns: Int = 0 }
+data Dial { count: Size, left_stride: Int, right_stride: Int, merged_stride: Int }
 
 // The cell of each table that the dials select.
 data Position { left: Int = 0, right: Int = 0, merged: Int = 0 }
 
-// Returns false once every setting of the dials has been visited.
-fn Position.advance(edit self, edit dials: [Dial]) -> Bool {
-  for i in reverse 0..dials.size {
-    edit dial = dials[i]
-    step = if dial.turns + 1 < dial.count { 1 } else { -dial.turns }
-    dial.turns += step
-    @left += step * dial.left_stride
-    @right += step * dial.right_stride
-    @merged += step * dial.merged_stride
-    if step == 1 { return true }
+fn Position.plus(self, other: Position) -> Position {
+  Position { left: @left + other.left, right: @right + other.right, merged: @merged + other.merged }
+}
+
+// A position for each setting of the dials. The last dial turns fastest.
+fn positions(dials: [Dial]) -> List<Position> {
+  var all: List<Position> = [Position {}]
+  for dial in reverse dials {
+    turn = Position { left: dial.left_stride, right: dial.right_stride, merged: dial.merged_stride }
+    for earlier in 0..all.size * (dial.count - 1) { all.push(all[earlier].plus(turn)) }
   }
 
-  false
+  all
 }
 
 // How far apart two cells are if they differ only by one step in this bird's genotype.
