@@ -75,10 +75,12 @@ It exits with 1 if a family's records are impossible. It then names the family a
 conflict, and gives odds only for the other families. It exits with 2 if the options or the records
 can't be read, and with 3 if the output was lost.
 
-The work grows quickly with interbreeding. A few hundred birds take about a second, and 600 from ten
-interbred generations took 4 seconds, or 36 if all could still breed. A family that needs more than
-`--max-cases` is named and gets no odds, and the exit code is 4. A thousand birds from ten
-generations of twenty pairs was too many.
+The work grows quickly with interbreeding, and with the number of cocks that can breed. On four
+cores, 200 birds took under a second. Flocks of about 350, from seven generations of twelve or
+thirteen pairs that could all still breed, took from 2 seconds to a minute, and up to 700 MB.
+Marking dead and sold birds `no` saves most of that time. If the program finds no way to sum a
+family within `--max-cases`, the family is named and gets no odds, and the exit code is 4. A
+thousand birds from ten generations of twenty pairs was too many.
 
 ## What's checked
 **Proved.** These are about the birds as they were read from your rows, and the results as they're
@@ -112,7 +114,8 @@ program.
   whose sums outgrow a float.
 - **That relatedness isn't overstated,** which would leave out a pair that you allow.
 - **Which birds are named as conflicting:** their rows alone are impossible, and each is needed.
-- That a possible family gets odds unless it really needs more than `--max-cases`.
+- That interbred flocks of about 350 get their odds and pairings, and in good time. The program tries
+  65 ways to sum a family, so it may miss one that would fit in `--max-cases`.
 - Reading the options and the CSV's cells, printing the report, and the exit code. One test sends
   random flocks through the whole command, and compares what it prints with the model.
 

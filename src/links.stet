@@ -1,6 +1,6 @@
 // Chooses the order in which to sum over the birds. Two birds are linked if one table has both.
 // Summing over a bird links all of its neighbors, and the work doubles or triples with each bird in
-// a table, so the next bird is always the one that adds the fewest links (the min-fill heuristic).
+// a table, so the next bird is the one that adds the fewest links (the min-fill heuristic).
 
 pub type Links {
   neighbors: List<Set<Size>>,
@@ -32,9 +32,13 @@ fn Links.link(edit self, a: Size, b: Size) {
   _ = @neighbors[b].add(a)
 }
 
-// Returns the next bird to sum over, or none once every bird has had its turn.
-pub fn Links.remove_cheapest(edit self) -> Size? {
-  cheapest = try @remaining.find_min_by(bird => (@unlinked_pairs[bird], @neighbors[bird].size))
+// Returns the next bird to sum over, or none once every bird has had its turn. The links that
+// a bird would add are multiplied by its handicap, so other handicaps give another good order.
+pub fn Links.remove_cheapest(edit self, handicaps: [Int]) -> Size? {
+  cheapest = try @remaining.find_min_by(bird => {
+    (@unlinked_pairs[bird] * handicaps[bird], @neighbors[bird].size)
+  })
+
   removed = @remaining.remove(cheapest)
   around = @neighbors[removed].keys()
   @link_all(around)

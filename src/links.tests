@@ -6,7 +6,7 @@ test "each bird has one turn, and the counts match a recount" (pairs: List<(Bird
     if a != b { links.link_all([a, b]) }
   }
 
-  while links.remove_cheapest() is some(removed) {
+  while links.remove_cheapest([1, 2, 1, 3, 1, 2, 1, 3]) is some(removed) {
     order.push(removed)
     for bird in links.remaining {
       around = links.neighbors[bird].keys()

@@ -2,6 +2,8 @@
 //
 // There's a table of weights for each bird. They're merged two at a time until one is left, and
 // each merge sums over the birds that no other table has. The order only affects the work.
+import parallel
+import random
 import ./links { Links }
 
 // The birds whose genotypes index a table.
@@ -10,13 +12,34 @@ pub type Scope = List<Size>
 pub data Merge { left: Size, right: Size, merged: Size }
 
 // Tables are numbered by their place in `scopes`. The given ones come first, and the last is final.
-pub data Plan { scopes: List<Scope>, merges: List<Merge> }
+// `steps` is how many products the merges have to work out.
+pub data Plan { scopes: List<Scope> = [], merges: List<Merge> = [], steps: Int = 0 }
 
-// The merged tables would have more cells than were allowed.
+// The merged tables would have more cells than were allowed, in each order that was tried.
 pub data TooTangled {}
+
+// In an interbred family, the first order often takes several times the work of the best of these.
+const other_orders = 64
+
+// A plan that needs no more than this isn't worth the time that it takes to look for a better one.
+const few_steps_per_bird = 300
 
 // `counts` says how many genotypes each bird may have.
 pub fn Plan.new(scopes: [Scope], counts: [Size], max_cells: Int) -> Plan {
+  first = attempt(scopes, counts, max_cells, List.filled(counts.size, 1))
+  if first is some(plan) and plan.steps <= few_steps_per_bird * counts.size { return plan }
+
+  others = parallel.filled_by(other_orders, seed => {
+    var rng = random.new(u64(seed))
+    attempt(scopes, counts, max_cells, counts.map(_ => rng.between(100, 200)))
+  })
+
+  plans = ([first] + others).filter_map(plan => plan)
+  plans.min_by(plan => plan.steps) else fail TooTangled {}
+}
+
+// Returns none if the order that these handicaps lead to needs too many cells.
+fn attempt(scopes: [Scope], counts: [Size], max_cells: Int, handicaps: [Int]) -> Plan? {
   var planner = Planner { counts, cells_left: max_cells, holders: List.filled(counts.size, []) }
   var links = Links.new(counts.size)
   for scope in scopes {
@@ -24,10 +47,12 @@ pub fn Plan.new(scopes: [Scope], counts: [Size], max_cells: Int) -> Plan {
     links.link_all(scope)
   }
 
-  while links.remove_cheapest() is some(bird) { planner.merge_all(copy planner.holders[bird]) }
+  while links.remove_cheapest(handicaps) is some(bird) {
+    planner.merge_all(copy planner.holders[bird]) catch TooTangled {} { return none }
+  }
 
   // Parts of a family are independent if only birds of known genotype connect them.
-  planner.merge_all(planner.unmerged.keys())
+  planner.merge_all(planner.unmerged.keys()) catch TooTangled {} { return none }
   planner.plan
 }
 
@@ -36,7 +61,7 @@ type Planner {
   cells_left: Int,
   holders: List<List<Size>>,  // For each bird, the unmerged tables that have it.
   unmerged: Set<Size> = Set(),
-  plan: Plan = Plan { scopes: [], merges: [] },
+  plan: Plan = Plan {},
 }
 
 fn Planner.add(edit self, scope: Scope) -> Size {
@@ -60,6 +85,7 @@ fn Planner.merge_all(edit self, tables: [Size]) {
 fn Planner.merge(edit self, left: Size, right: Size) -> Size {
   for table in [left, right] { _ = @unmerged.swap_remove(table) }
   var scope = union(@plan.scopes[left], @plan.scopes[right])
+  @plan.steps = @plan.steps.checked_add(@cells(scope)) else fail TooTangled {}
   for bird in scope {
     @holders[bird].retain(table => table != left and table != right)
   }
