@@ -92,9 +92,10 @@ fn settling_percent(settles: F64) -> Text {
   }
 }
 
-// For an amount that's known to be above 0.
+// For an amount that's known to be above 0. One that's halfway but for noise is rounded up.
 fn two_places(amount: F64) -> Text {
-  if amount < 0.005 { "<0.01" } else { amount.to_fixed(2) }
+  nudged = amount + 1e-11
+  if nudged < 0.005 { "<0.01" } else { nudged.to_fixed(2) }
 }
 
 pub fn problem(unsolved: Unsolved) -> Text {
