@@ -37,6 +37,10 @@ fn Chance.rounded(self) -> Rounded {
   // Rounding never turns a doubt into a certainty.
   claim (result is :impossible) == (@favorable.value() == 0)
   claim (result is :certain) == (@favorable.value() == @total.value())
+
+  // It's the nearest hundredth of a percent, unless that would be 0% or 100%.
+  claim if result is :almost_impossible { 20_000 * @favorable.value() < @total.value() }
+  claim if result is :almost_certain { 20_000 * @favorable.value() >= 19_999 * @total.value() }
   claim if result is :hundredths_of_a_percent(n) {
     0 < n < 10_000
       and (2 * n - 1) * @total.value() <= 20_000 * @favorable.value() < (2 * n + 1) * @total.value()
