@@ -10,6 +10,12 @@
 - **What is "the family involved"?** Here it's every bird that is linked to the impossible records
   through parents and chicks, since one wrong record can shift the odds of any of them.
 - **How closely related may a pair be if the keeper doesn't say?** Not at all.
+- **May a bird be paired if only its color tells its sex?** With a sex-linked color, the pale chick
+  of two ordinary parents has to be a hen, and is often the best mate for a test. But a bird whose
+  sex is blank, and that has had no chicks, is never paired, since it may be too young. The keeper
+  has to fill in its sex, and isn't told so.
+- **Can the next clutch be sexed?** It's taken to be too young, and is judged only by how many of its
+  chicks are colored. If it could be, a sex-linked pairing could reveal more than is shown.
 
 ## Rules that must always hold
 1. Each bird's chance is exact. It counts every way that the gene could have come down to give
@@ -24,20 +30,18 @@
 
 ## Other rules
 - Names and words are matched without regard to case or the spaces around them.
-- `?` and `unknown` mean the same as a blank, so neither can be a bird's name.
+- `?` and `unknown` mean the same as a blank, so neither can be a bird's name. Under `breed`
+  they're refused, since a blank there means yes.
 - A row that can't be read stops the whole run, since it may belong to any family.
 - A bird that is recorded as a father is taken to be male, and a mother female. A parent of the wrong
   sex, or a bird that is its own ancestor, makes its family impossible.
 - A conflict lists rows that can't all be true, whatever the other rows say, and no row that isn't
   needed for that. Its last bird is in no later conflict, so mending it may bring another to light.
-- A clutch is judged by how many of its chicks are colored. They're taken to be too young to sex.
 - A clutch settles the question if it proves that one of its parents, which was in doubt, has the
   gene or lacks it.
 - Settles is shown as 0% only if no clutch could settle the question, and is never shown as 100%.
 - Pairings that tie, to nine decimal places, are ordered by the other measure, then with the less
   related pair first, and then as in the records. One that would reveal nothing isn't listed.
 - A bird may be in several of the listed pairings, since each is judged by itself.
-- A bird whose sex isn't recorded, and that has had no chicks, is never paired, even if its color
-  implies its sex.
 - The birds of a family that gets no odds are never paired.
 - If one family is impossible and another is too interbred to sum, the exit code is 1.

@@ -98,9 +98,11 @@ handed over to be printed. src/promises.stet has the main ones.
   pair's own Reveals and Settles. One that's permitted and would reveal something is left out only
   if the list is full of ones that are as good. The proof takes the program's Reveals, Settles and
   relatedness as given, and assumes that working out the first two doesn't crash.
-- For a sex-linked color, a male has two copies, and a female has one, which is her father's and
-  always shows. A chick of two recorded parents gets the gene only from a parent that has it.
-- A bird's fraction is rounded to the nearest 0.01%, and to 0% or 100% only if it's exactly 0 or 1.
+- **The rules of inheritance.** For a sex-linked color, a male has two copies, and a female has one,
+  which is her father's and always shows. A chick of two recorded parents gets the gene only from a
+  parent that has it. That the chances follow from these rules is only tested.
+- **Rounding.** A bird's fraction is rounded to the nearest 0.01%, and to 0% or 100% only if it's
+  exactly 0 or 1.
 
 No proof rules out a crash, or says how long a run takes.
 
