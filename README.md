@@ -116,8 +116,8 @@ program.
   whose sums outgrow a float.
 - **That relatedness isn't overstated,** which would leave out a pair that you allow.
 - **Which birds are named as conflicting:** their rows alone are impossible, and each is needed.
-- That interbred flocks of about 350 get their odds and pairings, and in good time. The program tries
-  65 ways to sum a family, so it may miss one that would fit in `--max-cases`.
+- That interbred flocks of about 350 get their odds and pairings, and in good time. The program
+  tries 65 ways to sum a family, so it may miss one that would fit in `--max-cases`.
 - Reading the options and the CSV's cells, printing the report, and the exit code. One test sends
   random flocks through the whole command, and compares what it prints with the model.
 
