@@ -93,6 +93,29 @@ test "a conflict names a bird that nobody saw, if it depends on that bird's pare
   })
 }
 
+// Kecil's father and mother are in each other's columns, and nothing else makes Putih a male.
+test "a conflict names the chick whose row gives a parent its sex" with scenarios {
+  (looks, described) = each(("ordinary", "ordinary, a chick"), ("", "a chick"))
+  rows = "Bima,male,ordinary,, Sari,female,ordinary,, Putih,,pale,Bima,Sari Raden,,ordinary,,"
+    + " Kecil,,{looks},Putih,Raden"
+
+  with_tool(() => {
+    expect run_on(rows, "--color sex-linked") == CommandResult {
+      exit_code: 1,
+      stdout: """
+        The color is sex-linked. Its gene's frequency in outside birds is taken to be 1/20.
+
+        Impossible records, so no odds for the family of Bima, Sari, Putih, Raden, Kecil.
+          These can't all be true:
+            Sari (line 3) is ordinary and female
+            Putih (line 4) is colored and male, a chick of Bima and Sari
+            Kecil (line 6) is {described} of Putih and Raden
+
+        """,
+    }
+  })
+}
+
 test "the keeper chooses how related a pair may be, the clutch and the ranking" with scenarios {
   with_tool(() => {
     father_and_daughter = "1  Bima  Ayu      50.00%  0.11 bits   16.67%\n\n"
