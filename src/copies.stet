@@ -37,6 +37,16 @@ pub spec fn has_parent(chick: Bird, sex: Sex?, parent: Size) -> Bool {
   (sex == :male and chick.father == parent) or (sex == :female and chick.mother == parent)
 }
 
+// The copies, with no sex filled in.
+pub spec fn as_recorded(copies: [Bird], rows: [Size], birds: [Bird]) -> [Bird] {
+  range_list(0, copies.size).map(at => Bird { ..copies[at], sex: recorded_sex(rows, birds, at) })
+}
+
+spec fn recorded_sex(rows: [Size], birds: [Bird], at: Int) -> Sex? {
+  row = rows.get(at) else return none
+  birds.get(row)?.sex
+}
+
 // True copies are possible just if the rows that they came from are.
 pub proof fn are_as_possible(
   inheritance: Inheritance,

@@ -3,7 +3,7 @@ import big { Nat }
 import server/scenarios { CommandResult, run_command }
 import ./model
 import ./records { Bird }
-import ./samples { random_birds, random_gene, shuffled }
+import ./samples { half_sexed, random_birds, random_gene, shuffled }
 
 fn with_tool(scene: fn()) { scenarios.run(main, autostart: false, scene) }
 
@@ -344,4 +344,43 @@ fn shows(cell: Str, amount: F64) -> Bool {
   if cell.starts_with("<0.01") { return amount < 0.01 }
   if cell == ">99.99%" { return amount > 99.99 - 1e-9 }
   cell.trim_suffix("%").to_float() is some(shown) and (shown - amount).abs() < 0.005 + 1e-9
+}
+
+// The birds that are listed in each of the report's conflicts.
+fn printed_conflicts(report: Str, birds: [Bird]) -> List<List<Size>> {
+  var conflicts = List<List<Size>>()
+  for line in report.lines() {
+    if line == "  These can't all be true:" { conflicts.push([]) }
+    if line.starts_with("    b") {
+      name = line.words().first()
+      at = birds.find_where(bird => name == bird.name) else panic("no such bird: {line}")
+      conflicts[conflicts.size - 1].push(at)
+    }
+  }
+
+  conflicts
+}
+
+fn could_be_true_alone(gene: Gene, birds: [Bird], rows: [Size]) -> Bool {
+  not model.histories_of(gene, model.with_roles(only(birds, rows)), []).is_empty()
+}
+
+test "a conflict's rows can't all be true with the others blank, and each is needed" (
+  seed: u64,
+  color: Inheritance,
+) with scenarios {
+  gene = random_gene(seed, color)
+  birds = half_sexed(seed, random_birds(seed, 14))
+  input = "name,sex,looks,father,mother,breed\n{rows_of(shuffled(seed, birds))}"
+  with_tool(() => {
+    found = run_command("- --color {color.name.replace("_", "-")}", input: input)
+    conflicts = printed_conflicts(found.stdout, birds)
+    expect found.exit_code == if conflicts.is_empty() { 0 } else { 1 }
+    for conflict in conflicts {
+      expect not could_be_true_alone(gene, birds, conflict)
+      for left_out in conflict {
+        expect could_be_true_alone(gene, birds, conflict.filter(at => at != left_out))
+      }
+    }
+  })
 }

@@ -18,7 +18,17 @@ fn History.of(self, bird: Size) -> Alleles {
 pub fn Alleles.carries(self) -> Bool { @paternal is :color or @maternal is :color }
 pub fn Alleles.shows(self) -> Bool { @paternal is not :plain and @maternal is not :plain }
 
-// Parents have to come before their chicks.
+// The same birds, with each father a male and each mother a female. None may be recorded otherwise.
+pub fn with_roles(take birds: List<Bird>) -> List<Bird> {
+  for chick in 0..birds.size {
+    if birds[chick].father is some(father) { birds[father].sex = :male }
+    if birds[chick].mother is some(mother) { birds[mother].sex = :female }
+  }
+
+  birds
+}
+
+// Parents have to come before their chicks, and have their sexes.
 pub fn histories(gene: Gene, birds: [Bird]) -> List<History> {
   var so_far: List<History> = [History { birds: [], weight: Nat.from_u64(1) }]
   for position, bird in birds {

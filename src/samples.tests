@@ -55,6 +55,12 @@ pub fn random_birds(seed: u64, count: Size) -> List<Bird> {
   birds
 }
 
+// The same flock, with about half of its sexes left blank, even those of parents.
+pub fn half_sexed(seed: u64, birds: [Bird]) -> List<Bird> {
+  var rng = random.new(seed +% 1)
+  birds.map(bird => Bird { ..bird, sex: if rng.below(2) == 0 { bird.sex } else { none } })
+}
+
 // The same flock, with its rows in another order.
 pub fn shuffled(seed: u64, birds: [Bird]) -> List<Bird> {
   var order = List.filled_by(birds.size, position => Size(position)), rng = random.new(seed)

@@ -24,6 +24,31 @@ pub spec fn is_possible(inheritance: Inheritance, birds: [Bird]) -> Bool {
   any story: Story { story.accounts_for_all(inheritance, birds) }
 }
 
+// These rows can't all be true, even if every other row were blank, and none could be left out.
+pub spec fn is_conflict(inheritance: Inheritance, birds: [Bird], rows: [Size]) -> Bool {
+  not is_possible_alone(inheritance, birds, rows) and every left_out in rows {
+    is_possible_alone(inheritance, birds, rows.filter(row => row != left_out))
+  }
+}
+
+// Whether these rows could all be true, if every other row were blank.
+pub spec fn is_possible_alone(inheritance: Inheritance, birds: [Bird], rows: [Size]) -> Bool {
+  any story: Story { story.accounts_for_only(inheritance, birds, rows) }
+}
+
+pub spec fn Story.accounts_for_only(
+  self,
+  inheritance: Inheritance,
+  birds: [Bird],
+  rows: [Size],
+) -> Bool {
+  every row in 0..birds.size {
+    @lives.get(row) is some(life)
+      and life.has_its_copies(inheritance)
+      and (not rows.has(row) or @accounts_for(inheritance, birds, row))
+  }
+}
+
 pub spec fn Story.accounts_for_all(self, inheritance: Inheritance, birds: [Bird]) -> Bool {
   every row in 0..birds.size { @accounts_for(inheritance, birds, row) }
 }
@@ -33,10 +58,13 @@ pub spec fn Story.accounts_for(self, inheritance: Inheritance, birds: [Bird], ro
   life = @lives.get(row) else return false
   (bird.sex is none or bird.sex == life.sex)
     and (bird.looks is none or (bird.looks == :colored) == life.shows_color())
-    and life.paternal is not :gap
-    and (life.maternal is :gap) == (inheritance is :sex_linked and life.sex is :female)
+    and life.has_its_copies(inheritance)
     and @hands_down(bird.father, :male, life.paternal, life.hatched)
     and @hands_down(bird.mother, :female, life.maternal, life.hatched)
+}
+
+pub spec fn Life.has_its_copies(self, inheritance: Inheritance) -> Bool {
+  @paternal is not :gap and (@maternal is :gap) == (inheritance is :sex_linked and @sex is :female)
 }
 
 pub spec fn Life.shows_color(self) -> Bool { @paternal is not :plain and @maternal is not :plain }

@@ -34,10 +34,16 @@ pub spec fn Solved.is_right(self, inheritance: Inheritance, flock: [Bird]) -> Bo
     and stories.could_be_true(inheritance, flock, @family.rows)
 }
 
-// A family is called impossible just if its records are.
+// A family is called impossible just if its records are, and each conflict is one in its rows as
+// the keeper wrote them.
 pub spec fn Unsolved.is_right(self, inheritance: Inheritance, flock: [Bird]) -> Bool {
   is_family(@birds, @rows, flock)
     and stories.could_be_true(inheritance, flock, @rows) == (@reason is :too_tangled)
+    and if @reason is :impossible_looks(found) {
+      not found.is_empty() and every conflict in found {
+        stories.is_conflict(inheritance, copies.as_recorded(@birds, @rows, flock), conflict)
+      }
+    }
 }
 
 pub fn Survey.of(gene: Gene, flock: [Bird], max_cells: Int) -> Survey {
