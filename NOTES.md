@@ -27,6 +27,8 @@
    and a female that I can breed from.
 5. No permitted pairing would tell me more than the ones that are listed above it.
 6. A bird is shown as 0% or 100% only if that is certain.
+7. The rows of a conflict can't all be true, even if every other row were blank, and none of them
+   could be left out.
 
 ## Other rules
 - Names and words are matched without regard to case or the spaces around them.
@@ -35,8 +37,9 @@
 - A row that can't be read stops the whole run, since it may belong to any family.
 - A bird that is recorded as a father is taken to be male, and a mother female. A parent of the wrong
   sex, or a bird that is its own ancestor, makes its family impossible.
-- A conflict lists rows that can't all be true, whatever the other rows say, and no row that isn't
-  needed for that. Its last bird is in no later conflict, so mending it may bring another to light.
+- A conflict's last bird is in no later conflict, so mending it may bring another to light.
+- A conflict shows a father as male and a mother as female, even if their sexes are blank. If it
+  depends on such a sex, it lists a chick's row that gives it.
 - A clutch settles the question if it proves that one of its parents, which was in doubt, has the
   gene or lacks it.
 - Settles is shown as 0% only if no clutch could settle the question, and is never shown as 100%.

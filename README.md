@@ -91,6 +91,8 @@ handed over to be printed. src/promises.stet has the main ones.
 - **Impossible records.** A family is called impossible if, and only if, no sexes, order of hatching
   and handing down of the gene could give what you recorded. Such a family gets no odds and no
   pairings. src/stories.stet says what "could give" means, without using the program's rules.
+- **Conflicts.** The rows under "These can't all be true" can't be, even if every other row were
+  blank, and could be without any one of them.
 - **Relatedness.** A listed pair is a male and a female that can breed, and their relatedness,
   worked out from your rows with no rounding, is within your limit. So a limit of 0 allows no shared
   ancestor, one below 25% no shared parent, and one below 50% no parent with its chick.
@@ -106,7 +108,7 @@ handed over to be printed. src/promises.stet has the main ones.
 
 No proof rules out a crash, or says how long a run takes.
 
-**Only tested,** the first four against the model in src/model.tests, which shares no logic with the
+**Only tested,** the first three against the model in src/model.tests, which shares no logic with the
 program.
 - **The chances themselves,** including which are certain. They have to match exactly, at
   frequencies from one in a billion to nearly all. Every bird is compared in random flocks of up to
@@ -115,7 +117,6 @@ program.
   point, and have to match to nine places, in small flocks, and in families of 1,100 to 2,200 birds
   whose sums outgrow a float.
 - **That relatedness isn't overstated,** which would leave out a pair that you allow.
-- **Which birds are named as conflicting:** their rows alone are impossible, and each is needed.
 - That interbred flocks of about 350 get their odds and pairings, and in good time. The program
   tries 65 ways to sum a family, so it may miss one that would fit in `--max-cases`.
 - Reading the options and the CSV's cells, printing the report, and the exit code. One test sends

@@ -1,9 +1,9 @@
 import ./genetics { Inheritance }
 import ./model
-import ./samples { bred_birds, family_of, names, one_in_ten, random_birds }
+import ./samples { birds_of, bred_birds, half_sexed, names, one_in_ten, random_birds }
 
 fn conflicts(inheritance: Inheritance, rows: Str) -> List<Text> {
-  birds = family_of(rows).birds
+  birds = birds_of(rows)
   find_all(one_in_ten(inheritance), birds).map(conflict => names(conflict.map(at => birds[at])))
 }
 
@@ -19,21 +19,25 @@ test "a conflict may pass through a bird that nobody saw" {
   expect conflicts(:recessive, rows).is_empty()
 }
 
-// Whether these birds' records could be true, if nothing were known of any other bird. Each keeps
-// its sex, which only matters for a parent, and then follows from its chick's row.
+test "a blank sex takes a chick's row to fill it in, and a recorded one doesn't" {
+  chicks = "D,,,C, E,,,C,"
+  expect conflicts(:sex_linked, "A,,ordinary,, C,,colored,,A {chicks}") == ["A C D", "A C E"]
+  expect conflicts(:sex_linked, "A,,ordinary,, C,m,colored,,A {chicks}") == ["A C"]
+}
+
+// Whether these birds' records could be true, if nothing were known of any other bird.
 fn could_be_true(inheritance: Inheritance, take birds: List<Bird>, trusted: [Size]) -> Bool {
   for position in 0..birds.size {
-    if not trusted.has(position) {
-      birds[position] = Bird { name: "", line: 0, sex: birds[position].sex }
-    }
+    if not trusted.has(position) { birds[position] = Bird { name: "", line: 0 } }
   }
 
-  not model.histories_of(one_in_ten(inheritance), birds, []).is_empty()
+  not model.histories_of(one_in_ten(inheritance), model.with_roles(birds), []).is_empty()
 }
 
 fn expect_model_conflicts(inheritance: Inheritance, birds: [Bird]) {
   found = find_all(one_in_ten(inheritance), birds)
-  expect found.is_empty() == not model.histories_of(one_in_ten(inheritance), birds, []).is_empty()
+  expect found.is_empty()
+    == not model.histories_of(one_in_ten(inheritance), model.with_roles(birds), []).is_empty()
   for conflict in found {
     expect not could_be_true(inheritance, birds, conflict)
     for doubted in conflict {
@@ -46,7 +50,9 @@ test "the model agrees on what's impossible, and on each conflict" (
   seed: u64,
   inheritance: Inheritance,
 ) {
-  expect_model_conflicts(inheritance, random_birds(seed, 5))
+  birds = random_birds(seed, 5)
+  expect_model_conflicts(inheritance, birds)
+  expect_model_conflicts(inheritance, half_sexed(seed, birds))
 }
 
 test "so it does in a large inbred flock with a few wrong records" (
@@ -59,4 +65,5 @@ test "so it does in a large inbred flock with a few wrong records" (
   }
 
   expect_model_conflicts(inheritance, birds)
+  expect_model_conflicts(inheritance, half_sexed(seed, birds))
 }

@@ -7,12 +7,20 @@ import ./stories { Story }
 
 // Parents come before their chicks, and every parent's sex is filled in. `rows` says where each
 // bird is in the records.
-pub data Family { birds: List<Bird>, rows: ProofOnly<List<Size>> = proof_only([]) }
+pub data Family { birds: List<Bird>, rows: List<Size> = [] }
   where every i in 0..birds.size { follows_parents(birds, i) }
 
 // The same rule, for claims.
 pub spec fn is_in_order(birds: [Bird]) -> Bool {
   every chick in 0..birds.size { has_earlier_parents(birds, chick) }
+}
+
+// Parents come before their chicks, whatever their sexes.
+pub spec fn has_parents_first(birds: [Bird]) -> Bool {
+  every chick, bird in birds {
+    (bird.father is none or (bird.father is some(at) and at < chick))
+      and (bird.mother is none or (bird.mother is some(at) and at < chick))
+  }
 }
 
 pub spec fn has_earlier_parents(birds: [Bird], chick: Int) -> Bool {
@@ -149,15 +157,14 @@ pub fn Family.of(flock: [Bird], rows: [Size]) -> Family {
   order = parents_first(birds)
   sexed = with_parents_sexed(birds)
   ordered = select(sexed, order)
-  spec ordered_rows = order.map(at => rows[at])
+  ordered_rows = order.map(at => rows[at])
   prove every at in 0..order.size { copies.is_true_copy(ordered, ordered_rows, flock, at) } by {
-    prove is_renumbered(ordered, order, sexed, at) and is_renumbered(birds, rows, flock, order[at])
     prove every chick in 0..rows.size {
       is_renumbered(birds, rows, flock, chick) and ordered_rows.has(rows[chick])
     }
   }
 
-  Family { birds: ordered, rows: proof_only(ordered_rows) }
+  Family { birds: ordered, rows: ordered_rows }
 }
 
 // Returns every bird's position, with each chick's after its parents'.
@@ -253,18 +260,22 @@ spec fn is_sexed(sexed: [Bird], birds: [Bird], at: Size) -> Bool {
       or (was.sex is none and any chick in birds { copies.has_parent(chick, now.sex, at) }))
 }
 
-fn with_parents_sexed(birds: [Bird]) -> List<Bird> {
+pub fn with_parents_sexed(birds: [Bird]) -> List<Bird> {
   claim if succeeds {
     result.size == birds.size and every at in 0..birds.size { is_sexed(result, birds, at) }
   }
 
+  claim if succeeds and has_parents_first(birds) { is_in_order(result) }
   claim every inheritance: Inheritance {
     if fails { not stories.is_possible(inheritance, birds) }
   }
 
   var sexed = copy birds
-  for chick in birds {
+  for done, chick in birds {
     invariant sexed.size == birds.size and every at in 0..birds.size { is_sexed(sexed, birds, at) }
+    invariant if has_parents_first(birds) {
+      every earlier in 0..done { has_earlier_parents(sexed, earlier) }
+    }
 
     for (recorded_parent, sex) in [(chick.father, Sex.male), (chick.mother, Sex.female)] {
       parent = recorded_parent else continue

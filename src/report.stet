@@ -133,12 +133,12 @@ fn conflict(birds: [Bird], positions: Conflict) -> Text {
   var text = "  These can't all be true:\n"
   for position in positions {
     bird = birds[position]
-    text.add(
-      "    {cite(bird)} is {[looks(bird), sex(bird)].filter_map(word => word).join(" and ")}"
-    )
+    traits = [looks(bird), sex(bird)].filter_map(word => word)
     parents = bird.parents().map(parent => name(birds[parent]))
-    if not parents.is_empty() { text.add(", a chick of {parents.join(" and ")}") }
-    text.add("\n")
+    var facts = List<Text>()
+    if not traits.is_empty() { facts.push(traits.join(" and ")) }
+    if not parents.is_empty() { facts.push("a chick of {parents.join(" and ")}") }
+    text.add("    {cite(bird)} is {facts.join(", ")}\n")
   }
 
   text

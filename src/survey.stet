@@ -89,12 +89,14 @@ fn solve(gene: Gene, flock: [Bird], rows: [Size], max_cells: Int) -> Solved {
   prove family.are_linked(flock, checked.rows)
   proof copies.are_as_possible(gene.inheritance, birds, checked.rows, flock)
   candidates = deduction.deduce(gene, birds) else {
-    reason = Reason.impossible_looks(conflicts.find_all(gene, birds))
-    fail Unsolved { birds, rows: checked.rows, reason }
+    recorded = family.select(flock, checked.rows)
+    prove recorded == copies.as_recorded(birds, checked.rows, flock)
+    reason = Reason.impossible_looks(conflicts.find_all(gene, recorded))
+    fail Unsolved { birds, rows: proof_only(checked.rows), reason }
   }
 
   found = Odds.of(gene, checked, candidates, max_cells) catch TooTangled {} {
-    fail Unsolved { birds, rows: checked.rows, reason: :too_tangled }
+    fail Unsolved { birds, rows: proof_only(checked.rows), reason: :too_tangled }
   }
 
   Solved { family: checked, odds: found }
