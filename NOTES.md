@@ -1,36 +1,30 @@
 # Notes
 
-## Open questions
-- **How common is the gene in birds from outside?** No chance can be worked out without this, and
-  the spec doesn't give it. The keeper can set it. Otherwise 1 copy in 20 is assumed, and every
-  report says what was assumed.
-- **Which pairing is best?** The spec says both "most likely to settle the question" and "what their
-  next clutch would reveal", and these differ: a bird at 99% is easy to settle, but little is
-  learned. Both are shown. The ranking is by what's revealed, unless the keeper asks for the other.
-- **What is "the family involved"?** Here it's every bird that is linked to the impossible records
-  through parents and chicks, since one wrong record can shift the odds of any of them.
-- **How closely related may a pair be if the keeper doesn't say?** Not at all.
-- **May a bird be paired if only its color tells its sex?** With a sex-linked color, the pale chick
-  of two ordinary parents has to be a hen, and is often the best mate for a test. But a bird whose
-  sex is blank, and that has had no chicks, is never paired, since it may be too young. The keeper
-  has to fill in its sex, and isn't told so.
-- **Can the next clutch be sexed?** It's taken to be too young, and is judged only by how many of its
-  chicks are colored. If it could be, a sex-linked pairing could reveal more than is shown.
-
 ## Rules that must always hold
 1. Each bird's chance is exact. It counts every way that the gene could have come down to give
    the birds that I saw, including the chicks that looked ordinary.
 2. For a sex-linked color, a male has two copies, and a female has one, which is her father's.
 3. If my records are impossible, I'm told which family, and get no odds or pairings for it.
    Records that could be true are never called impossible.
-4. I'm never told to pair birds that are more closely related than I allow. A pair is always a male
-   and a female that I can breed from.
+4. I'm never told to pair birds that are more closely related than I allow, or one that I've
+   marked `no`. A pair is always a male and a female.
 5. No permitted pairing would tell me more than the ones that are listed above it.
 6. A bird is shown as 0% or 100% only if that is certain.
 7. The rows of a conflict can't all be true, even if every other row were blank, and none of them
    could be left out.
+8. A bird is shown or paired as a cock or a hen only if my records leave no doubt of it, and then
+   it's always shown so in the table.
 
 ## Other rules
+- The gene's frequency in outside birds is 1/20 unless the keeper sets it, and every report gives it.
+- The ranking is by Reveals unless the keeper asks for Settles. Both are shown.
+- The family involved in impossible records is every bird that is linked to them through parents
+  and chicks.
+- A pair may not be related at all unless the keeper allows it.
+- The next clutch is judged unsexed, by how many of its chicks are colored.
+- With a sex-linked color, a bird whose sex is blank has the one sex that all of its family's records
+  allow, if they allow only one. It's shown and paired like any other of that sex. A bird that could
+  be either is shown as `?` and is never paired, however likely one sex is.
 - Names and words are matched without regard to case or the spaces around them.
 - `?` and `unknown` mean the same as a blank, so neither can be a bird's name. Under `breed`
   they're refused, since a blank there means yes.
@@ -39,7 +33,8 @@
   sex, or a bird that is its own ancestor, makes its family impossible.
 - A conflict's last bird is in no later conflict, so mending it may bring another to light.
 - A conflict shows a father as male and a mother as female, even if their sexes are blank. If it
-  depends on such a sex, it lists a chick's row that gives it.
+  depends on such a sex, it lists a chick's row that gives it. It never shows a sex that only the
+  colors tell.
 - A clutch settles the question if it proves that one of its parents, which was in doubt, has the
   gene or lacks it.
 - Settles is shown as 0% only if no clutch could settle the question, and is never shown as 100%.
