@@ -116,6 +116,202 @@ test "a conflict names the chick whose row gives a parent its sex" with scenario
   })
 }
 
+test "the pale chick of two ordinary parents is shown and paired as a hen" with scenarios {
+  input = """
+    name,sex,looks,father,mother
+    Bima,male,ordinary,,
+    Sari,female,ordinary,,
+    Putih,,pale,Bima,Sari
+    Raden,male,ordinary,,
+    """
+
+  with_tool(() => {
+    expect run_command("- --color sex-linked", input: input) == CommandResult {
+      stdout: """
+        The color is sex-linked. Its gene's frequency in outside birds is taken to be 1/20.
+
+        Bird   Sex     Looks     Has the gene  Exactly
+        Bima   male    ordinary          100%  1
+        Sari   female  ordinary            0%  0
+        Putih  female  colored           100%  1
+        Raden  male    ordinary         9.52%  2/21
+
+        The best pairings within --max-related 0, for a clutch of 4:
+
+        Rank  Male   Female  Related    Reveals  Settles
+           1  Raden  Putih        0%  0.40 bits    8.93%
+           2  Raden  Sari         0%  0.26 bits    6.51%
+
+        Reveals: what the clutch would tell you on average. 1 bit answers a fifty-fifty question.
+        Settles: the chance that it proves whether a doubtful parent has the gene.
+
+        """,
+    }
+  })
+}
+
+test "a recessive color doesn't tell her sex" with scenarios {
+  input = """
+    name,sex,looks,father,mother
+    Bima,male,ordinary,,
+    Sari,female,ordinary,,
+    Putih,,pale,Bima,Sari
+    Raden,male,ordinary,,
+    """
+
+  with_tool(() => {
+    expect run_command("- --color recessive", input: input) == CommandResult {
+      stdout: """
+        The color is recessive. Its gene's frequency in outside birds is taken to be 1/20.
+
+        Bird   Sex     Looks     Has the gene  Exactly
+        Bima   male    ordinary          100%  1
+        Sari   female  ordinary          100%  1
+        Putih  ?       colored           100%  1
+        Raden  male    ordinary         9.52%  2/21
+
+        The best pairings within --max-related 0, for a clutch of 4:
+
+        Rank  Male   Female  Related    Reveals  Settles
+           1  Raden  Sari         0%  0.26 bits    6.51%
+
+        Reveals: what the clutch would tell you on average. 1 bit answers a fifty-fifty question.
+        Settles: the chance that it proves whether a doubtful parent has the gene.
+
+        """,
+    }
+  })
+}
+
+test "a bird that the colors sex is paired only within the limit, and if it can breed"
+    with scenarios {
+  input = """
+    name,sex,looks,father,mother,breed
+    Bima,male,ordinary,,,no
+    Sari,female,ordinary,,,no
+    Putih,,pale,Bima,Sari,
+    Muda,,pale,Bima,Sari,no
+    Jaka,male,ordinary,Bima,Sari,
+    Kecil,,ordinary,Bima,Sari,
+    Raden,male,ordinary,,,
+    """
+
+  with_tool(() => {
+    expect run_command("- --color sex-linked --max-related 25%", input: input) == CommandResult {
+      stdout: """
+        The color is sex-linked. Its gene's frequency in outside birds is taken to be 1/20.
+
+        Bird   Sex     Looks     Has the gene  Exactly
+        Bima   male    ordinary          100%  1
+        Sari   female  ordinary            0%  0
+        Putih  female  colored           100%  1
+        Muda   female  colored           100%  1
+        Jaka   male    ordinary        50.00%  1/2
+        Kecil  ?       ordinary        33.33%  1/3
+        Raden  male    ordinary         9.52%  2/21
+
+        The best pairings within --max-related 1/4, for a clutch of 4:
+
+        Rank  Male   Female  Related    Reveals  Settles
+           1  Raden  Putih        0%  0.40 bits    8.93%
+
+        Reveals: what the clutch would tell you on average. 1 bit answers a fifty-fifty question.
+        Settles: the chance that it proves whether a doubtful parent has the gene.
+
+        """,
+    }
+  })
+}
+
+test "a colored father's chicks are sexed by their looks, if they were seen" with scenarios {
+  input = """
+    name,sex,looks,father,mother
+    Bima,male,pale,,
+    Sari,female,ordinary,,
+    Ayu,,pale,Bima,Sari
+    Jaka,,ordinary,Bima,Sari
+    Kecil,,,Bima,Sari
+    Melati,female,,,
+    """
+
+  with_tool(() => {
+    expect run_command("- --color sex-linked", input: input) == CommandResult {
+      stdout: """
+        The color is sex-linked. Its gene's frequency in outside birds is taken to be 1/20.
+
+        Bird    Sex     Looks     Has the gene  Exactly
+        Bima    male    colored           100%  1
+        Sari    female  ordinary            0%  0
+        Ayu     female  colored           100%  1
+        Jaka    male    ordinary          100%  1
+        Kecil   ?       ?                 100%  1
+        Melati  female  ?                5.00%  1/20
+
+        The best pairings within --max-related 0, for a clutch of 4:
+
+        Rank  Male  Female  Related    Reveals  Settles
+           1  Bima  Melati       0%  0.18 bits   89.06%
+           2  Jaka  Melati       0%  0.04 bits       0%
+
+        Reveals: what the clutch would tell you on average. 1 bit answers a fifty-fifty question.
+        Settles: the chance that it proves whether a doubtful parent has the gene.
+
+        """,
+    }
+  })
+}
+
+test "a mother's other chicks can tell a chick's sex" with scenarios {
+  input = """
+    name,sex,looks,father,mother,breed
+    Bima,male,pale,,,no
+    Sari,female,,,,no
+    Jaka,,ordinary,Bima,Sari,no
+    Putih,,pale,Bima,Sari,
+    Dewi,female,,,,no
+    Muda,,pale,Bima,Dewi,
+    Raden,male,ordinary,,,
+    """
+
+  with_tool(() => {
+    expect run_command("- --color sex-linked", input: input) == CommandResult {
+      stdout: """
+        The color is sex-linked. Its gene's frequency in outside birds is taken to be 1/20.
+
+        Bird   Sex     Looks     Has the gene  Exactly
+        Bima   male    colored           100%  1
+        Sari   female  ?                   0%  0
+        Jaka   male    ordinary          100%  1
+        Putih  female  colored           100%  1
+        Dewi   female  ?                9.52%  2/21
+        Muda   ?       colored           100%  1
+        Raden  male    ordinary         9.52%  2/21
+
+        The best pairings within --max-related 0, for a clutch of 4:
+
+        Rank  Male   Female  Related    Reveals  Settles
+           1  Raden  Putih        0%  0.40 bits    8.93%
+
+        Reveals: what the clutch would tell you on average. 1 bit answers a fifty-fifty question.
+        Settles: the chance that it proves whether a doubtful parent has the gene.
+
+        """,
+    }
+  })
+}
+
+test "a conflict never shows a sex that only the colors tell" with scenarios {
+  with_tool(() => {
+    expect run_on("A,,pale,, B,,pale,, C,,ordinary,A,B", "--color sex-linked").stdout.lines()[3..]
+      == [
+        "  These can't all be true:",
+        "    A (line 2) is colored and male",
+        "    B (line 3) is colored and female",
+        "    C (line 4) is ordinary, a chick of A and B",
+      ]
+  })
+}
+
 test "the keeper chooses how related a pair may be, the clutch and the ranking" with scenarios {
   with_tool(() => {
     father_and_daughter = "1  Bima  Ayu      50.00%  0.11 bits   16.67%\n\n"
@@ -271,11 +467,17 @@ fn printed_rows(report: Str, word_count: Int, name_at: Int) -> List<List<Text>> 
   rows.filter(row => row.size == word_count and row[name_at].starts_with("b"))
 }
 
-test "the whole report is the model's" (seed: u64, color: Inheritance, sixteenths: Sixteenths)
-    with scenarios {
+test "the whole report is the model's" (
+  seed: u64,
+  color: Inheritance,
+  sixteenths: Sixteenths,
+  has_more_blanks: Bool,
+) with scenarios {
   gene = random_gene(seed, color)
-  birds = random_birds(seed, 9)
-  rows = shuffled(seed, birds)
+  drawn = random_birds(seed, 9)
+  recorded = if has_more_blanks { half_sexed(seed, drawn) } else { drawn }
+  birds = model.with_roles(recorded)
+  rows = shuffled(seed, recorded)
   options = "--color {color.name.replace("_", "-")} --frequency {gene.frequency} --exact"
     + " --max-related {sixteenths}/16 --clutch 2 --top 100"
 
@@ -283,7 +485,10 @@ test "the whole report is the model's" (seed: u64, color: Inheritance, sixteenth
     found = run_command("- {options}", input: "name,sex,looks,father,mother,breed\n{rows_of(rows)}")
     possible = expect_model_chances(found.stdout, gene, birds, rows)
     expect found.exit_code == if possible.size == birds.size { 0 } else { 1 }
-    expect_model_pairings(found.stdout, gene, only(birds, possible), F64(sixteenths) / 16.0)
+    sexed = model.with_certain_sexes(gene, only(birds, possible))
+    expect printed_rows(found.stdout, 5, 0).map(row => row[1])
+      == possible.map(at => sexed[at].sex.map(sex => copy sex.name) else "?")
+    expect_model_pairings(found.stdout, gene, sexed, F64(sixteenths) / 16.0)
   })
 }
 

@@ -1,7 +1,7 @@
 // A slow, plain model of the spec, which shares no logic with the program. It lists every way that
 // each copy of the gene could have been handed down.
 import big { Nat }
-import ./genetics { Gene }
+import ./genetics { Gene, Sex }
 import ./records { Bird }
 
 // A female with a sex-linked color has a `gap` where a male has his mother's copy.
@@ -26,6 +26,23 @@ pub fn with_roles(take birds: List<Bird>) -> List<Bird> {
   }
 
   birds
+}
+
+// The bird's sex, if the records would be impossible with the other. Parents have to have theirs.
+pub fn certain_sex(gene: Gene, birds: [Bird], bird: Size) -> Sex? {
+  if birds[bird].sex is some(sex) { return sex }
+  allowed = Sex.all.filter(sex => {
+    var supposed = copy birds
+    supposed[bird].sex = sex
+    not histories_of(gene, supposed, []).is_empty()
+  })
+
+  if allowed.size == 1 { allowed[0] } else { none }
+}
+
+pub fn with_certain_sexes(gene: Gene, recorded: [Bird]) -> List<Bird> {
+  birds = with_roles(recorded)
+  List.filled_by(birds.size, at => Bird { ..birds[at], sex: certain_sex(gene, birds, at) })
 }
 
 // Parents have to come before their chicks, and have their sexes.

@@ -34,6 +34,11 @@ pub fn Odds.carrying(self, bird: Size) -> Chance {
   Chance { favorable: total_weight(with_gene), total: @total }
 }
 
+// The genotypes that the bird has in any inheritance that fits the records, however unlikely.
+pub fn Odds.genotypes(self, bird: Size) -> List<Genotype> {
+  @outcomes[bird].map(outcome => outcome.genotype)
+}
+
 fn total_weight(outcomes: [Outcome<Nat>]) -> Nat {
   chance.sum(outcomes.map(outcome => outcome.weight))
 }

@@ -1,4 +1,4 @@
-import ./genetics { Gene, Inheritance }
+import ./genetics { Gene, Inheritance, Looks, Sex }
 import ./model
 import ./samples {
   birds_of, bred_birds, family_of, one_in_ten, random_birds, random_gene, shuffled,
@@ -61,6 +61,21 @@ test "the likeliest proof isn't always the most revealing pairing" {
 
 type Eighths = Int where 0 <= it <= 6
 
+// The model is slow on a large flock, so it's asked just once about chicks whose records are alike.
+fn with_breeders_sexed(gene: Gene, birds: [Bird]) -> List<Bird> {
+  var sexed = copy birds, answers = Map<(Looks?, Size?, Size?), Sex?>()
+  for at, bird in birds {
+    if bird.can_breed and bird.sex is none {
+      sexed[at].sex = answers.get_or_insert_by(
+        (bird.looks, bird.father, bird.mother),
+        () => model.certain_sex(gene, birds, at),
+      )
+    }
+  }
+
+  sexed
+}
+
 // `histories` is given a male and a female, and returns the model's histories of at least those
 // two.
 fn expect_model_ranking(
@@ -71,9 +86,10 @@ fn expect_model_ranking(
   histories: fn(Size, Size) -> List<model.History>,
 ) {
   found = ranked(gene, birds, wish(eighths, rank_by))
+  sexed = with_breeders_sexed(gene, birds)
   var expected_count = 0
-  for m, male in birds {
-    for f, female in birds {
+  for m, male in sexed {
+    for f, female in sexed {
       if not model.is_breeding_pair(male, female) { continue }
       if model.relatedness(birds, m, f) > F64(eighths) / 8.0 { continue }
       all = histories(m, f)

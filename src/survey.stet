@@ -7,9 +7,12 @@ import ./genetics { Gene, Inheritance }
 import ./odds { Odds }
 import ./plan { TooTangled }
 import ./records { Bird }
+import ./sexing
 import ./stories
 
 pub data Survey { solved: List<Solved> = [], unsolved: List<Unsolved> = [] }
+
+// Each bird has its sex, if the records leave no doubt of it.
 pub data Solved { family: Family, odds: Odds }
 
 // `rows` says where each bird is in the records.
@@ -99,5 +102,5 @@ fn solve(gene: Gene, flock: [Bird], rows: [Size], max_cells: Int) -> Solved {
     fail Unsolved { birds, rows: proof_only(checked.rows), reason: :too_tangled }
   }
 
-  Solved { family: checked, odds: found }
+  Solved { family: sexing.with_sexes_told(gene, checked, candidates, found), odds: found }
 }
