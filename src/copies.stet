@@ -18,7 +18,30 @@ pub spec fn is_true_copy(copies: [Bird], rows: [Size], birds: [Bird], at: Int) -
   copied == Bird { ..bird, sex: copied.sex, father: copied.father, mother: copied.mother }
     and is_same_parent(copied.father, bird.father, rows)
     and is_same_parent(copied.mother, bird.mother, rows)
-    and (copied.sex == bird.sex or (bird.sex is none and is_implied(copied.sex, row, rows, birds)))
+    and (copied.sex == bird.sex or bird.sex is none)
+}
+
+// A sex has been filled in only for a father or a mother.
+pub spec fn are_sexed_by_role(copies: [Bird], rows: [Size], birds: [Bird]) -> Bool {
+  every at, row in rows {
+    copies.get(at) is some(copied)
+      and birds.get(row) is some(bird)
+      and (copied.sex == bird.sex or is_implied(copied.sex, row, rows, birds))
+  }
+}
+
+// A copy has a sex only if the rows leave no doubt of it.
+pub spec fn are_sexed_surely(
+  inheritance: Inheritance,
+  copies: [Bird],
+  rows: [Size],
+  birds: [Bird],
+) -> Bool {
+  every at, row in rows {
+    if copies.get(at)?.sex is some(sex) {
+      stories.leave_no_doubt(inheritance, birds, rows, row, sex)
+    }
+  }
 }
 
 pub spec fn is_same_parent(copied: Size?, recorded: Size?, rows: [Size]) -> Bool {
@@ -54,7 +77,7 @@ pub proof fn are_as_possible(
   rows: [Size],
   birds: [Bird],
 ) {
-  require are_true_copies(copies, rows, birds)
+  require are_true_copies(copies, rows, birds), are_sexed_by_role(copies, rows, birds)
   claim stories.is_possible(inheritance, copies) == stories.could_be_true(inheritance, birds, rows)
 
   prove every story: Story {
@@ -62,13 +85,7 @@ pub proof fn are_as_possible(
       stories.is_possible(inheritance, copies)
     }
   } by {
-    copied = Story { lives: rows.map(row => life_at(story, row)) }
-    prove every at in 0..rows.size { copied.accounts_for(inheritance, copies, at) } by {
-      prove is_true_copy(copies, rows, birds, at)
-        and story.accounts_for(inheritance, birds, rows[at])
-    }
-
-    prove copied.accounts_for_all(inheritance, copies)
+    story_is_copied(story, inheritance, copies, rows, birds)
   }
 
   prove every story: Story {
@@ -93,6 +110,44 @@ pub proof fn are_as_possible(
 
     prove every row in rows { recorded.accounts_for(inheritance, birds, row) }
   }
+}
+
+// What's sure of a copy is sure of the bird in its row.
+pub proof fn sex_is_as_sure(
+  inheritance: Inheritance,
+  copies: [Bird],
+  rows: [Size],
+  birds: [Bird],
+  at: Size,
+  sex: Sex,
+) {
+  require are_true_copies(copies, rows, birds), are_sexed_by_role(copies, rows, birds)
+  require at < rows.size, stories.is_surely(inheritance, copies, at, sex)
+  claim stories.leave_no_doubt(inheritance, birds, rows, rows[at], sex)
+
+  prove every story: Story {
+    if every row in rows { story.accounts_for(inheritance, birds, row) } {
+      story.gives_sex(rows[at], sex)
+    }
+  } by {
+    story_is_copied(story, inheritance, copies, rows, birds)
+  }
+}
+
+spec fn copy_of(story: Story, rows: [Size]) -> Story {
+  Story { lives: rows.map(row => life_at(story, row)) }
+}
+
+proof fn story_is_copied(
+  story: Story,
+  inheritance: Inheritance,
+  copies: [Bird],
+  rows: [Size],
+  birds: [Bird],
+) {
+  require are_true_copies(copies, rows, birds), are_sexed_by_role(copies, rows, birds)
+  require every row in rows { story.accounts_for(inheritance, birds, row) }
+  claim copy_of(story, rows).accounts_for_all(inheritance, copies)
 }
 
 spec fn position_of(row: Int, rows: [Size]) -> Int {

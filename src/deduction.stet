@@ -29,6 +29,21 @@ spec fn includes(candidates: [Candidates], truth: [Genotype]) -> Bool {
   candidates.size == truth.size and every i in 0..truth.size { candidates[i].has(truth[i]) }
 }
 
+// Each bird has a candidate for each sex that it could really be.
+pub spec fn fit_every_sex(candidates: [Candidates], gene: Gene, birds: [Bird]) -> Bool {
+  every story: Story {
+    if story.accounts_for_all(gene.inheritance, birds) { fit_sexes(candidates, gene, story, birds) }
+  }
+}
+
+pub spec fn fit_sexes(candidates: [Candidates], gene: Gene, story: Story, birds: [Bird]) -> Bool {
+  every at in 0..birds.size {
+    candidates.get(at) is some(genotypes)
+      and story.lives.get(at) is some(life)
+      and any genotype in genotypes { gene.allows(genotype, life.sex, none) }
+  }
+}
+
 // The candidate that leaves the most open for a bird's relatives. A carrier can pass on either
 // copy, and no looks can show that a bird with two copies is clear, so nothing ever calls for
 // `clear`.
@@ -87,6 +102,18 @@ pub fn deduce(gene: Gene, birds: [Bird]) -> List<Candidates>? {
   // Nothing that could be true of a bird is ruled out.
   claim every truth: [Genotype] {
     if explains(truth, gene, birds) { result is some(found) and includes(found, truth) }
+  }
+
+  claim if family.is_in_order(birds) and result is some(found) {
+    fit_every_sex(found, gene, birds)
+  } by {
+    prove every story: Story {
+      if result is some(found) and story.accounts_for_all(gene.inheritance, birds) {
+        fit_sexes(found, gene, story, birds)
+      }
+    } by {
+      story_gives_genotypes(story, gene, birds)
+    }
   }
 
   claim terminates

@@ -139,6 +139,7 @@ pub fn Family.of(flock: [Bird], rows: [Size]) -> Family {
   // It has just these birds, each with the record and the parents that the keeper wrote down.
   claim if succeeds {
     copies.are_true_copies(result.birds, result.rows, flock)
+      and copies.are_sexed_by_role(result.birds, result.rows, flock)
       and every row: Size { result.rows.has(row) == rows.has(row) }
   }
 

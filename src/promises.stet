@@ -33,10 +33,7 @@ pub proof fn pairings_are_safe(
     if pairings.rank(found.solved, next_clutch, wishes) returns ranking {
       every pairing in ranking.best {
         is_safe_pair(
-          flock,
-          row_of(pairing.male, found),
-          row_of(pairing.female, found),
-          wishes.max_related,
+          gene.inheritance, flock, found, pairing.male, pairing.female, wishes.max_related,
         )
       }
     }
@@ -49,10 +46,7 @@ pub proof fn pairings_are_safe(
             pairing.male, pairing.female, found.solved, wishes.max_related,
           ) {
         is_safe_pair(
-          flock,
-          row_of(pairing.male, found),
-          row_of(pairing.female, found),
-          wishes.max_related,
+          gene.inheritance, flock, found, pairing.male, pairing.female, wishes.max_related,
         )
       }
     }
@@ -69,9 +63,17 @@ spec fn row_of(member: Member, found: Survey) -> Size {
   solved.family.rows.get(member.bird) else 0
 }
 
-spec fn is_safe_pair(flock: [Bird], male: Size, female: Size, limit: Share) -> Bool {
-  can_breed_as(flock, male, :male)
-    and can_breed_as(flock, female, :female)
+spec fn is_safe_pair(
+  inheritance: Inheritance,
+  flock: [Bird],
+  found: Survey,
+  cock: Member,
+  hen: Member,
+  limit: Share,
+) -> Bool {
+  (male, female) = (row_of(cock, found), row_of(hen, found))
+  can_breed_as(inheritance, flock, found, cock, :male)
+    and can_breed_as(inheritance, flock, found, hen, :female)
     and (every steps: Size {
       descent.relatedness(flock, male, female, steps) * limit.denominator
         <= limit.numerator * (1 << steps)
@@ -94,12 +96,19 @@ spec fn Link.joins(self, flock: [Bird], male: Size, female: Size) -> Bool {
     and descent.descends(flock, female, @ancestor, @above_female)
 }
 
-// It's recorded to be of this sex, or its sex is blank and it's recorded as such a parent.
-spec fn can_breed_as(flock: [Bird], row: Size, sex: Sex) -> Bool {
-  bird = flock.get(row) else return false
+// It isn't marked `no`, and its family's rows could be true, but only if it's of this sex.
+spec fn can_breed_as(
+  inheritance: Inheritance,
+  flock: [Bird],
+  found: Survey,
+  member: Member,
+  sex: Sex,
+) -> Bool {
+  solved = found.solved.get(member.family) else return false
+  bird = flock.get(row_of(member, found)) else return false
   bird.can_breed
-    and (bird.sex == sex
-      or (bird.sex is none and any chick in flock { copies.has_parent(chick, sex, row) }))
+    and stories.could_be_true(inheritance, flock, solved.family.rows)
+    and stories.leave_no_doubt(inheritance, flock, solved.family.rows, row_of(member, found), sex)
 }
 
 // Birds of different families share no ancestor, and neither is the other's.

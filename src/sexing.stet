@@ -4,6 +4,7 @@ import ./family { Family }
 import ./genetics { Gene, Genotype, Sex }
 import ./odds { Odds }
 import ./records { Bird }
+import ./stories
 
 // Fills in each blank sex that the records leave no doubt of. `candidates` and `odds` are the
 // family's own.
@@ -13,6 +14,18 @@ pub fn with_sexes_told(
   candidates: [Candidates],
   odds: Odds,
 ) -> Family {
+  proved require deduction.fit_every_sex(candidates, gene, members.birds)
+
+  // Nothing else changes.
+  claim result.rows == members.rows and result.birds.size == members.birds.size
+  claim every at, bird in members.birds {
+    result.birds[at] == Bird { ..bird, sex: bird.sex else result.birds[at].sex }
+  }
+
+  claim every at, bird in result.birds {
+    if bird.sex is some(sex) { stories.is_surely(gene.inheritance, members.birds, at, sex) }
+  }
+
   birds = List.filled_by(members.birds.size, at => Bird {
     ..members.birds[at],
     sex: members.birds[at].sex else told_sex(gene, members.birds, at, candidates, odds),
@@ -25,6 +38,10 @@ pub fn with_sexes_told(
 // gives it. The sums aren't proved, so where they rule out more than the candidates do, that's
 // checked.
 fn told_sex(gene: Gene, birds: [Bird], at: Size, candidates: [Candidates], odds: Odds) -> Sex? {
+  proved require at < birds.size and birds[at].sex is none and family.is_in_order(birds)
+  proved require deduction.fit_every_sex(candidates, gene, birds)
+  claim if result is some(sex) { stories.is_surely(gene.inheritance, birds, at, sex) }
+
   sex = try only_sex(gene, odds.genotypes(at))
   if only_sex(gene, candidates[at]) != sex {
     var otherwise = copy birds

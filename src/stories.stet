@@ -24,6 +24,32 @@ pub spec fn is_possible(inheritance: Inheritance, birds: [Bird]) -> Bool {
   any story: Story { story.accounts_for_all(inheritance, birds) }
 }
 
+// Every story that accounts for these rows gives the bird this sex.
+pub spec fn leave_no_doubt(
+  inheritance: Inheritance,
+  birds: [Bird],
+  rows: [Size],
+  bird: Size,
+  sex: Sex,
+) -> Bool {
+  every story: Story {
+    if every row in rows { story.accounts_for(inheritance, birds, row) } {
+      story.gives_sex(bird, sex)
+    }
+  }
+}
+
+// The same, for all of the rows.
+pub spec fn is_surely(inheritance: Inheritance, birds: [Bird], bird: Int, sex: Sex) -> Bool {
+  every story: Story {
+    if story.accounts_for_all(inheritance, birds) { story.gives_sex(bird, sex) }
+  }
+}
+
+pub spec fn Story.gives_sex(self, bird: Int, sex: Sex) -> Bool {
+  @lives.get(bird) is some(life) and life.sex == sex
+}
+
 // These rows can't all be true, even if every other row were blank, and none could be left out.
 pub spec fn is_conflict(inheritance: Inheritance, birds: [Bird], rows: [Size]) -> Bool {
   not is_possible_alone(inheritance, birds, rows) and every left_out in rows {

@@ -31,16 +31,18 @@ pub spec fn is_family(birds: [Bird], rows: [Size], flock: [Bird]) -> Bool {
   copies.are_true_copies(birds, rows, flock) and family.are_linked(flock, rows)
 }
 
-// Only a family whose records could be true gets odds.
+// Only a family whose records could be true gets odds, and a bird has a sex only if that's sure.
 pub spec fn Solved.is_right(self, inheritance: Inheritance, flock: [Bird]) -> Bool {
   is_family(@family.birds, @family.rows, flock)
     and stories.could_be_true(inheritance, flock, @family.rows)
+    and copies.are_sexed_surely(inheritance, @family.birds, @family.rows, flock)
 }
 
 // A family is called impossible just if its records are, and each conflict is one in its rows as
-// the keeper wrote them.
+// the keeper wrote them. No bird has a sex that only the colors tell.
 pub spec fn Unsolved.is_right(self, inheritance: Inheritance, flock: [Bird]) -> Bool {
   is_family(@birds, @rows, flock)
+    and copies.are_sexed_by_role(@birds, @rows, flock)
     and stories.could_be_true(inheritance, flock, @rows) == (@reason is :too_tangled)
     and if @reason is :impossible_looks(found) {
       not found.is_empty() and every conflict in found {
@@ -102,5 +104,21 @@ fn solve(gene: Gene, flock: [Bird], rows: [Size], max_cells: Int) -> Solved {
     fail Unsolved { birds, rows: proof_only(checked.rows), reason: :too_tangled }
   }
 
-  Solved { family: sexing.with_sexes_told(gene, checked, candidates, found), odds: found }
+  sexed = sexing.with_sexes_told(gene, checked, candidates, found)
+  prove every at, row in checked.rows {
+    if sexed.birds[at].sex is some(sex) {
+      stories.leave_no_doubt(gene.inheritance, flock, checked.rows, row, sex)
+    }
+  } by {
+    copies.sex_is_as_sure(
+      gene.inheritance,
+      birds,
+      checked.rows,
+      flock,
+      at,
+      sexed.birds[at].sex else :male,
+    )
+  }
+
+  Solved { family: sexed, odds: found }
 }

@@ -60,13 +60,8 @@ spec fn genotype_of(life: Life) -> Genotype {
 proof fn story_gives_genotypes(story: Story, gene: Gene, birds: [Bird]) {
   require family.is_in_order(birds)
   claim if story.accounts_for_all(gene.inheritance, birds) {
-    any truth: [Genotype] { explains(truth, gene, birds) }
-  }
-
-  if story.accounts_for_all(gene.inheritance, birds) {
-    prove birds.size == 0 or story.accounts_for(gene.inheritance, birds, birds.size - 1)
-    truth = story.lives[..birds.size].map(life => genotype_of(life))
-    prove explains(truth, gene, birds)
+    story.lives.size >= birds.size
+      and explains(story.lives[..birds.size].map(life => genotype_of(life)), gene, birds)
   }
 }
 

@@ -69,7 +69,7 @@ proof fn permitted_pair_is_safe(
 ) {
   require is_right(found, inheritance, flock),
     pairings.is_permitted(male, female, found.solved, limit)
-  claim is_safe_pair(flock, row_of(male, found), row_of(female, found), limit)
+  claim is_safe_pair(inheritance, flock, found, male, female, limit)
 
   (cock, hen) = (row_of(male, found), row_of(female, found))
   his_family = found.solved[male.family].family
