@@ -28,6 +28,17 @@ awk -v header=$header 'BEGIN {
 "$PROGRAM" strangers.csv --color recessive > out
 grep -Eq '^ +1  m1 +pale ' out
 
+# 3,000 colored chicks are hens, since an inbred chick shows that their unseen mother is ordinary.
+# Only the sums can tell that, so each of them is checked.
+awk -v header=$header 'BEGIN {
+  print header; print "father,,colored,,"; print "mother,,,,"; print "son,,,father,mother"
+  print "inbred,,ordinary,son,mother"; print "stranger,male,ordinary,,"
+  for (i = 1; i <= 3000; i++) print "c" i ",,colored,father,mother"
+}' > unsexed.csv
+"$PROGRAM" unsexed.csv --color sex-linked > out
+[ "$(grep -Ec '^c[0-9]+ +female ' out)" = 3000 ]
+grep -Eq '^ +1  stranger +c1 ' out
+
 # Ten generations in which every cock is paired with every hen can't be summed. That's said at once.
 awk -v header=$header 'BEGIN {
   print header
