@@ -1,5 +1,10 @@
 # Notes
 
+## Open questions
+- **Should a bird that is "recorded as both a father and a mother" be reported with its chicks?**
+  That message gives only the bird's own line, though the mistake is in a chick's row. It's the same
+  for a recessive color, and isn't one of the conflicts under "These can't all be true".
+
 ## Rules that must always hold
 1. Each bird's chance is exact. It counts every way that the gene could have come down to give
    the birds that I saw, including the chicks that looked ordinary.
@@ -22,9 +27,6 @@
   and chicks.
 - A pair may not be related at all unless the keeper allows it.
 - The next clutch is judged unsexed, by how many of its chicks are colored.
-- With a sex-linked color, a bird whose sex is blank has the one sex that all of its family's records
-  allow, if they allow only one. It's shown and paired like any other of that sex. A bird that could
-  be either is shown as `?` and is never paired, however likely one sex is.
 - Names and words are matched without regard to case or the spaces around them.
 - `?` and `unknown` mean the same as a blank, so neither can be a bird's name. Under `breed`
   they're refused, since a blank there means yes.

@@ -59,6 +59,16 @@ chicks that looked ordinary too,** and birds that are dead or sold, since each o
 Each blank parent counts as a different, unrelated bird from outside. If two birds share a parent
 that you never saw, give that parent a row, or they won't count as related.
 
+**A bird of unknown sex is shown as `?`, and isn't paired.** But a blank sex is filled in if the
+records allow only one. A father is male, and a mother female. With a sex-linked color, the colors
+can tell it too: a colored chick of an ordinary mother is a hen, and an ordinary chick of a colored
+father is a cock. All of the family's records count, so a mother that you never saw may be known to
+be ordinary from her other chicks. Such a bird is shown as `male` or `female`, and is paired like
+any other, so put `no` under `breed` if it's too young. A bird that could be of either sex keeps its
+`?`, however likely one is.
+
+The next clutch is judged unsexed, by how many of its chicks are colored.
+
 ## Options
 | Option | Default | Sets |
 |-|-|-|
@@ -92,7 +102,11 @@ handed over to be printed. src/promises.stet has the main ones.
   and handing down of the gene could give what you recorded. Such a family gets no odds and no
   pairings. src/stories.stet says what "could give" means, without using the program's rules.
 - **Conflicts.** The rows under "These can't all be true" can't be, even if every other row were
-  blank, and could be without any one of them.
+  blank, and could be without any one of them. A blank sex is filled in there only for a father or
+  a mother.
+- **Sexes.** In the table and the pairings, a bird has a sex only if its family's records would be
+  impossible with the other. A recorded sex, or a parent's, is always there. That every sex which
+  the colors tell is found is only tested.
 - **Relatedness.** A listed pair is a male and a female that can breed, and their relatedness,
   worked out from your rows with no rounding, is within your limit. So a limit of 0 allows no shared
   ancestor, one below 25% no shared parent, and one below 50% no parent with its chick.
@@ -108,7 +122,7 @@ handed over to be printed. src/promises.stet has the main ones.
 
 No proof rules out a crash, or says how long a run takes.
 
-**Only tested,** the first three against the model in src/model.tests, which shares no logic with the
+**Only tested,** the first four against the model in src/model.tests, which shares no logic with the
 program.
 - **The chances themselves,** including which are certain. They have to match exactly, at
   frequencies from one in a billion to nearly all. Every bird is compared in random flocks of up to
@@ -117,11 +131,13 @@ program.
   point, and have to match to nine places, in small flocks, and in families of 1,100 to 2,200 birds
   whose sums outgrow a float.
 - **That relatedness isn't overstated,** which would leave out a pair that you allow.
+- **That a bird is given its sex whenever the colors tell it,** in random flocks of up to 20.
 - That interbred flocks of about 350 get their odds and pairings, and in good time. The program
   tries 65 ways to sum a family, so it may miss one that would fit in `--max-cases`.
 - Reading the options and the CSV's cells, printing the report, and the exit code. One test sends
   random flocks through the whole command, and compares what it prints with the model.
 
 **Checked on every run,** where a failure stops the program: a bird's chance is between 0 and 1, a
-family's birds are ordered with parents before their chicks, and a bird that's called its own
-ancestor really is. The proofs above rely on the last two.
+family's birds are ordered with parents before their chicks, a bird that's called its own ancestor
+really is, and a bird whose sex only the sums can tell couldn't be of the other. The proofs above
+rely on the last three.
