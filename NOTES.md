@@ -1,9 +1,11 @@
 # Notes
 
 ## Open questions
-- **Should a bird that is "recorded as both a father and a mother" be reported with its chicks?**
-  That message gives only the bird's own line, though the mistake is in a chick's row. It's the same
-  for a recessive color, and isn't one of the conflicts under "These can't all be true".
+- **If a kept bird's family gets no odds, should a different kept pair still be refused for not
+  being permitted?** The ticket says to "skip that last refusal", so it's skipped for every kept
+  pair. There's no plan either way, and the refusal comes once the family is mended.
+- **Should `--cages` say "No plan" when no family at all gets odds, and no bird is kept?** It stands
+  in place of the ranking, and there's no ranking then, so the report ends with the families.
 
 ## Rules that must always hold
 1. Each bird's chance is exact. It counts every way that the gene could have come down to give
@@ -12,13 +14,16 @@
 3. If my records are impossible, I'm told which family, and get no odds or pairings for it.
    Records that could be true are never called impossible.
 4. I'm never told to pair birds that are more closely related than I allow, or one that I've
-   marked `no`. A pair is always a male and a female.
+   marked `no`, even in a kept pair. A pair is always a male and a female.
 5. No permitted pairing would tell me more than the ones that are listed above it.
 6. A bird is shown as 0% or 100% only if that is certain.
 7. The rows of a conflict can't all be true, even if every other row were blank, and none of them
    could be left out.
 8. A bird is shown or paired as a cock or a hen only if my records leave no doubt of it, and then
    it's always shown so in the table.
+9. A plan never uses a bird twice, or more cages than I have. It has every kept pair, and none that
+   I keep apart.
+10. No other such plan of permitted pairings has a greater total.
 
 ## Other rules
 - The gene's frequency in outside birds is 1/20 unless the keeper sets it, and every report gives it.
@@ -33,6 +38,8 @@
 - A row that can't be read stops the whole run, since it may belong to any family.
 - A bird that is recorded as a father is taken to be male, and a mother female. A parent of the wrong
   sex, or a bird that is its own ancestor, makes its family impossible.
+- A bird that is both a father and a mother is reported with its first chick in the records for
+  each role.
 - A conflict's last bird is in no later conflict, so mending it may bring another to light.
 - A conflict shows a father as male and a mother as female, even if their sexes are blank. If it
   depends on such a sex, it lists a chick's row that gives it. It never shows a sex that only the
@@ -45,3 +52,14 @@
 - A bird may be in several of the listed pairings, since each is judged by itself.
 - The birds of a family that gets no odds are never paired.
 - If one family is impossible and another is too interbred to sum, the exit code is 1.
+- Plans that tie, with each figure to nine decimal places, go by the total of the other measure,
+  then by the smaller total relatedness, and then to the one with the highest-ranked pairing that
+  the other lacks. So a pair whose figures are both 0 to nine places gets a spare cage only if it's
+  unrelated. If that leaves no pair, the report says that none would reveal anything.
+- A plan's cages are in the ranking's order, where a kept pair that would reveal nothing counts as 0
+  on both measures.
+- A plan's totals are added up before they're rounded, to two places. They read `0` only if they're
+  nothing, and `<0.01` if they're tiny.
+- The two names after `--keep` or `--apart` are separated by a comma, even if the records use
+  semicolons. Naming a pair again, in either order, changes nothing.
+- If several kept birds are in families that get no odds, the first in the records is named.
