@@ -44,7 +44,7 @@ fn is_earlier(parent: Size?, sex: Sex, earlier: [Bird]) -> Bool {
 
 pub type ImpossibleTree =
   | wrong_sex(parent: Bird, chick: Bird)
-  | father_and_mother(Bird)
+  | father_and_mother(parent: Bird, fathered: Bird, mothered: Bird)  // The first chick of each.
   | own_ancestor(List<Bird>)  // Each is a chick of the next, and the last is a chick of the first.
 
 // Returns the rows of each group of birds that are linked through parents and chicks, in the
@@ -284,13 +284,17 @@ pub fn with_parents_sexed(birds: [Bird]) -> List<Bird> {
         fail ImpossibleTree.wrong_sex(birds[parent], chick)
       }
 
-      if sexed[parent].sex is some(implied) and implied != sex {
-        fail ImpossibleTree.father_and_mother(birds[parent])
-      }
+      if sexed[parent].sex is some(implied) and implied != sex { fail in_both_roles(birds, parent) }
 
       sexed[parent].sex = sex
     }
   }
 
   sexed
+}
+
+fn in_both_roles(birds: [Bird], parent: Size) -> ImpossibleTree {
+  fathered = birds.first_where(chick => chick.father == parent) else panic("it's a father")
+  mothered = birds.first_where(chick => chick.mother == parent) else panic("it's a mother")
+  :father_and_mother(birds[parent], fathered, mothered)
 }

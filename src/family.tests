@@ -33,7 +33,8 @@ fn fault(rows: Str) -> Text {
   _ = family_of(rows) catch e {
     return match e {
       :wrong_sex(parent, chick) => "wrong sex: {parent.name} {chick.name}"
-      :father_and_mother(parent) => "both: {parent.name}"
+      :father_and_mother(parent, fathered, mothered) =>
+        "both: {parent.name} {fathered.name} {mothered.name}"
       :own_ancestor(ring) => "ring: {names(ring)}"
     }
   }
@@ -43,7 +44,9 @@ fn fault(rows: Str) -> Text {
 
 test "a tree that can't exist is refused" {
   expect fault(each("A,f,,, C,,,A,", "A,m,,, C,,,,A")) == "wrong sex: A C"
-  expect fault(each("A,,,, C,,,A, D,,,,A", "A,,,, C,,,A,A")) == "both: A"
+  expect fault(each("A,,,, C,,,A, D,,,,A", "A,,,, C,,,A, E,,,A, D,,,,A F,,,,A")) == "both: A C D"
+  expect fault("D,,,,A F,,,,A A,,,, C,,,A, E,,,A,") == "both: A C D"
+  expect fault("A,,,, C,,,A,A") == "both: A C C"
   expect fault("A,,,A,") == "ring: A"
   expect fault("D,,,A, A,,,B, B,,,,C C,,,A,") == "ring: A B C"
   expect fault("A,,,, B,,,A, C,,,A,B") == "possible"

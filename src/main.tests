@@ -328,7 +328,7 @@ test "the keeper chooses how related a pair may be, the clutch and the ranking" 
 table BadTree    | rows: Str       | message: Str {
   hen_as_father  | "A,f,,, B,,,A," | "A (line 2) is female, but is the father of B (line 3)"
   cock_as_mother | "A,m,,, B,,,,A" | "A (line 2) is male, but is the mother of B (line 3)"
-  both           | "A,,,, B,,,A,A" | "A (line 2) is recorded as both a father and a mother"
+  both           | "A,,,, B,,,A,A" | "A (line 2) is the father of B (line 3) and the mother of B (line 3)"
   ring           | "A,,,B, B,,,A," | "A is its own ancestor, as a chick of B (line 3), a chick of A (line 2)"
 }
 

@@ -121,7 +121,8 @@ fn tree_fault(fault: ImpossibleTree) -> Text {
 
       "{cite(parent)} is {role} of {cite(chick)}"
     }
-    :father_and_mother(parent) => "{cite(parent)} is recorded as both a father and a mother"
+    :father_and_mother(parent, fathered, mothered) =>
+      "{cite(parent)} is the father of {cite(fathered)} and the mother of {cite(mothered)}"
     :own_ancestor(ring) => {
       ancestors = (ring[1..] + [ring[0]]).map(bird => cite(bird)).join(", a chick of ")
       "{name(ring[0])} is its own ancestor, as a chick of {ancestors}"
