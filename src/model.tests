@@ -232,3 +232,17 @@ pub fn family_of(birds: [Bird], member: Size) -> List<Size> {
 pub fn is_breeding_pair(male: Bird, female: Bird) -> Bool {
   male.sex == :male and female.sex == :female and male.can_breed and female.can_breed
 }
+
+// Every way to choose at most `cages` of the pairs with no bird twice, as rising positions.
+pub fn every_plan(pairs: [(Size, Size)], cages: Int) -> List<List<Size>> {
+  var plans: List<List<Size>> = [[]]
+  for position, (male, female) in pairs {
+    with_room = plans.filter(plan => {
+      plan.size < cages and plan.all(at => pairs[at].0 != male and pairs[at].1 != female)
+    })
+
+    plans.append(with_room.map(plan => plan + [position]))
+  }
+
+  plans
+}

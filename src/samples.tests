@@ -2,9 +2,11 @@
 import random
 import ./family { Family }
 import ./genetics { Gene, Inheritance, Looks, Sex }
+import ./market { Offer }
 import ./model { Allele, Alleles }
 import ./records { Bird }
 import ./share { Share }
+import ./worth { Worth }
 
 // Each row is "name,sex,looks,father,mother", and rows are separated by spaces.
 pub fn birds_of(rows: Str) -> List<Bird> {
@@ -119,4 +121,29 @@ pub fn bred_birds(
 fn random_copy(edit rng: random.Rng, parent: Alleles?) -> Allele {
   known = parent else return if rng.below(3) == 0 { :color } else { :plain }
   if known.maternal is :gap or rng.below(2) == 0 { known.paternal } else { known.maternal }
+}
+
+// Some of the pairs of up to five cocks and five hens, in any order. A measure often has only a
+// few values, so that plans tie. A pair may be worth nothing, or less.
+pub fn random_offers(seed: u64) -> List<Offer> {
+  var rng = random.new(seed), offers = List<Offer>()
+  (cocks, hens, in_four) = (rng.between(2, 5), rng.between(2, 5), rng.between(2, 4))
+  spreads = List.filled_by(3, _ => [1, 1, 2, 3, 4, 1000][rng.below(6)])
+  least = rng.below(2)
+  for cock in 0..cocks {
+    for hen in 0..hens {
+      worth = Worth {
+        first: least + rng.below(spreads[0]),
+        second: rng.below(spreads[1]),
+        third: -i128(rng.below(spreads[2])) * (1 << 60),
+      }
+
+      if rng.below(4) < in_four {
+        offers.push(Offer { cock: 2 * cock + 1, hen: 2 * hen, worth })
+      }
+    }
+  }
+
+  rng.shuffle(edit offers)
+  offers
 }
