@@ -246,3 +246,16 @@ pub fn every_plan(pairs: [(Size, Size)], cages: Int) -> List<List<Size>> {
 
   plans
 }
+
+// The plan with the greatest totals, taken in turn, and then with the earliest pair that another
+// lacks.
+pub fn best_plan(plans: [List<Size>], worths: [(Int, Int, i128)]) -> List<Size> {
+  plans.max_by(
+    plan => (
+      plan.sum(at => worths[at].0),
+      plan.sum(at => worths[at].1),
+      plan.sum(at => worths[at].2),
+      List.filled_by(worths.size, at => plan.has(at)),
+    )
+  ) else panic("there's a plan")
+}
