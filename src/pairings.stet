@@ -75,38 +75,15 @@ pub fn rank(families: [Solved], next_clutch: Clutch, wishes: Wishes) -> Ranking 
     is_new_family = m == 0 or males[m - 1].family != male.family
     if is_new_family { relatives = Kinship.of(families[male.family].family) }
 
-    // The male's joint odds are costly, and are only needed for a permitted mate in his own family.
-    needs_joint = females.any(
-      female => female.family == male.family
-        and kinship.is_within(relatives.between(male.bird, female.bird), wishes.max_related)
-    )
-    joint = if needs_joint { some(families[male.family].odds.jointly(male.bird)) } else { none }
-    for f, female in females {
+    prospects = Prospects.of(male, females, families, relatives, next_clutch, wishes.max_related)
+    if prospects.has_permitted_pair { ranking.has_permitted_pair = true }
+    for p, pairing in prospects.revealing {
       invariant is_best_of(ranking.best, families, next_clutch, wishes, done => {
-        males[..m].has(done.male) or (done.male == male and females[..f].has(done.female))
+        males[..m].has(done.male)
+          or any offered in prospects.revealing[..p] { identical(offered, done) }
       })
 
-      invariant ranking.has_permitted_pair
-        or ((every earlier in males[..m] {
-          every other in females {
-            not is_permitted(earlier, other, families, wishes.max_related)
-          }
-        })
-          and every other in females[..f] {
-            not is_permitted(male, other, families, wishes.max_related)
-          })
-
-      is_same_family = male.family == female.family
-      relatedness = if is_same_family { relatives.between(male.bird, female.bird) } else { 0 }
-      prove relatedness == relatedness_of(male, female, families)
-      if not kinship.is_within(relatedness, wishes.max_related) { continue }
-      ranking.has_permitted_pair = true
-      found = next_clutch.forecast(couples(families, male, female, joint))
-      prove identical(found, forecast_for(families, next_clutch, male, female))
-      forecast = found else continue
-      pairing = Pairing { male, female, relatedness, forecast }
-      prove is_candidate(pairing, families, next_clutch, wishes.max_related)
-      prove not males[..m].has(male) and not females[..f].has(female)
+      prove not males[..m].has(male)
       ranking.offer(pairing, families, wishes)
     }
   }
@@ -114,7 +91,56 @@ pub fn rank(families: [Solved], next_clutch: Clutch, wishes: Wishes) -> Ranking 
   ranking
 }
 
-fn breeders(families: [Solved], sex: Sex) -> List<Member> {
+// Every permitted pairing of these birds that would reveal something, in no special order.
+pub fn candidates(
+  males: [Member],
+  females: [Member],
+  families: [Solved],
+  next_clutch: Clutch,
+  limit: Share,
+) -> List<Pairing> {
+  var found = List<Pairing>(), relatives = Kinship.empty()
+  for m, male in males {
+    is_new_family = m == 0 or males[m - 1].family != male.family
+    if is_new_family { relatives = Kinship.of(families[male.family].family) }
+    found.append(Prospects.of(male, females, families, relatives, next_clutch, limit).revealing)
+  }
+
+  found
+}
+
+// One male's permitted pairings.
+data Prospects { revealing: List<Pairing> = [], has_permitted_pair: Bool = false }
+
+// `relatives` is for the male's family.
+fn Prospects.of(
+  male: Member,
+  females: [Member],
+  families: [Solved],
+  relatives: Kinship,
+  next_clutch: Clutch,
+  limit: Share,
+) -> Prospects {
+  // The male's joint odds are costly, and are only needed for a permitted mate in his own family.
+  needs_joint = females.any(
+    female => female.family == male.family
+      and kinship.is_within(relatives.between(male.bird, female.bird), limit)
+  )
+  joint = if needs_joint { some(families[male.family].odds.jointly(male.bird)) } else { none }
+  var prospects = Prospects {}
+  for female in females {
+    is_same_family = male.family == female.family
+    relatedness = if is_same_family { relatives.between(male.bird, female.bird) } else { 0 }
+    if not kinship.is_within(relatedness, limit) { continue }
+    prospects.has_permitted_pair = true
+    forecast = next_clutch.forecast(couples(families, male, female, joint)) else continue
+    prospects.revealing.push(Pairing { male, female, relatedness, forecast })
+  }
+
+  prospects
+}
+
+pub fn breeders(families: [Solved], sex: Sex) -> List<Member> {
   claim every member: Member { result.has(member) == is_breeder(member, sex, families) }
   claim result.all_distinct(member => member)
 
