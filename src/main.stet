@@ -2,6 +2,7 @@
 import cli
 import io
 import system
+import ./cages
 import ./clutch { ChickCount, Clutch }
 import ./genetics { Gene, Inheritance }
 import ./pairings { RankBy, Wishes }
@@ -27,6 +28,8 @@ data Options {
   rank_by: RankBy = :reveals,
   // how many pairings to list
   top: Positive = 10,
+  // plan this many cages, in place of the ranking
+  cages: Positive?,
   // print each bird's fraction, however long it is
   exact: Bool,
   // how many sums to hold in memory for one family
@@ -78,9 +81,15 @@ fn full_report(options: Options, gene: Gene, found: Survey) -> Text {
   for unsolved in found.unsolved { sections.push(report.problem(unsolved)) }
   if not found.solved.is_empty() {
     wishes = Wishes { max_related: options.max_related, rank_by: options.rank_by, top: options.top }
-    ranking = pairings.rank(found.solved, Clutch.new(gene, options.clutch), wishes)
+    next_clutch = Clutch.new(gene, options.clutch)
     sections.push(report.chances(found.solved, options.exact))
-    sections.push(report.ranking(ranking, found.solved, options.clutch, options.max_related))
+    if options.cages is some(count) {
+      plan = cages.plan(found.solved, next_clutch, wishes, count)
+      sections.push(report.plan(plan, found.solved, count, options.clutch, options.max_related))
+    } else {
+      ranking = pairings.rank(found.solved, next_clutch, wishes)
+      sections.push(report.ranking(ranking, found.solved, options.clutch, options.max_related))
+    }
   }
 
   sections.join("\n")

@@ -20,6 +20,9 @@ pub fn Member.record(self, families: [Solved]) -> read Bird {
   families[@family].family.birds[@bird]
 }
 
+// Where the bird is in the records.
+pub fn Member.row(self, families: [Solved]) -> Size { families[@family].family.rows[@bird] }
+
 pub data Pairing { male: Member, female: Member, relatedness: Relatedness, forecast: Forecast }
 
 // `best` leaves out any pairing that would reveal nothing.
@@ -203,7 +206,11 @@ fn Ranking.offer(edit self, pairing: Pairing, families: [Solved], wishes: Wishes
 
 // The smallest key is best. Ties go to the other measure, then to the less related pair, and then
 // to the birds that are recorded first.
-fn sort_key(pairing: Pairing, families: [Solved], rank_by: RankBy) -> (Int, Int, Int, Int, Int) {
+pub fn sort_key(
+  pairing: Pairing,
+  families: [Solved],
+  rank_by: RankBy,
+) -> (Int, Int, Int, Int, Int) {
   reveals = billionths(pairing.forecast.bits)
   settles = billionths(pairing.forecast.settles)
   (first, second) = match rank_by {

@@ -6,7 +6,7 @@ import ./conflicts { Conflict }
 import ./family { ImpossibleTree }
 import ./genetics { Gene }
 import ./kinship { Relatedness }
-import ./pairings { Ranking }
+import ./pairings { Pairing, Ranking }
 import ./records { Bird }
 import ./share { Share }
 import ./survey { Solved, Unsolved }
@@ -60,21 +60,56 @@ pub fn ranking(found: Ranking, families: [Solved], chicks: Int, max_related: Sha
   if found.best.is_empty() { return "No pairing within {limit} would reveal anything.\n" }
 
   var rows: List<List<Text>> = [["Rank", "Male", "Female", "Related", "Reveals", "Settles"]]
-  for place, pairing in found.best {
-    rows.push([
-      "{place + 1}",
-      pairing.male.record(families).name,
-      pairing.female.record(families).name,
-      relatedness_percent(pairing.relatedness),
-      "{two_places(pairing.forecast.bits)} bits",
-      settling_percent(pairing.forecast.settles),
-    ])
-  }
+  for place, pairing in found.best { rows.push(pairing_row(place, pairing, families)) }
 
   "The best pairings within {limit}, for a clutch of {chicks}:\n\n"
     + unicode.format_table(rows, [:right, :left, :left, :right, :right, :right])
-    + "\nReveals: what the clutch would tell you on average. 1 bit answers a fifty-fifty question.\n"
+    + legend
+}
+
+const legend =
+  "\nReveals: what the clutch would tell you on average. 1 bit answers a fifty-fifty question.\n"
     + "Settles: the chance that it proves whether a doubtful parent has the gene.\n"
+
+pub fn plan(
+  cages: [Pairing],
+  families: [Solved],
+  cage_count: Int,
+  chicks: Int,
+  max_related: Share,
+) -> Text {
+  limit = "--max-related {max_related}"
+  if cages.is_empty() {
+    return "No plan: no pairing that you allow within {limit} would reveal anything.\n"
+  }
+
+  var rows: List<List<Text>> = [["Cage", "Male", "Female", "Related", "Reveals", "Settles", "Kept"]]
+  for place, pairing in cages { rows.push(pairing_row(place, pairing, families) + ["no"]) }
+
+  bits = cages.sum(pairing => pairing.forecast.bits)
+  settles = cages.sum(pairing => pairing.forecast.settles)
+  settled = zero_or_two_places(settles, is_nothing: settles == 0.0)
+  "The best plan for --cages {cage_count} within {limit}, for a clutch of {chicks}:\n\n"
+    + unicode.format_table(rows, [:right, :left, :left, :right, :right, :right])
+    + "\nCages used: {cages.size} of {cage_count}\n"
+    + "Reveals, added up: {two_places(bits)} bits\n"
+    + "Cages that settle a question, on average: {settled}\n"
+    + legend
+}
+
+fn pairing_row(place: Size, pairing: Pairing, families: [Solved]) -> List<Text> {
+  [
+    "{place + 1}",
+    pairing.male.record(families).name,
+    pairing.female.record(families).name,
+    relatedness_percent(pairing.relatedness),
+    "{two_places(pairing.forecast.bits)} bits",
+    settling_percent(pairing.forecast.settles),
+  ]
+}
+
+fn zero_or_two_places(amount: F64, is_nothing: Bool) -> Text {
+  if is_nothing { "0" } else { two_places(amount) }
 }
 
 fn relatedness_percent(relatedness: Relatedness) -> Text {
