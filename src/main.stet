@@ -8,6 +8,7 @@ import ./genetics { Gene, Inheritance }
 import ./pairings { RankBy, Wishes }
 import ./records
 import ./report
+import ./season { Season }
 import ./share { Share }
 import ./survey { Survey }
 
@@ -30,18 +31,21 @@ data Options {
   top: Positive = 10,
   // plan this many cages, in place of the ranking
   cages: Positive?,
+  // two birds that must never share a cage
+  apart: List<Text>,
   // print each bird's fraction, however long it is
   exact: Bool,
   // how many sums to hold in memory for one family
   max_cases: Positive = 10_000_000,
-}
+} where cages is not none or apart.is_empty(), "--apart needs --cages"
 
 Options is cli.Cli {
   file as "FILE",
   color as "--color",
   frequency as "--frequency SHARE",
   max_related as "--max-related SHARE",
-  rank_by as "--rank-by"
+  rank_by as "--rank-by",
+  apart as "--apart NAME,NAME"
 }
 
 type Frequency = Share where 0 < it.numerator < it.denominator, "must be above 0% and below 100%"
@@ -67,25 +71,31 @@ fn main() -> u8 {
     io.print_error("aviary: ignoring these columns: {flock.ignored_columns.join(", ")}")
   }
 
+  to_plan = options.cages.map(count => Season.read(count, options.apart, flock.birds)) catch e {
+    return stop(:bad_input, e.message)
+  }
+
   gene = Gene { inheritance: options.color, frequency: options.frequency }
   found = Survey.of(gene, flock.birds, options.max_cases)
-  io.with_stdout(print => print(full_report(options, gene, found))) catch e {
+  io.with_stdout(print => print(full_report(options, gene, found, to_plan))) catch e {
     return stop(:output_lost, "the output is incomplete: {e.text()}")
   }
 
   outcome(found).code
 }
 
-fn full_report(options: Options, gene: Gene, found: Survey) -> Text {
+fn full_report(options: Options, gene: Gene, found: Survey, to_plan: Season?) -> Text {
   var sections: List<Text> = [report.assumptions(gene)]
   for unsolved in found.unsolved { sections.push(report.problem(unsolved)) }
   if not found.solved.is_empty() {
     wishes = Wishes { max_related: options.max_related, rank_by: options.rank_by, top: options.top }
     next_clutch = Clutch.new(gene, options.clutch)
     sections.push(report.chances(found.solved, options.exact))
-    if options.cages is some(count) {
-      plan = cages.plan(found.solved, next_clutch, wishes, count)
-      sections.push(report.plan(plan, found.solved, count, options.clutch, options.max_related))
+    if to_plan is some(decided) {
+      plan = cages.plan(found.solved, next_clutch, wishes, decided)
+      sections.push(
+        report.plan(plan, found.solved, decided.cages, options.clutch, options.max_related)
+      )
     } else {
       ranking = pairings.rank(found.solved, next_clutch, wishes)
       sections.push(report.ranking(ranking, found.solved, options.clutch, options.max_related))

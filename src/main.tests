@@ -769,3 +769,90 @@ test "if no family gets odds, there's no plan, as there's no ranking" with scena
     expect run_on("A,,,A,", "--color recessive --cages 1") == run_on("A,,,A,", "--color recessive")
   })
 }
+
+test "birds that are kept apart never share a cage, but each may have another mate" with scenarios {
+  input = """
+    name,sex,looks,father,mother,breed
+    Bima,male,ordinary,,,no
+    Sari,female,ordinary,,,no
+    Pucat,,pale,Bima,Sari,no
+    Jaka,male,ordinary,Bima,Sari,
+    Tegar,male,ordinary,Bima,Sari,
+    Gilang,male,ordinary,Bima,Sari,
+    Mega,female,pale,,,
+    Putih,female,pale,,,
+    """
+
+  options = "- --color recessive --rank-by settles --cages 3 --apart Jaka,Mega"
+  with_tool(() => {
+    expect run_command(options, input: input) == CommandResult {
+      stdout: """
+        The color is recessive. Its gene's frequency in outside birds is taken to be 1/20.
+
+        Bird    Sex     Looks     Has the gene  Exactly
+        Bima    male    ordinary          100%  1
+        Sari    female  ordinary          100%  1
+        Pucat   ?       colored           100%  1
+        Jaka    male    ordinary        66.67%  2/3
+        Tegar   male    ordinary        66.67%  2/3
+        Gilang  male    ordinary        66.67%  2/3
+        Mega    female  colored           100%  1
+        Putih   female  colored           100%  1
+
+        The best plan for --cages 3 within --max-related 0, for a clutch of 4:
+
+        Cage  Male   Female  Related    Reveals  Settles  Kept
+           1  Jaka   Putih        0%  0.73 bits   62.50%  no
+           2  Tegar  Mega         0%  0.73 bits   62.50%  no
+
+        Cages used: 2 of 3
+        Reveals, added up: 1.46 bits
+        Cages that settle a question, on average: 1.25
+
+        Reveals: what the clutch would tell you on average. 1 bit answers a fifty-fifty question.
+        Settles: the chance that it proves whether a doubtful parent has the gene.
+
+        """,
+    }
+  })
+}
+
+test "a plan with no pair is one line" with scenarios {
+  input = """
+    name,sex,looks,father,mother,breed
+    Bima,male,ordinary,,,no
+    Putih,female,pale,Bima,,
+    Jaka,male,ordinary,Bima,,
+    Raden,male,ordinary,,,
+    """
+
+  options = "- --color recessive --cages 2 --apart Putih,Raden"
+  with_tool(() => {
+    expect run_command(options, input: input) == CommandResult {
+      stdout: """
+        The color is recessive. Its gene's frequency in outside birds is taken to be 1/20.
+
+        Bird   Sex     Looks     Has the gene  Exactly
+        Bima   male    ordinary          100%  1
+        Putih  female  colored           100%  1
+        Jaka   male    ordinary        51.28%  20/39
+        Raden  male    ordinary         9.52%  2/21
+
+        No plan: no pairing that you allow within --max-related 0 would reveal anything.
+
+        """,
+    }
+  })
+}
+
+test "any two birds may be kept apart, but only in a plan" with scenarios {
+  with_tool(() => {
+    options = "- --color recessive --cages 2"
+    expect run_command("{options} --apart Jaka,Raden --apart Bima,Kecil", input: aviary)
+      == run_command(options, input: aviary)
+    expect run_command("{options} --apart Jaka,Nobody", input: aviary)
+      == refused(`--apart: no bird is called "Nobody"`)
+    expect run_command("- --color recessive --apart Jaka,Melati", input: aviary)
+      == refused("--apart needs --cages (see --help)")
+  })
+}
