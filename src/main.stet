@@ -6,7 +6,7 @@ import ./cages
 import ./clutch { ChickCount, Clutch }
 import ./genetics { Gene, Inheritance }
 import ./pairings { RankBy, Wishes }
-import ./records
+import ./records { Bird }
 import ./report
 import ./season { Season }
 import ./share { Share }
@@ -31,13 +31,17 @@ data Options {
   top: Positive = 10,
   // plan this many cages, in place of the ranking
   cages: Positive?,
+  // two bonded birds, which take a cage whatever they'd reveal
+  keep: List<Text>,
   // two birds that must never share a cage
   apart: List<Text>,
   // print each bird's fraction, however long it is
   exact: Bool,
   // how many sums to hold in memory for one family
   max_cases: Positive = 10_000_000,
-} where cages is not none or apart.is_empty(), "--apart needs --cages"
+}
+  where cages is not none or keep.is_empty(), "--keep needs --cages",
+    cages is not none or apart.is_empty(), "--apart needs --cages"
 
 Options is cli.Cli {
   file as "FILE",
@@ -45,6 +49,7 @@ Options is cli.Cli {
   frequency as "--frequency SHARE",
   max_related as "--max-related SHARE",
   rank_by as "--rank-by",
+  keep as "--keep NAME,NAME",
   apart as "--apart NAME,NAME"
 }
 
@@ -71,26 +76,40 @@ fn main() -> u8 {
     io.print_error("aviary: ignoring these columns: {flock.ignored_columns.join(", ")}")
   }
 
-  to_plan = options.cages.map(count => Season.read(count, options.apart, flock.birds)) catch e {
+  to_plan = options.cages.map(count => {
+    Season.read(count, options.keep, options.apart, flock.birds)
+  }) catch e {
     return stop(:bad_input, e.message)
   }
 
   gene = Gene { inheritance: options.color, frequency: options.frequency }
   found = Survey.of(gene, flock.birds, options.max_cases)
-  io.with_stdout(print => print(full_report(options, gene, found, to_plan))) catch e {
+  output = full_report(options, gene, flock.birds, found, to_plan) catch e {
+    return stop(:bad_input, report.refusal(e, flock.birds, options.max_related))
+  }
+
+  io.with_stdout(print => print(output)) catch e {
     return stop(:output_lost, "the output is incomplete: {e.text()}")
   }
 
   outcome(found).code
 }
 
-fn full_report(options: Options, gene: Gene, found: Survey, to_plan: Season?) -> Text {
+fn full_report(
+  options: Options,
+  gene: Gene,
+  flock: [Bird],
+  found: Survey,
+  to_plan: Season?,
+) -> Text {
   var sections: List<Text> = [report.assumptions(gene)]
   for unsolved in found.unsolved { sections.push(report.problem(unsolved)) }
-  if not found.solved.is_empty() {
+  if not found.solved.is_empty() { sections.push(report.chances(found.solved, options.exact)) }
+  if to_plan is some(decided) and cages.kept_without_odds(decided, found.solved) is some(row) {
+    sections.push(report.no_plan(flock[row]))
+  } else if not found.solved.is_empty() {
     wishes = Wishes { max_related: options.max_related, rank_by: options.rank_by, top: options.top }
     next_clutch = Clutch.new(gene, options.clutch)
-    sections.push(report.chances(found.solved, options.exact))
     if to_plan is some(decided) {
       plan = cages.plan(found.solved, next_clutch, wishes, decided)
       sections.push(

@@ -23,6 +23,12 @@ pub fn Member.record(self, families: [Solved]) -> read Bird {
 // Where the bird is in the records.
 pub fn Member.row(self, families: [Solved]) -> Size { families[@family].family.rows[@bird] }
 
+// The bird in this row of the records, or none if its family gets no odds.
+pub fn Member.in_row(row: Size, families: [Solved]) -> Member? {
+  family = try families.find_where(solved => solved.family.rows.has(row))
+  Member { family, bird: try families[family].family.rows.find(row) }
+}
+
 pub data Pairing { male: Member, female: Member, relatedness: Relatedness, forecast: Forecast }
 
 // `best` leaves out any pairing that would reveal nothing.
@@ -110,6 +116,23 @@ pub fn candidates(
   }
 
   found
+}
+
+// These two are for a single pair. For many, `candidates` shares the work.
+pub fn relatedness_of_pair(male: Member, female: Member, families: [Solved]) -> Relatedness {
+  if male.family != female.family { return 0 }
+  Kinship.of(families[male.family].family).between(male.bird, female.bird)
+}
+
+pub fn forecast_of_pair(
+  male: Member,
+  female: Member,
+  families: [Solved],
+  next_clutch: Clutch,
+) -> Forecast? {
+  is_same_family = male.family == female.family
+  joint = if is_same_family { some(families[male.family].odds.jointly(male.bird)) } else { none }
+  next_clutch.forecast(couples(families, male, female, joint))
 }
 
 // One male's permitted pairings.

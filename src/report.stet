@@ -1,6 +1,7 @@
 // Words the results for the keeper.
 import printf
 import unicode
+import ./cages { Cage, NotPermitted }
 import ./chance { Chance }
 import ./conflicts { Conflict }
 import ./family { ImpossibleTree }
@@ -72,38 +73,60 @@ const legend =
     + "Settles: the chance that it proves whether a doubtful parent has the gene.\n"
 
 pub fn plan(
-  cages: [Pairing],
+  filled: [Cage],
   families: [Solved],
   cage_count: Int,
   chicks: Int,
   max_related: Share,
 ) -> Text {
   limit = "--max-related {max_related}"
-  if cages.is_empty() {
+  if filled.is_empty() {
     return "No plan: no pairing that you allow within {limit} would reveal anything.\n"
   }
 
   var rows: List<List<Text>> = [["Cage", "Male", "Female", "Related", "Reveals", "Settles", "Kept"]]
-  for place, pairing in cages { rows.push(pairing_row(place, pairing, families) + ["no"]) }
+  for place, cage in filled {
+    kept = if cage.is_kept { "yes" } else { "no" }
+    rows.push(pairing_row(place, cage.pairing, families, cage.reveals_nothing) + [kept])
+  }
 
-  bits = cages.sum(pairing => pairing.forecast.bits)
-  settles = cages.sum(pairing => pairing.forecast.settles)
+  bits = filled.sum(cage => cage.pairing.forecast.bits)
+  revealed = zero_or_two_places(bits, is_nothing: filled.all(cage => cage.reveals_nothing))
+  settles = filled.sum(cage => cage.pairing.forecast.settles)
   settled = zero_or_two_places(settles, is_nothing: settles == 0.0)
   "The best plan for --cages {cage_count} within {limit}, for a clutch of {chicks}:\n\n"
     + unicode.format_table(rows, [:right, :left, :left, :right, :right, :right])
-    + "\nCages used: {cages.size} of {cage_count}\n"
-    + "Reveals, added up: {two_places(bits)} bits\n"
+    + "\nCages used: {filled.size} of {cage_count}\n"
+    + "Reveals, added up: {revealed} bits\n"
     + "Cages that settle a question, on average: {settled}\n"
     + legend
 }
 
-fn pairing_row(place: Size, pairing: Pairing, families: [Solved]) -> List<Text> {
+pub fn no_plan(kept: Bird) -> Text { "No plan, since the family of {name(kept)} gets no odds.\n" }
+
+pub fn refusal(kept: NotPermitted, flock: [Bird], max_related: Share) -> Text {
+  reason = match kept.reason {
+    :not_cock_and_hen => "they're not surely a cock and a hen"
+    :marked_no(row) => "{name(flock[row])} is marked no under breed"
+    :too_related(relatedness) =>
+      "they're too related, at {relatedness_percent(relatedness)}, for --max-related {max_related}"
+  }
+
+  "can't --keep {name(flock[kept.pair.first])} and {name(flock[kept.pair.second])}: {reason}"
+}
+
+fn pairing_row(
+  place: Size,
+  pairing: Pairing,
+  families: [Solved],
+  reveals_nothing: Bool = false,
+) -> List<Text> {
   [
     "{place + 1}",
     pairing.male.record(families).name,
     pairing.female.record(families).name,
     relatedness_percent(pairing.relatedness),
-    "{two_places(pairing.forecast.bits)} bits",
+    "{zero_or_two_places(pairing.forecast.bits, reveals_nothing)} bits",
     settling_percent(pairing.forecast.settles),
   ]
 }

@@ -8,14 +8,53 @@ pub data Pair { first: Size, second: Size }
 
 pub fn Pair.of(a: Size, b: Size) -> Pair { Pair { first: min(a, b), second: max(a, b) } }
 
-pub data Season { cages: Int, apart: Set<Pair> }
+pub fn Pair.has(self, row: Size) -> Bool { @first == row or @second == row }
+
+pub type Season {
+  pub readonly cages: Int,
+  pub readonly kept: List<Pair>,
+  pub readonly apart: Set<Pair>,
+}
+
 pub data Refused { message: Text }
 
-// `apart` has each value of that option.
-pub fn Season.read(cages: Int, apart: [Text], flock: [Bird]) -> Season {
+// `keep` and `apart` have each value of those options.
+pub fn Season.read(cages: Int, keep: [Text], apart: [Text], flock: [Bird]) -> Season {
   var rows = Map<Text, Size>()
   for row, bird in flock { rows[unicode.name_key(bird.name)] = row }
-  Season { cages, apart: Set.of(apart.map(value => read_pair("--apart", value, rows))) }
+  bonded = keep.map(value => read_pair("--keep", value, rows))
+  fighting = apart.map(value => read_pair("--apart", value, rows))
+  Season.of(cages, bonded, Set.of(fighting), flock)
+}
+
+pub fn Season.of(cages: Int, bonded: [Pair], take apart: Set<Pair>, flock: [Bird]) -> Season {
+  var kept = List<Pair>()
+  for pair in bonded {
+    if kept.has(pair) { continue }
+    if apart.has(pair) {
+      names = "{flock[pair.first].name} and {flock[pair.second].name}"
+      fail Refused { message: "{names} are in both --keep and --apart" }
+    }
+
+    for earlier in kept {
+      if earlier.has(pair.first) { fail two_mates(pair.first, earlier, pair, flock) }
+      if earlier.has(pair.second) { fail two_mates(pair.second, earlier, pair, flock) }
+    }
+
+    kept.push(pair)
+  }
+
+  if kept.size > cages {
+    fail Refused { message: "--keep has {kept.size} pairs, but --cages is only {cages}" }
+  }
+
+  Season { cages, kept, apart }
+}
+
+fn two_mates(bird: Size, one: Pair, other: Pair, flock: [Bird]) -> Refused {
+  mates =
+    [one, other].map(pair => flock[if pair.first == bird { pair.second } else { pair.first }].name)
+  Refused { message: "--keep gives {flock[bird].name} two mates, {mates.join(" and ")}" }
 }
 
 // The value is like a row of the records that has two cells. `rows` has each name's key.
