@@ -16,6 +16,11 @@ pub spec fn is_breeder(member: Member, sex: Sex, families: [Solved]) -> Bool {
   bird.sex == sex and bird.can_breed
 }
 
+spec fn are_breeders(members: [Member], sex: Sex, families: [Solved]) -> Bool {
+  members.all_distinct(member => member)
+    and every member in members { is_breeder(member, sex, families) }
+}
+
 // A forecast's measure, to nine decimal places. What's halfway but for noise is rounded up.
 spec fn score(measure: F64) -> Int { (measure * 1e9 + 1e-4).round().to_int() else 0 }
 
@@ -89,6 +94,34 @@ spec fn has_no_repeats(best: [Pairing]) -> Bool {
   every lower in 0..best.size {
     every higher in 0..lower { not is_same_pair(best[higher], best[lower]) }
   }
+}
+
+spec fn is_listed(pairings: [Pairing], pairing: Pairing) -> Bool {
+  any listed in pairings { identical(listed, pairing) }
+}
+
+// These are all of the male's candidate pairings with these females, once each.
+spec fn are_his_candidates(
+  found: [Pairing],
+  male: Member,
+  females: [Member],
+  families: [Solved],
+  next_clutch: Clutch,
+  limit: Share,
+) -> Bool {
+  has_no_repeats(found)
+    and (every pairing in found {
+      is_candidate(pairing, families, next_clutch, limit)
+        and pairing.male == male
+        and females.has(pairing.female)
+    })
+    and every pairing: Pairing {
+      if is_candidate(pairing, families, next_clutch, limit)
+          and pairing.male == male
+          and females.has(pairing.female) {
+        is_listed(found, pairing)
+      }
+    }
 }
 
 // The pairing is listed, or else the list is full of ones that are as good.

@@ -88,8 +88,7 @@ pub fn rank(families: [Solved], next_clutch: Clutch, wishes: Wishes) -> Ranking 
     if prospects.has_permitted_pair { ranking.has_permitted_pair = true }
     for p, pairing in prospects.revealing {
       invariant is_best_of(ranking.best, families, next_clutch, wishes, done => {
-        males[..m].has(done.male)
-          or any offered in prospects.revealing[..p] { identical(offered, done) }
+        males[..m].has(done.male) or is_listed(prospects.revealing[..p], done)
       })
 
       prove not males[..m].has(male)
@@ -108,8 +107,38 @@ pub fn candidates(
   next_clutch: Clutch,
   limit: Share,
 ) -> List<Pairing> {
+  proved require are_breeders(males, :male, families) and are_breeders(females, :female, families)
+  claim every pairing in result {
+    is_candidate(pairing, families, next_clutch, limit)
+      and males.has(pairing.male)
+      and females.has(pairing.female)
+  }
+
+  claim every pairing: Pairing {
+    if is_candidate(pairing, families, next_clutch, limit)
+        and males.has(pairing.male)
+        and females.has(pairing.female) {
+      is_listed(result, pairing)
+    }
+  }
+
   var found = List<Pairing>(), relatives = Kinship.empty()
   for m, male in males {
+    invariant m == 0 or relatives.describes(families[males[m - 1].family].family.birds)
+    invariant every pairing in found {
+      is_candidate(pairing, families, next_clutch, limit)
+        and males.has(pairing.male)
+        and females.has(pairing.female)
+    }
+
+    invariant every pairing: Pairing {
+      if is_candidate(pairing, families, next_clutch, limit)
+          and males[..m].has(pairing.male)
+          and females.has(pairing.female) {
+        is_listed(found, pairing)
+      }
+    }
+
     is_new_family = m == 0 or males[m - 1].family != male.family
     if is_new_family { relatives = Kinship.of(families[male.family].family) }
     found.append(Prospects.of(male, females, families, relatives, next_clutch, limit).revealing)
@@ -120,6 +149,8 @@ pub fn candidates(
 
 // These two are for a single pair. For many, `candidates` shares the work.
 pub fn relatedness_of_pair(male: Member, female: Member, families: [Solved]) -> Relatedness {
+  claim result == relatedness_of(male, female, families)
+
   if male.family != female.family { return 0 }
   Kinship.of(families[male.family].family).between(male.bird, female.bird)
 }
@@ -130,6 +161,8 @@ pub fn forecast_of_pair(
   families: [Solved],
   next_clutch: Clutch,
 ) -> Forecast? {
+  claim identical(result, forecast_for(families, next_clutch, male, female))
+
   is_same_family = male.family == female.family
   joint = if is_same_family { some(families[male.family].odds.jointly(male.bird)) } else { none }
   next_clutch.forecast(couples(families, male, female, joint))
@@ -147,6 +180,13 @@ fn Prospects.of(
   next_clutch: Clutch,
   limit: Share,
 ) -> Prospects {
+  proved require is_breeder(male, :male, families) and are_breeders(females, :female, families)
+  proved require relatives.describes(families[male.family].family.birds)
+  claim are_his_candidates(result.revealing, male, females, families, next_clutch, limit)
+  claim every female in females {
+    if is_permitted(male, female, families, limit) { result.has_permitted_pair }
+  }
+
   // The male's joint odds are costly, and are only needed for a permitted mate in his own family.
   needs_joint = females.any(
     female => female.family == male.family
@@ -154,13 +194,30 @@ fn Prospects.of(
   )
   joint = if needs_joint { some(families[male.family].odds.jointly(male.bird)) } else { none }
   var prospects = Prospects {}
-  for female in females {
+  for f, female in females {
+    invariant are_his_candidates(
+      prospects.revealing,
+      male,
+      females[..f],
+      families,
+      next_clutch,
+      limit,
+    )
+    invariant prospects.has_permitted_pair
+      or every other in females[..f] { not is_permitted(male, other, families, limit) }
+
     is_same_family = male.family == female.family
     relatedness = if is_same_family { relatives.between(male.bird, female.bird) } else { 0 }
+    prove relatedness == relatedness_of(male, female, families)
     if not kinship.is_within(relatedness, limit) { continue }
     prospects.has_permitted_pair = true
-    forecast = next_clutch.forecast(couples(families, male, female, joint)) else continue
-    prospects.revealing.push(Pairing { male, female, relatedness, forecast })
+    found = next_clutch.forecast(couples(families, male, female, joint))
+    prove identical(found, forecast_for(families, next_clutch, male, female))
+    forecast = found else continue
+    pairing = Pairing { male, female, relatedness, forecast }
+    prove is_candidate(pairing, families, next_clutch, limit)
+    prove not females[..f].has(female)
+    prospects.revealing.push(pairing)
   }
 
   prospects
