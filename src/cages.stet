@@ -1,12 +1,12 @@
 // Plans the season: which pair goes in each breeding cage.
 import ./clutch { Clutch, Forecast }
 import ./kinship { Relatedness }
-import ./market { Market, Offer }
+import ./market { Offer }
+import ./matching
 import ./pairings { Member, Pairing, RankBy, Wishes }
 import ./season { Pair, Season }
 import ./share { Share }
 import ./survey { Solved }
-import ./ties
 import ./worth { Worth }
 
 // Only a kept pair can reveal nothing, and then its forecast is all 0.
@@ -72,7 +72,7 @@ fn best_around_kept(
 
   offers = ranked.map(pairing => offer_for(pairing, families, wishes.rank_by))
   spare = season.cages - season.kept.size
-  ties.settle(Market.of(offers, spare), offers, spare).map(at => ranked[at])
+  matching.best(offers, spare).map(at => ranked[at])
 }
 
 fn is_free(bird: Member, families: [Solved], season: Season) -> Bool {

@@ -13,3 +13,12 @@ pub fn Worth.plus(self, other: Worth) -> Worth {
 pub fn Worth.minus(self, other: Worth) -> Worth {
   Worth { first: @first - other.first, second: @second - other.second, third: @third - other.third }
 }
+
+// For claims: a worth that can't overflow.
+pub spec data Total { first: Int, second: Int, third: Int }
+
+pub spec fn Total.is_at_most(self, other: Total) -> Bool {
+  if @first != other.first { return @first < other.first }
+  if @second != other.second { return @second < other.second }
+  @third <= other.third
+}
