@@ -1,4 +1,6 @@
 // Plans the season: which pair goes in each breeding cage.
+part cage_terms, proofs/cages
+
 import ./clutch { Clutch, Forecast }
 import ./kinship { Relatedness }
 import ./market { Offer }
@@ -7,7 +9,7 @@ import ./pairings { Member, Pairing, RankBy, Wishes }
 import ./season { Pair, Season }
 import ./share { Share }
 import ./survey { Solved }
-import ./worth { Worth }
+import ./worth { Total, Worth }
 
 // Only a kept pair can reveal nothing, and then its forecast is all 0.
 pub data Cage { pairing: Pairing, is_kept: Bool = false, reveals_nothing: Bool = false }
@@ -24,12 +26,72 @@ pub fn kept_without_odds(season: Season, families: [Solved]) -> Size? {
 // Returns the best plan, in the ranking's order. Each kept bird has to have odds. `wishes.top` has
 // no effect.
 pub fn plan(families: [Solved], next_clutch: Clutch, wishes: Wishes, season: Season) -> List<Cage> {
+  // It never uses a bird twice, or more cages than the keeper has.
+  claim if succeeds {
+    result.size <= season.cages and has_no_bird_twice(result.map(cage => cage.pairing), families)
+  }
+
+  // It has every kept pair, and marks just those as kept. It has none that's kept apart.
+  claim if succeeds {
+    (every pair in season.kept {
+      any cage in result { pair_in(cage.pairing, families) == pair }
+    })
+      and every cage in result {
+        cage.is_kept == season.kept.has(pair_in(cage.pairing, families))
+          and not season.apart.has(pair_in(cage.pairing, families))
+      }
+  }
+
+  // Each pair is permitted, even if it's kept, and has its own figures.
+  claim if succeeds {
+    every cage in result { is_right(cage, families, next_clutch, wishes.max_related) }
+  }
+
+  // There's no better way to fill the cages that the kept pairs leave.
+  claim every rival: [Pairing] {
+    if succeeds and fits_around_kept(rival, families, next_clutch, wishes.max_related, season) {
+      total(rival, wishes.rank_by).is_at_most(total(not_kept(result), wishes.rank_by))
+    }
+  }
+
   kept = season.kept.map(pair => kept_cage(pair, families, next_clutch, wishes.max_related))
-  others = best_around_kept(families, next_clutch, wishes, season).map(pairing => Cage { pairing })
-  (kept + others).sorted_by(cage => pairings.sort_key(cage.pairing, families, wishes.rank_by))
+  others = best_around_kept(families, next_clutch, wishes, season)
+  filled = kept + others.map(pairing => Cage { pairing })
+  prove has_no_bird_twice(filled.map(cage => cage.pairing), families)
+  prove every cage in filled { is_right(cage, families, next_clutch, wishes.max_related) }
+  prove every cage in filled {
+    cage.is_kept == season.kept.has(pair_in(cage.pairing, families))
+      and not season.apart.has(pair_in(cage.pairing, families))
+  }
+
+  prove every pair in season.kept {
+    any cage in filled { pair_in(cage.pairing, families) == pair }
+  }
+
+  prove identical(not_kept(filled), others)
+  in_ranking_order(filled, families, wishes.rank_by)
+}
+
+fn in_ranking_order(filled: [Cage], families: [Solved], rank_by: RankBy) -> List<Cage> {
+  claim is_permutation(result, filled)
+  claim total(not_kept(result), rank_by) == total(not_kept(filled), rank_by)
+  claim if has_no_bird_twice(filled.map(cage => cage.pairing), families) {
+    has_no_bird_twice(result.map(cage => cage.pairing), families)
+  }
+
+  sorted = filled.sorted_by(cage => pairings.sort_key(cage.pairing, families, rank_by))
+  proof order_keeps_total(sorted, filled, rank_by)
+  sorted
 }
 
 fn kept_cage(pair: Pair, families: [Solved], next_clutch: Clutch, limit: Share) -> Cage {
+  claim if succeeds {
+    result.is_kept
+      and pair_in(result.pairing, families) == pair
+      and pair.first != pair.second
+      and is_right(result, families, next_clutch, limit)
+  }
+
   first = Member.in_row(pair.first, families) else panic("each kept bird has odds")
   second = Member.in_row(pair.second, families) else panic("each kept bird has odds")
   (male, female) = if first.record(families).sex == :male {
@@ -64,6 +126,13 @@ fn best_around_kept(
   wishes: Wishes,
   season: Season,
 ) -> List<Pairing> {
+  claim fits_around_kept(result, families, next_clutch, wishes.max_related, season)
+  claim every rival: [Pairing] {
+    if fits_around_kept(rival, families, next_clutch, wishes.max_related, season) {
+      total(rival, wishes.rank_by).is_at_most(total(result, wishes.rank_by))
+    }
+  }
+
   males = pairings.breeders(families, :male).filter(bird => is_free(bird, families, season))
   females = pairings.breeders(families, :female).filter(bird => is_free(bird, families, season))
   ranked = pairings.candidates(males, females, families, next_clutch, wishes.max_related)
@@ -72,7 +141,29 @@ fn best_around_kept(
 
   offers = ranked.map(pairing => offer_for(pairing, families, wishes.rank_by))
   spare = season.cages - season.kept.size
-  matching.best(offers, spare).map(at => ranked[at])
+  positions = matching.best(offers, spare)
+  chosen = positions.map(at => ranked[at])
+  prove positions.map(at => offers[at]) == offers_of(chosen, families, wishes.rank_by)
+  proof offers_are_alike(chosen, families, wishes.rank_by, spare)
+  prove every pairing: Pairing {
+    if is_open(pairing, families, next_clutch, wishes.max_related, season) {
+      offers.has(offer_of(pairing, families, wishes.rank_by))
+    }
+  } by {
+    prove males.has(pairing.male) and females.has(pairing.female)
+    prove any listed in ranked { identical(listed, pairing) }
+  }
+
+  prove every rival: [Pairing] {
+    if fits_around_kept(rival, families, next_clutch, wishes.max_related, season) {
+      total(rival, wishes.rank_by).is_at_most(total(chosen, wishes.rank_by))
+    }
+  } by {
+    offers_are_alike(rival, families, wishes.rank_by, spare)
+    prove every offer in offers_of(rival, families, wishes.rank_by) { offers.has(offer) }
+  }
+
+  chosen
 }
 
 fn is_free(bird: Member, families: [Solved], season: Season) -> Bool {
@@ -85,6 +176,8 @@ fn pair_of(pairing: Pairing, families: [Solved]) -> Pair {
 
 // Plans are compared by the measures that rank pairings, but there the smallest is best.
 fn offer_for(pairing: Pairing, families: [Solved], rank_by: RankBy) -> Offer {
+  claim result == offer_of(pairing, families, rank_by)
+
   (first, second, relatedness, _, _) = pairings.sort_key(pairing, families, rank_by)
   Offer {
     cock: pairing.male.row(families),

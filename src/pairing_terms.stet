@@ -22,7 +22,7 @@ spec fn are_breeders(members: [Member], sex: Sex, families: [Solved]) -> Bool {
 }
 
 // A forecast's measure, to nine decimal places. What's halfway but for noise is rounded up.
-spec fn score(measure: F64) -> Int { (measure * 1e9 + 1e-4).round().to_int() else 0 }
+pub spec fn score(measure: F64) -> Int { (measure * 1e9 + 1e-4).round().to_int() else 0 }
 
 spec fn line_of(member: Member, families: [Solved]) -> Int {
   solved = families.get(member.family) else return 0
@@ -31,7 +31,7 @@ spec fn line_of(member: Member, families: [Solved]) -> Int {
 }
 
 // Whether `a` may be listed above `b`.
-spec fn is_as_good(a: Pairing, b: Pairing, families: [Solved], rank_by: RankBy) -> Bool {
+pub spec fn is_as_good(a: Pairing, b: Pairing, families: [Solved], rank_by: RankBy) -> Bool {
   more_revealed = score(a.forecast.bits) - score(b.forecast.bits)
   more_settled = score(a.forecast.settles) - score(b.forecast.settles)
   if rank_by is :settles and more_settled != 0 { return more_settled > 0 }
@@ -66,7 +66,7 @@ fn forecast_for(
   )
 }
 
-spec fn relatedness_of(male: Member, female: Member, families: [Solved]) -> Int {
+pub spec fn relatedness_of(male: Member, female: Member, families: [Solved]) -> Int {
   solved = families.get(male.family) else return 0
   if male.family == female.family {
     kinship.related(solved.family.birds, male.bird, female.bird)
@@ -76,7 +76,7 @@ spec fn relatedness_of(male: Member, female: Member, families: [Solved]) -> Int 
 }
 
 // The pairing is permitted, would reveal something, and has that pair's own figures.
-spec fn is_candidate(
+pub spec fn is_candidate(
   pairing: Pairing,
   families: [Solved],
   next_clutch: Clutch,
@@ -86,6 +86,20 @@ spec fn is_candidate(
     and pairing.relatedness == relatedness_of(pairing.male, pairing.female, families)
     and forecast_for(families, next_clutch, pairing.male, pairing.female) is some(forecast)
     and identical(forecast, pairing.forecast)
+}
+
+// The same, but it would reveal nothing.
+pub spec fn is_fruitless(
+  pairing: Pairing,
+  families: [Solved],
+  next_clutch: Clutch,
+  limit: Share,
+) -> Bool {
+  is_permitted(pairing.male, pairing.female, families, limit)
+    and pairing.relatedness == relatedness_of(pairing.male, pairing.female, families)
+    and forecast_for(families, next_clutch, pairing.male, pairing.female) is none
+    and pairing.forecast.bits == 0.0
+    and pairing.forecast.settles == 0.0
 }
 
 spec fn is_same_pair(a: Pairing, b: Pairing) -> Bool { a.male == b.male and a.female == b.female }
@@ -116,9 +130,9 @@ spec fn are_his_candidates(
         and females.has(pairing.female)
     })
     and every pairing: Pairing {
-      if is_candidate(pairing, families, next_clutch, limit)
-          and pairing.male == male
-          and females.has(pairing.female) {
+      if pairing.male == male
+          and females.has(pairing.female)
+          and is_candidate(pairing, families, next_clutch, limit) {
         is_listed(found, pairing)
       }
     }

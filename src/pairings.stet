@@ -25,6 +25,8 @@ pub fn Member.row(self, families: [Solved]) -> Size { families[@family].family.r
 
 // The bird in this row of the records, or none if its family gets no odds.
 pub fn Member.in_row(row: Size, families: [Solved]) -> Member? {
+  claim if result is some(member) { member.row(families) == row }
+
   family = try families.find_where(solved => solved.family.rows.has(row))
   Member { family, bird: try families[family].family.rows.find(row) }
 }
@@ -115,9 +117,9 @@ pub fn candidates(
   }
 
   claim every pairing: Pairing {
-    if is_candidate(pairing, families, next_clutch, limit)
-        and males.has(pairing.male)
-        and females.has(pairing.female) {
+    if males.has(pairing.male)
+        and females.has(pairing.female)
+        and is_candidate(pairing, families, next_clutch, limit) {
       is_listed(result, pairing)
     }
   }
@@ -132,9 +134,9 @@ pub fn candidates(
     }
 
     invariant every pairing: Pairing {
-      if is_candidate(pairing, families, next_clutch, limit)
-          and males[..m].has(pairing.male)
-          and females.has(pairing.female) {
+      if males[..m].has(pairing.male)
+          and females.has(pairing.female)
+          and is_candidate(pairing, families, next_clutch, limit) {
         is_listed(found, pairing)
       }
     }

@@ -1,6 +1,7 @@
 // What the keeper is promised, from the rows that were read to the results that are printed.
 part proofs/promises
 
+import ./cages { Cage }
 import ./clutch { Clutch }
 import ./copies
 import ./descent
@@ -9,6 +10,7 @@ import ./genetics { Gene, Inheritance, Sex }
 import ./kinship
 import ./pairings { Member, Wishes }
 import ./records { Bird }
+import ./season { Season }
 import ./share { Share }
 import ./stories { Story }
 import ./survey { Solved, Survey }
@@ -53,6 +55,45 @@ pub proof fn pairings_are_safe(
   } by {
     permitted_pair_is_safe(
       gene.inheritance, flock, found, pairing.male, pairing.female, wishes.max_related,
+    )
+  }
+}
+
+// Nor does a plan, even in a kept pair, and it has no bird that's marked `no`.
+pub proof fn plans_are_safe(
+  gene: Gene,
+  flock: [Bird],
+  max_cells: Int,
+  next_clutch: Clutch,
+  wishes: Wishes,
+  decided: Season,
+) {
+  claim if Survey.of(gene, flock, max_cells) returns found {
+    if cages.plan(found.solved, next_clutch, wishes, decided) returns plan {
+      every cage in plan {
+        is_safe_pair(
+          gene.inheritance, flock, found, cage.pairing.male, cage.pairing.female,
+          wishes.max_related,
+        )
+      }
+    }
+  }
+
+  prove every found: Survey {
+    every cage: Cage {
+      if is_right(found, gene.inheritance, flock)
+          and pairings.is_permitted(
+            cage.pairing.male, cage.pairing.female, found.solved, wishes.max_related,
+          ) {
+        is_safe_pair(
+          gene.inheritance, flock, found, cage.pairing.male, cage.pairing.female,
+          wishes.max_related,
+        )
+      }
+    }
+  } by {
+    permitted_pair_is_safe(
+      gene.inheritance, flock, found, cage.pairing.male, cage.pairing.female, wishes.max_related,
     )
   }
 }

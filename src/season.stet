@@ -4,7 +4,7 @@ import unicode
 import ./records { Bird }
 
 // Two birds, by where they are in the records, with the earlier one first.
-pub data Pair { first: Size, second: Size }
+pub data Pair { first: Size, second: Size } where first <= second
 
 pub fn Pair.of(a: Size, b: Size) -> Pair { Pair { first: min(a, b), second: max(a, b) } }
 
@@ -14,6 +14,15 @@ pub type Season {
   pub readonly cages: Int,
   pub readonly kept: List<Pair>,
   pub readonly apart: Set<Pair>,
+}
+  claim are_consistent(@cages, @kept, @apart)
+
+// Each kept pair has a cage, shares no bird with another, and isn't also kept apart.
+spec fn are_consistent(cages: Int, kept: [Pair], apart: Set<Pair>) -> Bool {
+  kept.size <= cages and every i, pair in kept {
+    not apart.has(pair)
+      and every j in 0..i { not kept[j].has(pair.first) and not kept[j].has(pair.second) }
+  }
 }
 
 pub data Refused { message: Text }
@@ -28,8 +37,17 @@ pub fn Season.read(cages: Int, keep: [Text], apart: [Text], flock: [Bird]) -> Se
 }
 
 pub fn Season.of(cages: Int, bonded: [Pair], take apart: Set<Pair>, flock: [Bird]) -> Season {
+  claim if succeeds {
+    result.cages == cages
+      and result.apart == apart
+      and every pair: Pair { result.kept.has(pair) == bonded.has(pair) }
+  }
+
   var kept = List<Pair>()
-  for pair in bonded {
+  for done, pair in bonded {
+    invariant are_consistent(kept.size, kept, apart)
+    invariant every other: Pair { kept.has(other) == bonded[..done].has(other) }
+
     if kept.has(pair) { continue }
     if apart.has(pair) {
       names = "{flock[pair.first].name} and {flock[pair.second].name}"
