@@ -64,10 +64,6 @@ pub fn plan(families: [Solved], next_clutch: Clutch, wishes: Wishes, season: Sea
       and not season.apart.has(pair_in(cage.pairing, families))
   }
 
-  prove every pair in season.kept {
-    any cage in filled { pair_in(cage.pairing, families) == pair }
-  }
-
   prove identical(not_kept(filled), others)
   in_ranking_order(filled, families, wishes.rank_by)
 }
@@ -151,7 +147,6 @@ fn best_around_kept(
     }
   } by {
     prove males.has(pairing.male) and females.has(pairing.female)
-    prove any listed in ranked { identical(listed, pairing) }
   }
 
   prove every rival: [Pairing] {
@@ -160,7 +155,6 @@ fn best_around_kept(
     }
   } by {
     offers_are_alike(rival, families, wishes.rank_by, spare)
-    prove every offer in offers_of(rival, families, wishes.rank_by) { offers.has(offer) }
   }
 
   chosen

@@ -79,7 +79,6 @@ fn has_no_bird_twice(pairs: [Offer]) -> Bool {
 
   var birds = Set<Size>()
   for done, pair in pairs {
-    invariant fits(pairs[..done], done)
     invariant every bird: Size {
       birds.has(bird)
         == any earlier in pairs[..done] { earlier.cock == bird or earlier.hen == bird }

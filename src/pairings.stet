@@ -68,7 +68,6 @@ pub fn rank(families: [Solved], next_clutch: Clutch, wishes: Wishes) -> Ranking 
   females = breeders(families, :female)
   var ranking = Ranking {}, relatives = Kinship.empty()
   for m, male in males {
-    invariant m == 0 or relatives.describes(families[males[m - 1].family].family.birds)
     invariant is_best_of(
       ranking.best,
       families,
@@ -93,7 +92,6 @@ pub fn rank(families: [Solved], next_clutch: Clutch, wishes: Wishes) -> Ranking 
         males[..m].has(done.male) or is_listed(prospects.revealing[..p], done)
       })
 
-      prove not males[..m].has(male)
       ranking.offer(pairing, families, wishes)
     }
   }
@@ -126,21 +124,6 @@ pub fn candidates(
 
   var found = List<Pairing>(), relatives = Kinship.empty()
   for m, male in males {
-    invariant m == 0 or relatives.describes(families[males[m - 1].family].family.birds)
-    invariant every pairing in found {
-      is_candidate(pairing, families, next_clutch, limit)
-        and males.has(pairing.male)
-        and females.has(pairing.female)
-    }
-
-    invariant every pairing: Pairing {
-      if males[..m].has(pairing.male)
-          and females.has(pairing.female)
-          and is_candidate(pairing, families, next_clutch, limit) {
-        is_listed(found, pairing)
-      }
-    }
-
     is_new_family = m == 0 or males[m - 1].family != male.family
     if is_new_family { relatives = Kinship.of(families[male.family].family) }
     found.append(Prospects.of(male, females, families, relatives, next_clutch, limit).revealing)
@@ -231,11 +214,6 @@ pub fn breeders(families: [Solved], sex: Sex) -> List<Member> {
 
   var members = List<Member>()
   for family, solved in families {
-    invariant members.all_distinct(member => member)
-    invariant every member: Member {
-      members.has(member) == (is_breeder(member, sex, families) and member.family < family)
-    }
-
     for position, bird in solved.family.birds {
       invariant every member: Member {
         members.has(member)

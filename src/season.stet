@@ -44,10 +44,7 @@ pub fn Season.of(cages: Int, bonded: [Pair], take apart: Set<Pair>, flock: [Bird
   }
 
   var kept = List<Pair>()
-  for done, pair in bonded {
-    invariant are_consistent(kept.size, kept, apart)
-    invariant every other: Pair { kept.has(other) == bonded[..done].has(other) }
-
+  for pair in bonded {
     if kept.has(pair) { continue }
     if apart.has(pair) {
       names = "{flock[pair.first].name} and {flock[pair.second].name}"

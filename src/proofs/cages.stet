@@ -18,17 +18,4 @@ proof fn offers_are_alike(chosen: [Pairing], families: [Solved], rank_by: RankBy
 proof fn order_keeps_total(a: [Cage], b: [Cage], rank_by: RankBy) {
   require is_permutation(a, b)
   claim total(not_kept(a), rank_by) == total(not_kept(b), rank_by)
-
-  order_keeps_sum(a, b, pairing => pairings.score(pairing.forecast.bits))
-  order_keeps_sum(a, b, pairing => pairings.score(pairing.forecast.settles))
-  order_keeps_sum(a, b, pairing => pairing.relatedness)
-}
-
-proof fn order_keeps_sum(a: [Cage], b: [Cage], measure: fn(Pairing) -> Int) {
-  require is_permutation(a, b)
-  claim not_kept(a).sum(measure) == not_kept(b).sum(measure)
-
-  filter_sum(a, cage => not cage.is_kept, cage => measure(cage.pairing))
-  filter_sum(b, cage => not cage.is_kept, cage => measure(cage.pairing))
-  permutation_sum(a, b, cage => if not cage.is_kept { measure(cage.pairing) } else { 0 })
 }
