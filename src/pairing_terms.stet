@@ -31,7 +31,7 @@ spec fn line_of(member: Member, families: [Solved]) -> Int {
 }
 
 // Whether `a` may be listed above `b`.
-pub spec fn is_as_good(a: Pairing, b: Pairing, families: [Solved], rank_by: RankBy) -> Bool {
+spec fn is_as_good(a: Pairing, b: Pairing, families: [Solved], rank_by: RankBy) -> Bool {
   more_revealed = score(a.forecast.bits) - score(b.forecast.bits)
   more_settled = score(a.forecast.settles) - score(b.forecast.settles)
   if rank_by is :settles and more_settled != 0 { return more_settled > 0 }

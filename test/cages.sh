@@ -6,12 +6,13 @@ set -eu
 strangers() {
   awk -v count="$1" 'BEGIN {
     print "name,sex,looks,father,mother"
-    for (i = 1; i <= count; i++) { print "m" i ",male,ordinary,,"; print "f" i ",female,ordinary,," }
+    for (i = 1; i <= count; i++) print "m" i ",male,ordinary,,\nf" i ",female,ordinary,,"
   }'
 }
 
 # 100 cocks and 100 hens take a few seconds at most. The ties go to the earliest birds.
-strangers 100 | timeout 10 "$PROGRAM" - --color recessive --cages 50 --keep m1,f100 --apart m2,f1 > out
+strangers 100 |
+  timeout 10 "$PROGRAM" - --color recessive --cages 50 --keep m1,f100 --apart m2,f1 > out
 grep -Eq '^ +1  m1 +f100 .* yes$' out
 grep -Eq '^ +2  m2 +f2 ' out
 grep -Eq '^ +3  m3 +f1 ' out
@@ -21,7 +22,8 @@ grep -q '^Cages used: 50 of 50$' out
 # As many in one family, with different numbers of ordinary chicks.
 awk 'BEGIN {
   print "name,sex,looks,father,mother,breed"
-  print "father,,ordinary,,,no"; print "mother,,ordinary,,,no"; print "pale,,colored,father,mother,no"
+  print "father,,ordinary,,,no"; print "mother,,ordinary,,,no"
+  print "pale,,colored,father,mother,no"
   for (i = 1; i <= 100; i++) {
     print "m" i ",male,ordinary,father,mother,"; print "f" i ",female,ordinary,father,mother,"
     for (c = 0; c < i % 13; c++) print "c" i "-" c ",,ordinary,m" i ",,no"
