@@ -26,7 +26,8 @@
 10. No other such plan of permitted pairings has a greater total.
 
 ## Other rules
-- The gene's frequency in outside birds is 1/20 unless the keeper sets it, and every report gives it.
+- The gene's frequency in outside birds is 1/20 unless the keeper sets it, and every report gives
+  it.
 - The ranking is by Reveals unless the keeper asks for Settles. Both are shown.
 - The family involved in impossible records is every bird that is linked to them through parents
   and chicks.
@@ -36,8 +37,8 @@
 - `?` and `unknown` mean the same as a blank, so neither can be a bird's name. Under `breed`
   they're refused, since a blank there means yes.
 - A row that can't be read stops the whole run, since it may belong to any family.
-- A bird that is recorded as a father is taken to be male, and a mother female. A parent of the wrong
-  sex, or a bird that is its own ancestor, makes its family impossible.
+- A bird that is recorded as a father is taken to be male, and a mother female. A parent of the
+  wrong sex, or a bird that is its own ancestor, makes its family impossible.
 - A bird that is both a father and a mother is reported with its first chick in the records for
   each role.
 - A conflict's last bird is in no later conflict, so mending it may bring another to light.

@@ -1,7 +1,7 @@
 # Hidden Colors in the Aviary
 
 `aviary` gives each bird's exact chance of carrying a hidden color gene, from its relatives'
-plumage, and ranks the pairings whose next clutch would tell you most.
+plumage, and ranks the pairings whose next clutch would tell you most, or plans your cages.
 
 Build it with `stet release -o out/aviary`. Then, with the records in examples/aviary.csv:
 
@@ -44,6 +44,45 @@ Reveals: what the clutch would tell you on average. 1 bit answers a fifty-fifty 
 Settles: the chance that it proves whether a doubtful parent has the gene.
 ```
 
+## Planning the cages
+One good hen can take every place in the ranking, but she can be in only one cage. `--cages` prints
+a plan in its place, below the same table of birds:
+
+```
+$ out/aviary examples/aviary.csv --color recessive --max-related 25% --cages 3 \
+    --keep Jaka,Melati --apart Gilang,Putih
+...
+The best plan for --cages 3 within --max-related 1/4, for a clutch of 4:
+
+Cage  Male    Female  Related    Reveals  Settles  Kept
+   1  Gilang  Sari     25.00%  0.48 bits   24.26%  no
+   2  Raden   Putih        0%  0.36 bits    7.56%  no
+   3  Jaka    Melati       0%  0.17 bits    3.31%  yes
+
+Cages used: 3 of 3
+Reveals, added up: 1.01 bits
+Cages that settle a question, on average: 0.35
+...
+```
+
+It draws on all the permitted pairings that would reveal something, and has the greatest total
+Reveals, or Settles with `--rank-by settles`, even if that leaves a cage empty. **Each cage is
+judged by itself,** so cages of close relatives may partly answer the same question, and together
+tell you less than the total.
+
+`--keep` gives two bonded birds a cage, even if they'd reveal nothing, and the other cages are
+planned around them. `--apart` keeps two birds out of one cage, though each may have another mate.
+Give either as often as you need, with names as in the records. A name with a comma goes in quotes,
+which the shell has to pass on: `--keep 'Putih,"Raden, old"'`.
+
+These are refused, with exit code 2 and no report:
+- a value that isn't two different birds of your records;
+- a bird kept with two mates, a pair both kept and apart, or more kept pairs than cages;
+- a kept pair that's too related, has a bird marked `no`, or isn't surely a cock and a hen.
+
+A plan uses just the families that get odds. If a kept bird's family gets none, there's no plan, and
+the report says so in place of any refusal of that last kind.
+
 ## The records
 They're a CSV file, or `-` for standard input, with a row for each bird in any order. **List the
 chicks that looked ordinary too,** and birds that are dead or sold, since each one is evidence.
@@ -77,7 +116,10 @@ The next clutch is judged unsexed, by how many of its chicks are colored.
 | `--frequency` | `1/20` | The share of copies that are the color gene in outside birds. It's a guess, so try others. |
 | `--clutch` | `4` | How many chicks to expect, up to 100. |
 | `--rank-by` | `reveals` | `settles` puts the likeliest proof first. |
-| `--top` | `10` | How many pairings to list. |
+| `--top` | `10` | How many pairings to list. It has no effect on a plan. |
+| `--cages` | off | How many cages to plan, in place of the ranking. |
+| `--keep` | none | Two birds that share a cage, as in `Jaka,Melati`. It needs `--cages`. |
+| `--apart` | none | Two birds that never do. It needs `--cages`. |
 | `--exact` | off | Prints fractions that are too long for the table. |
 | `--max-cases` | `10000000` | How many sums to hold in memory for one family. |
 
@@ -91,6 +133,9 @@ thirteen pairs that could all still breed, took from 2 seconds to a minute, and 
 Marking dead and sold birds `no` saves most of that time. If the program finds no way to sum a
 family within `--max-cases`, the family is named and gets no odds, and the exit code is 4. A
 thousand birds from ten generations of twenty pairs was too many.
+
+Planning 50 cages for 100 cocks and 100 hens added under a tenth of a second to ranking them. A
+thousand cages for a thousand of each, all alike, took half a minute and 200 MB.
 
 ## What's checked
 **Proved.** These are about the birds as they were read from your rows, and the results as they're
@@ -107,13 +152,19 @@ handed over to be printed. src/promises.stet has the main ones.
 - **Sexes.** In the table and the pairings, a bird has a sex only if its family's records would be
   impossible with the other. A recorded sex, or a parent's, is always there. That every sex which
   the colors tell is found is only tested.
-- **Relatedness.** A listed pair is a male and a female that can breed, and their relatedness,
-  worked out from your rows with no rounding, is within your limit. So a limit of 0 allows no shared
-  ancestor, one below 25% no shared parent, and one below 50% no parent with its chick.
+- **Relatedness.** A pair in the ranking or in a plan, even a kept one, is a male and a female that
+  can breed, and their relatedness, worked out from your rows with no rounding, is within your
+  limit. So a limit of 0 allows no shared ancestor, one below 25% no shared parent, and one below
+  50% no parent with its chick.
 - **The ranking** is in order, to nine decimal places, and has no pair twice. Each pairing has that
   pair's own Reveals and Settles. One that's permitted and would reveal something is left out only
   if the list is full of ones that are as good. The proof takes the program's Reveals, Settles and
   relatedness as given, and assumes that working out the first two doesn't crash.
+- **A plan** never uses a bird twice, or more cages than you have. It has every kept pair, and none
+  that you keep apart. No other way to fill the remaining cages, with permitted pairings that would
+  reveal something, has a greater total, to nine decimal places a figure. Nor does one win a tie by
+  the other measure or by relatedness. The proof takes the figures as given, as the ranking's does,
+  and rests on a check of the search's answer that's made on every run.
 - **The rules of inheritance.** For a sex-linked color, a male has two copies, and a female has one,
   which is her father's and always shows. A chick of two recorded parents gets the gene only from a
   parent that has it. That the chances follow from these rules is only tested.
@@ -132,6 +183,10 @@ program.
   whose sums outgrow a float.
 - **That relatedness isn't overstated,** which would leave out a pair that you allow.
 - **That a bird is given its sex whenever the colors tell it,** in random flocks of up to 20.
+- **That the search finds a plan,** the last tie-break between plans, and the order of the cages.
+  Plans are compared with the best of all plans, in random flocks of 12.
+- Finding the birds that `--keep` and `--apart` name, that only what's listed above is refused, and
+  adding up the totals that are printed.
 - That interbred flocks of about 350 get their odds and pairings, and in good time. The program
   tries 65 ways to sum a family, so it may miss one that would fit in `--max-cases`.
 - Reading the options and the CSV's cells, printing the report, and the exit code. One test sends
@@ -139,5 +194,6 @@ program.
 
 **Checked on every run,** where a failure stops the program: a bird's chance is between 0 and 1, a
 family's birds are ordered with parents before their chicks, a bird that's called its own ancestor
-really is, and a bird whose sex only the sums can tell couldn't be of the other. The proofs above
-rely on the last three.
+really is, a bird whose sex only the sums can tell couldn't be of the other, and the pairs that the
+search chose for a plan fit in the cages and can't be bettered. The proofs above rely on the last
+four.
