@@ -1,20 +1,22 @@
 # Notes
 
 ## Open questions
-- **If a kept bird's family gets no odds, should a different kept pair still be refused for not
-  being permitted?** The ticket says to "skip that last refusal", so it's skipped for every kept
-  pair. There's no plan either way, and the refusal comes once the family is mended.
-- **Should `--cages` say "No plan" when no family at all gets odds, and no bird is kept?** It stands
-  in place of the ranking, and there's no ranking then, so the report ends with the families.
+- **Should a doubted bird's recorded parents still count toward how related two birds are?** The
+  ticket blanks them for the odds, the conflicts and the sexes, and doesn't name relatedness. They
+  may well be right, so they count, by rule 4: a doubted bird's son is still 25% related to its
+  mother, and the Related column says so. To have them not count, blank them in the records.
 
 ## Rules that must always hold
+With `--doubt`, rules 1, 3, 7 and 8 are about my records as rule 11 reads them.
+
 1. Each bird's chance is exact. It counts every way that the gene could have come down to give
    the birds that I saw, including the chicks that looked ordinary.
 2. For a sex-linked color, a male has two copies, and a female has one, which is her father's.
 3. If my records are impossible, I'm told which family, and get no odds or pairings for it.
    Records that could be true are never called impossible.
-4. I'm never told to pair birds that are more closely related than I allow, or one that I've
-   marked `no`, even in a kept pair. A pair is always a male and a female.
+4. I'm never told to pair birds that are more closely related than I allow, by all the parents that
+   I wrote down, or one that I've marked `no` or doubted, even in a kept pair. A pair is always a
+   male and a female.
 5. No permitted pairing would tell me more than the ones that are listed above it.
 6. A bird is shown as 0% or 100% only if that is certain.
 7. The rows of a conflict can't all be true, even if every other row were blank, and none of them
@@ -24,6 +26,10 @@
 9. A plan never uses a bird twice, or more cages than I have. It has every kept pair, and none that
    I keep apart.
 10. No other such plan of permitted pairings has a greater total.
+11. With `--doubt`, each chance is exactly what my records would give with the doubted birds' looks,
+    fathers and mothers blank. So are the conflicts, the sexes, and which birds lose their odds. But
+    a family with a parent of the wrong sex, or a bird that's its own ancestor, is reported whole,
+    just as without `--doubt`.
 
 ## Other rules
 - The gene's frequency in outside birds is 1/20 unless the keeper sets it, and every report gives
@@ -64,3 +70,11 @@
 - The two names after `--keep` or `--apart` are separated by a comma, even if the records use
   semicolons. Naming a pair again, in either order, changes nothing.
 - If several kept birds are in families that get no odds, the first in the records is named.
+- If a kept bird's family gets no odds, no kept pair is refused for not being permitted, even one
+  with a doubted bird.
+- If no family at all gets odds and no bird is kept, there's no "No plan" line, as there's no
+  ranking.
+- A kept pair with a doubted bird is refused as doubted, whatever else keeps it from being
+  permitted. If both are doubted, the first in the records is named.
+- A bird that is both a father and a mother counts as a parent of the wrong sex, so doubting one of
+  its chicks doesn't bring the odds back.
