@@ -4,10 +4,8 @@ part of pairings
 pub spec fn is_permitted(male: Member, female: Member, families: [Solved], limit: Share) -> Bool {
   is_breeder(male, :male, families)
     and is_breeder(female, :female, families)
-    and (male.family != female.family
-      or kinship.related(families[male.family].family.birds, male.bird, female.bird)
-          * limit.denominator
-        <= limit.numerator * kinship.whole)
+    and relatedness_of(male, female, families) * limit.denominator
+      <= limit.numerator * kinship.whole
 }
 
 pub spec fn is_breeder(member: Member, sex: Sex, families: [Solved]) -> Bool {
@@ -67,12 +65,10 @@ fn forecast_for(
 }
 
 pub spec fn relatedness_of(male: Member, female: Member, families: [Solved]) -> Int {
-  solved = families.get(male.family) else return 0
-  if male.family == female.family {
-    kinship.related(solved.family.birds, male.bird, female.bird)
-  } else {
-    0
-  }
+  (some(his), some(hers)) = (families.get(male.family), families.get(female.family)) else return 0
+  (some(a), some(b)) =
+    (his.family.rows.get(male.bird), hers.family.rows.get(female.bird)) else return 0
+  his.lineage.related(a, b)
 }
 
 // The pairing is permitted, would reveal something, and has that pair's own figures.

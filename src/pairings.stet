@@ -83,7 +83,7 @@ pub fn rank(families: [Solved], next_clutch: Clutch, wishes: Wishes) -> Ranking 
     }
 
     is_new_family = m == 0 or males[m - 1].family != male.family
-    if is_new_family { relatives = Kinship.of(families[male.family].family) }
+    if is_new_family { relatives = Kinship.of(families[male.family].lineage.tree) }
 
     prospects = Prospects.of(male, females, families, relatives, next_clutch, wishes.max_related)
     if prospects.has_permitted_pair { ranking.has_permitted_pair = true }
@@ -125,7 +125,7 @@ pub fn candidates(
   var found = List<Pairing>(), relatives = Kinship.empty()
   for m, male in males {
     is_new_family = m == 0 or males[m - 1].family != male.family
-    if is_new_family { relatives = Kinship.of(families[male.family].family) }
+    if is_new_family { relatives = Kinship.of(families[male.family].lineage.tree) }
     found.append(Prospects.of(male, females, families, relatives, next_clutch, limit).revealing)
   }
 
@@ -136,8 +136,9 @@ pub fn candidates(
 pub fn relatedness_of_pair(male: Member, female: Member, families: [Solved]) -> Relatedness {
   claim result == relatedness_of(male, female, families)
 
-  if male.family != female.family { return 0 }
-  Kinship.of(families[male.family].family).between(male.bird, female.bird)
+  lineage = families[male.family].lineage
+  if not lineage.positions.has(female.row(families)) { return 0 }
+  lineage.between(male.row(families), female.row(families), Kinship.of(lineage.tree))
 }
 
 pub fn forecast_of_pair(
@@ -156,7 +157,7 @@ pub fn forecast_of_pair(
 // One male's permitted pairings.
 data Prospects { revealing: List<Pairing> = [], has_permitted_pair: Bool = false }
 
-// `relatives` is for the male's family.
+// `relatives` is for the male's lineage.
 fn Prospects.of(
   male: Member,
   females: [Member],
@@ -166,16 +167,19 @@ fn Prospects.of(
   limit: Share,
 ) -> Prospects {
   proved require is_breeder(male, :male, families) and are_breeders(females, :female, families)
-  proved require relatives.describes(families[male.family].family.birds)
+  proved require relatives.describes(families[male.family].lineage.tree.birds)
   claim are_his_candidates(result.revealing, male, females, families, next_clutch, limit)
   claim every female in females {
     if is_permitted(male, female, families, limit) { result.has_permitted_pair }
   }
 
+  lineage = families[male.family].lineage
+  his_row = male.row(families)
+
   // The male's joint odds are costly, and are only needed for a permitted mate in his own family.
   needs_joint = females.any(
     female => female.family == male.family
-      and kinship.is_within(relatives.between(male.bird, female.bird), limit)
+      and kinship.is_within(lineage.between(his_row, female.row(families), relatives), limit)
   )
   joint = if needs_joint { some(families[male.family].odds.jointly(male.bird)) } else { none }
   var prospects = Prospects {}
@@ -191,8 +195,7 @@ fn Prospects.of(
     invariant prospects.has_permitted_pair
       or every other in females[..f] { not is_permitted(male, other, families, limit) }
 
-    is_same_family = male.family == female.family
-    relatedness = if is_same_family { relatives.between(male.bird, female.bird) } else { 0 }
+    relatedness = lineage.between(his_row, female.row(families), relatives)
     prove relatedness == relatedness_of(male, female, families)
     if not kinship.is_within(relatedness, limit) { continue }
     prospects.has_permitted_pair = true

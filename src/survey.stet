@@ -4,6 +4,7 @@ import ./copies
 import ./deduction
 import ./family { Family, ImpossibleTree }
 import ./genetics { Gene, Inheritance }
+import ./lineage { Lineage }
 import ./odds { Odds }
 import ./plan { TooTangled }
 import ./records { Bird }
@@ -13,7 +14,7 @@ import ./stories
 pub data Survey { solved: List<Solved> = [], unsolved: List<Unsolved> = [] }
 
 // Each bird has its sex, if the records leave no doubt of it.
-pub data Solved { family: Family, odds: Odds }
+pub data Solved { family: Family, odds: Odds, lineage: Frozen<Lineage> }
 
 // `rows` says where each bird is in the records.
 pub data Unsolved { birds: List<Bird>, rows: ProofOnly<List<Size>>, reason: Reason }
@@ -57,6 +58,7 @@ pub fn Survey.of(gene: Gene, flock: [Bird], max_cells: Int) -> Survey {
   claim every solved in result.solved { solved.is_right(gene.inheritance, flock) }
   claim every unsolved in result.unsolved { unsolved.is_right(gene.inheritance, flock) }
 
+  lineages = lineage.of_each(flock)
   groups = family.split(flock)
   var survey = Survey {}
   for done, rows in groups {
@@ -64,7 +66,7 @@ pub fn Survey.of(gene: Gene, flock: [Bird], max_cells: Int) -> Survey {
       survey.times_listed(row) == groups[..done].count(group => group.has(row))
     }
 
-    survey.solved.push(solve(gene, flock, rows, max_cells)) catch unsolved {
+    survey.solved.push(solve(gene, flock, rows, lineages[rows[0]], max_cells)) catch unsolved {
       survey.unsolved.push(unsolved)
     }
   }
@@ -72,7 +74,13 @@ pub fn Survey.of(gene: Gene, flock: [Bird], max_cells: Int) -> Survey {
   survey
 }
 
-fn solve(gene: Gene, flock: [Bird], rows: [Size], max_cells: Int) -> Solved {
+fn solve(
+  gene: Gene,
+  flock: [Bird],
+  rows: [Size],
+  written: Frozen<Lineage>?,
+  max_cells: Int,
+) -> Solved {
   proved require rows.all_distinct(row => row) and family.are_linked(flock, rows)
   claim if succeeds {
     result.is_right(gene.inheritance, flock)
@@ -89,6 +97,7 @@ fn solve(gene: Gene, flock: [Bird], rows: [Size], max_cells: Int) -> Solved {
     fail Unsolved { birds: members, rows: proof_only(rows), reason: :impossible_tree(fault) }
   }
 
+  whole = written else panic("a tree that could exist has a lineage")
   birds = checked.birds
   prove family.is_in_order(birds)
   prove family.are_linked(flock, checked.rows)
@@ -120,5 +129,5 @@ fn solve(gene: Gene, flock: [Bird], rows: [Size], max_cells: Int) -> Solved {
     )
   }
 
-  Solved { family: sexed, odds: found }
+  Solved { family: sexed, odds: found, lineage: whole }
 }
