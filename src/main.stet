@@ -4,6 +4,7 @@ import io
 import system
 import ./cages
 import ./clutch { ChickCount, Clutch }
+import ./doubts
 import ./genetics { Gene, Inheritance }
 import ./pairings { RankBy, Wishes }
 import ./records { Bird }
@@ -35,6 +36,8 @@ data Options {
   keep: List<Text>,
   // two birds that must never share a cage
   apart: List<Text>,
+  // a bird whose looks and parents the odds should ignore
+  doubt: List<Text>,
   // print each bird's fraction, however long it is
   exact: Bool,
   // how many sums to hold in memory for one family
@@ -50,7 +53,8 @@ Options is cli.Cli {
   max_related as "--max-related SHARE",
   rank_by as "--rank-by",
   keep as "--keep NAME,NAME",
-  apart as "--apart NAME,NAME"
+  apart as "--apart NAME,NAME",
+  doubt as "--doubt NAME"
 }
 
 type Frequency = Share where 0 < it.numerator < it.denominator, "must be above 0% and below 100%"
@@ -71,21 +75,25 @@ fn main() -> u8 {
   }
 
   text = input.utf8() else return stop(:bad_input, "the records aren't UTF-8 text")
-  flock = records.parse(text) catch e { return stop(:bad_input, "line {e.line}: {e.message}") }
-  if not flock.ignored_columns.is_empty() {
-    io.print_error("aviary: ignoring these columns: {flock.ignored_columns.join(", ")}")
+  written = records.parse(text) catch e { return stop(:bad_input, "line {e.line}: {e.message}") }
+  if not written.ignored_columns.is_empty() {
+    io.print_error("aviary: ignoring these columns: {written.ignored_columns.join(", ")}")
+  }
+
+  flock = doubts.mark(options.doubt, written.birds) catch e {
+    return stop(:bad_input, "--doubt: no bird is called \"{e.name}\"")
   }
 
   to_plan = options.cages.map(count => {
-    Season.read(count, options.keep, options.apart, flock.birds)
+    Season.read(count, options.keep, options.apart, flock)
   }) catch e {
     return stop(:bad_input, e.message)
   }
 
   gene = Gene { inheritance: options.color, frequency: options.frequency }
-  found = Survey.of(gene, flock.birds, options.max_cases)
-  output = full_report(options, gene, flock.birds, found, to_plan) catch e {
-    return stop(:bad_input, report.refusal(e, flock.birds, options.max_related))
+  found = Survey.of(gene, flock, options.max_cases)
+  output = full_report(options, gene, flock, found, to_plan) catch e {
+    return stop(:bad_input, report.refusal(e, flock, options.max_related))
   }
 
   io.with_stdout(print => print(output)) catch e {
@@ -102,7 +110,7 @@ fn full_report(
   found: Survey,
   to_plan: Season?,
 ) -> Text {
-  var sections: List<Text> = [report.assumptions(gene)]
+  var sections: List<Text> = [report.assumptions(gene, flock)]
   for unsolved in found.unsolved { sections.push(report.problem(unsolved)) }
   if not found.solved.is_empty() { sections.push(report.chances(found.solved, options.exact)) }
   if to_plan is some(decided) and cages.kept_without_odds(decided, found.solved) is some(row) {

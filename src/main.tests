@@ -985,3 +985,265 @@ test "the first such bird is named, and no kept pair is then refused as not perm
     expect tangled.stdout.ends_with("\n\nNo plan, since the family of A gets no odds.\n")
   })
 }
+
+// With a sex-linked color, an ordinary hen can't have a pale son.
+const pale_son = """
+  name,sex,looks,father,mother,breed
+  Bima,male,ordinary,,,yes
+  Sari,female,ordinary,,,yes
+  Putih,male,pale,Bima,Sari,yes
+  Mega,female,pale,Bima,Sari,yes
+  Jaka,male,ordinary,Bima,Sari,yes
+  Melati,female,ordinary,,,yes
+  """
+
+test "the odds come back once the wrong row is doubted" with scenarios {
+  options = "- --color sex-linked --doubt Putih"
+  with_tool(() => {
+    expect run_command(options, input: pale_son) == CommandResult {
+      stdout: """
+        The color is sex-linked. Its gene's frequency in outside birds is taken to be 1/20.
+        The odds ignore the looks and parents of Putih.
+
+        Bird    Sex     Looks     Has the gene  Exactly
+        Bima    male    ordinary          100%  1
+        Sari    female  ordinary            0%  0
+        Putih   male    ?                9.75%  39/400
+        Mega    female  colored           100%  1
+        Jaka    male    ordinary        50.00%  1/2
+        Melati  female  ordinary            0%  0
+
+        The best pairings within --max-related 0, for a clutch of 4:
+
+        Rank  Male  Female  Related    Reveals  Settles
+           1  Jaka  Melati       0%  0.48 bits   34.18%
+
+        Reveals: what the clutch would tell you on average. 1 bit answers a fifty-fifty question.
+        Settles: the chance that it proves whether a doubtful parent has the gene.
+
+        """,
+    }
+  })
+}
+
+test "a doubted name that no bird has is refused" with scenarios {
+  with_tool(() => {
+    expect run_command("- --color sex-linked --doubt Putih --doubt Gilang", input: pale_son)
+      == refused(`--doubt: no bird is called "Gilang"`)
+  })
+}
+
+test "a doubted bird's chicks still count, and naming it again changes nothing" with scenarios {
+  input = """
+    name,sex,looks,father,mother,breed
+    Salju,,pale,,,yes
+    Putih,female,pale,,,yes
+    Jaka,male,ordinary,Salju,Putih,yes
+    Ayu,female,ordinary,Salju,Putih,yes
+    Mega,female,pale,Salju,Putih,yes
+    Raden,male,ordinary,,,yes
+    """
+
+  options = "- --color recessive --doubt ' SALJU ' --doubt salju"
+  with_tool(() => {
+    expect run_command(options, input: input) == CommandResult {
+      stdout: """
+        The color is recessive. Its gene's frequency in outside birds is taken to be 1/20.
+        The odds ignore the looks and parents of Salju.
+
+        Bird   Sex     Looks     Has the gene  Exactly
+        Salju  male    ?                 100%  1
+        Putih  female  colored           100%  1
+        Jaka   male    ordinary          100%  1
+        Ayu    female  ordinary          100%  1
+        Mega   female  colored           100%  1
+        Raden  male    ordinary         9.52%  2/21
+
+        The best pairings within --max-related 0, for a clutch of 4:
+
+        Rank  Male   Female  Related    Reveals  Settles
+           1  Raden  Putih        0%  0.40 bits    8.93%
+           2  Raden  Mega         0%  0.40 bits    8.93%
+           3  Raden  Ayu          0%  0.26 bits    6.51%
+
+        Reveals: what the clutch would tell you on average. 1 bit answers a fifty-fifty question.
+        Settles: the chance that it proves whether a doubtful parent has the gene.
+
+        """,
+    }
+  })
+}
+
+test "a conflict that's left takes the odds only from the birds that are still linked to it"
+    with scenarios {
+  input = """
+    name,sex,looks,father,mother,breed
+    Salju,male,pale,,,yes
+    Putih,female,pale,,,yes
+    Jaka,male,ordinary,Salju,Putih,yes
+    Ayu,female,ordinary,Salju,Putih,yes
+    Raden,male,ordinary,,,yes
+    Mega,female,pale,,,yes
+    """
+
+  options = "- --color recessive --doubt Jaka"
+  with_tool(() => {
+    expect run_command(options, input: input) == CommandResult {
+      exit_code: 1,
+      stdout: """
+        The color is recessive. Its gene's frequency in outside birds is taken to be 1/20.
+        The odds ignore the looks and parents of Jaka.
+
+        Impossible records, so no odds for the family of Salju, Putih, Ayu.
+          These can't all be true:
+            Salju (line 2) is colored and male
+            Putih (line 3) is colored and female
+            Ayu (line 5) is ordinary and female, a chick of Salju and Putih
+
+        Bird   Sex     Looks     Has the gene  Exactly
+        Jaka   male    ?                9.75%  39/400
+        Raden  male    ordinary         9.52%  2/21
+        Mega   female  colored           100%  1
+
+        The best pairings within --max-related 0, for a clutch of 4:
+
+        Rank  Male   Female  Related    Reveals  Settles
+           1  Raden  Mega         0%  0.40 bits    8.93%
+
+        Reveals: what the clutch would tell you on average. 1 bit answers a fifty-fifty question.
+        Settles: the chance that it proves whether a doubtful parent has the gene.
+
+        """,
+    }
+  })
+}
+
+test "a doubted bird's parents tell nothing about its chicks" with scenarios {
+  input = """
+    name,sex,looks,father,mother,breed
+    Bima,male,ordinary,,,no
+    Sari,female,ordinary,,,no
+    Putih,male,pale,Bima,Sari,no
+    Melati,female,ordinary,,,no
+    Jaka,male,ordinary,Putih,Melati,yes
+    Kecil,,ordinary,Putih,Melati,yes
+    Mega,female,pale,,,yes
+    """
+
+  options = "- --color sex-linked --doubt Putih"
+  with_tool(() => {
+    expect run_command(options, input: input) == CommandResult {
+      stdout: """
+        The color is sex-linked. Its gene's frequency in outside birds is taken to be 1/20.
+        The odds ignore the looks and parents of Putih.
+
+        Bird    Sex     Looks     Has the gene  Exactly
+        Bima    male    ordinary         9.52%  2/21
+        Sari    female  ordinary            0%  0
+        Putih   male    ?                7.44%  29/390
+        Melati  female  ordinary            0%  0
+        Jaka    male    ordinary         3.78%  59/1560
+        Kecil   ?       ordinary         2.56%  1/39
+        Mega    female  colored           100%  1
+
+        The best pairings within --max-related 0, for a clutch of 4:
+
+        Rank  Male  Female  Related    Reveals  Settles
+           1  Jaka  Mega         0%  0.21 bits    3.55%
+
+        Reveals: what the clutch would tell you on average. 1 bit answers a fifty-fifty question.
+        Settles: the chance that it proves whether a doubtful parent has the gene.
+
+        """,
+    }
+  })
+}
+
+test "a plan leaves out the doubted birds, which are listed as in the records" with scenarios {
+  input = """
+    name,sex,looks,father,mother,breed
+    Bima,male,ordinary,,,yes
+    Sari,female,ordinary,,,yes
+    "Putih, sold",male,pale,Bima,Sari,no
+    Mega,female,pale,Bima,Sari,yes
+    Jaka,male,ordinary,Bima,Sari,yes
+    Salju,male,pale,,,yes
+    Melati,female,ordinary,,,yes
+    Wulan,female,ordinary,Salju,Melati,yes
+    Raden,male,ordinary,,,yes
+    """
+
+  options = "- --color sex-linked --cages 3 --doubt wulan --doubt 'Putih, sold'"
+  with_tool(() => {
+    expect run_command(options, input: input) == CommandResult {
+      stdout: """
+        The color is sex-linked. Its gene's frequency in outside birds is taken to be 1/20.
+        The odds ignore the looks and parents of Putih, sold, Wulan.
+
+        Bird         Sex     Looks     Has the gene  Exactly
+        Bima         male    ordinary          100%  1
+        Sari         female  ordinary            0%  0
+        Putih, sold  male    ?                9.75%  39/400
+        Mega         female  colored           100%  1
+        Jaka         male    ordinary        50.00%  1/2
+        Salju        male    colored           100%  1
+        Melati       female  ordinary            0%  0
+        Wulan        female  ?                5.00%  1/20
+        Raden        male    ordinary         9.52%  2/21
+
+        The best plan for --cages 3 within --max-related 0, for a clutch of 4:
+
+        Cage  Male   Female  Related    Reveals  Settles  Kept
+           1  Jaka   Melati       0%  0.48 bits   34.18%  no
+           2  Raden  Mega         0%  0.40 bits    8.93%  no
+
+        Cages used: 2 of 3
+        Reveals, added up: 0.88 bits
+        Cages that settle a question, on average: 0.43
+
+        Reveals: what the clutch would tell you on average. 1 bit answers a fifty-fifty question.
+        Settles: the chance that it proves whether a doubtful parent has the gene.
+
+        """,
+    }
+  })
+}
+
+test "a doubt doesn't hide a parent of the wrong sex" with scenarios {
+  input = """
+    name,sex,looks,father,mother,breed
+    Bima,male,ordinary,,,yes
+    Sari,female,ordinary,,,yes
+    Jaka,male,ordinary,Sari,,yes
+    Ayu,female,ordinary,Bima,Sari,yes
+    Raden,male,ordinary,,,yes
+    Mega,female,pale,,,yes
+    """
+
+  options = "- --color recessive --doubt Jaka"
+  with_tool(() => {
+    expect run_command(options, input: input) == CommandResult {
+      exit_code: 1,
+      stdout: """
+        The color is recessive. Its gene's frequency in outside birds is taken to be 1/20.
+        The odds ignore the looks and parents of Jaka.
+
+        Impossible records, so no odds for the family of Bima, Sari, Jaka, Ayu.
+          Sari (line 3) is female, but is the father of Jaka (line 4).
+
+        Bird   Sex     Looks     Has the gene  Exactly
+        Raden  male    ordinary         9.52%  2/21
+        Mega   female  colored           100%  1
+
+        The best pairings within --max-related 0, for a clutch of 4:
+
+        Rank  Male   Female  Related    Reveals  Settles
+           1  Raden  Mega         0%  0.40 bits    8.93%
+
+        Reveals: what the clutch would tell you on average. 1 bit answers a fifty-fifty question.
+        Settles: the chance that it proves whether a doubtful parent has the gene.
+
+        """,
+    }
+  })
+}

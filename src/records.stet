@@ -12,6 +12,7 @@ pub data Bird {
   father: Size? = none,
   mother: Size? = none,
   can_breed: Bool = true,
+  is_doubted: Bool = false,
 }
 
 pub fn Bird.parents(self) -> List<Size> { [@father, @mother].filter_map(parent => parent) }

@@ -15,13 +15,17 @@ import ./survey { Solved, Unsolved }
 // A longer fraction would make the table too wide for a terminal.
 const max_fraction_width = 31
 
-pub fn assumptions(gene: Gene) -> Text {
+pub fn assumptions(gene: Gene, flock: [Bird]) -> Text {
   kind = match gene.inheritance {
     :recessive => "recessive"
     :sex_linked => "sex-linked"
   }
 
-  "The color is {kind}. Its gene's frequency in outside birds is taken to be {gene.frequency}.\n"
+  color =
+    "The color is {kind}. Its gene's frequency in outside birds is taken to be {gene.frequency}.\n"
+  doubted = flock.filter(bird => bird.is_doubted).map(bird => name(bird))
+  if doubted.is_empty() { return color }
+  "{color}The odds ignore the looks and parents of {doubted.join(", ")}.\n"
 }
 
 // A row for each bird, in the order of the records.

@@ -2,6 +2,7 @@
 import ./conflicts { Conflict }
 import ./copies
 import ./deduction
+import ./doubts
 import ./family { Family, ImpossibleTree }
 import ./genetics { Gene, Inheritance }
 import ./lineage { Lineage }
@@ -59,14 +60,15 @@ pub fn Survey.of(gene: Gene, flock: [Bird], max_cells: Int) -> Survey {
   claim every unsolved in result.unsolved { unsolved.is_right(gene.inheritance, flock) }
 
   lineages = lineage.of_each(flock)
-  groups = family.split(flock)
+  believed = doubts.set_aside(flock, lineages)
+  groups = family.split(believed)
   var survey = Survey {}
   for done, rows in groups {
     invariant every row: Size {
       survey.times_listed(row) == groups[..done].count(group => group.has(row))
     }
 
-    survey.solved.push(solve(gene, flock, rows, lineages[rows[0]], max_cells)) catch unsolved {
+    survey.solved.push(solve(gene, believed, rows, lineages[rows[0]], max_cells)) catch unsolved {
       survey.unsolved.push(unsolved)
     }
   }
