@@ -15,7 +15,12 @@ import ./worth { Total, Worth }
 pub data Cage { pairing: Pairing, is_kept: Bool = false, reveals_nothing: Bool = false }
 
 pub data NotPermitted { pair: Pair, reason: Objection }
-pub type Objection = not_cock_and_hen | marked_no(row: Size) | too_related(Relatedness)
+
+pub type Objection =
+  | doubted(row: Size)
+  | not_cock_and_hen
+  | marked_no(row: Size)
+  | too_related(Relatedness)
 
 // The first row of the records that has a kept bird whose family gets no odds.
 pub fn kept_without_odds(season: Season, families: [Solved]) -> Size? {
@@ -90,6 +95,12 @@ fn kept_cage(pair: Pair, families: [Solved], next_clutch: Clutch, limit: Share) 
 
   first = Member.in_row(pair.first, families) else panic("each kept bird has odds")
   second = Member.in_row(pair.second, families) else panic("each kept bird has odds")
+
+  // This comes first, since the doubt may be what leaves the bird's sex unknown.
+  if [first, second].first_where(bird => bird.record(families).is_doubted) is some(doubted) {
+    fail NotPermitted { pair, reason: :doubted(doubted.row(families)) }
+  }
+
   (male, female) = if first.record(families).sex == :male {
     (first, second)
   } else {

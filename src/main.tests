@@ -1247,3 +1247,27 @@ test "a doubt doesn't hide a parent of the wrong sex" with scenarios {
     }
   })
 }
+
+test "a doubted bird can't be kept" with scenarios {
+  options = "- --color sex-linked --cages 2 --doubt Putih --keep Putih,Melati"
+  with_tool(() => {
+    expect run_command(options, input: pale_son)
+      == refused("can't --keep Putih and Melati: Putih is doubted")
+  })
+}
+
+table DoubtedKeep | options: Str                               | message: Str {
+  marked_no       | "--doubt Bima --keep Bima,Melati"          | "Bima and Melati: Bima is doubted"
+  mate_marked_no  | "--doubt Melati --keep Bima,Melati"        | "Bima and Melati: Melati is doubted"
+  unsexed         | "--doubt Kecil --keep Kecil,Raden"         | "Raden and Kecil: Kecil is doubted"
+  too_related     | "--doubt Ayu --keep Jaka,Ayu"              | "Jaka and Ayu: Ayu is doubted"
+  both            | "--doubt Ayu --doubt Jaka --keep Ayu,Jaka" | "Jaka and Ayu: Jaka is doubted"
+}
+
+test "the refusal says that it's doubted, whatever else is wrong with the pair" with scenarios {
+  bad = each(DoubtedKeep.all)
+  with_tool(() => {
+    expect run_command("- --color recessive --cages 2 {bad.options}", input: aviary)
+      == refused("can't --keep {bad.message}")
+  })
+}

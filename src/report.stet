@@ -110,6 +110,7 @@ pub fn no_plan(kept: Bird) -> Text { "No plan, since the family of {name(kept)} 
 
 pub fn refusal(kept: NotPermitted, flock: [Bird], max_related: Share) -> Text {
   reason = match kept.reason {
+    :doubted(row) => "{name(flock[row])} is doubted"
     :not_cock_and_hen => "they're not surely a cock and a hen"
     :marked_no(row) => "{name(flock[row])} is marked no under breed"
     :too_related(relatedness) =>
