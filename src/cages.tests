@@ -43,13 +43,14 @@ test "the plan is the best of all plans, and just the pairs that aren't permitte
   inheritance: Inheritance,
   eighths: Eighths,
   rank_by: RankBy,
+  has_doubts: Bool,
 ) {
   gene = random_gene(seed, inheritance)
   flock = shuffled(
     seed,
     random_birds(seed, 8)
       + random_birds(~seed, 4).map(bird => { Bird { ..bird, father: none, mother: none } }),
-  )
+  ).map(bird => Bird { ..bird, is_doubted: has_doubts and bird.line % 5 == 0 })
 
   families = Survey.of(gene, flock, 1_000_000).solved
   var rng = random.new(seed), rows = families.flat_map(solved => copy solved.family.rows)
@@ -81,6 +82,8 @@ fn expect_model_plan(
   refused = season.kept.filter(pair => {
     (a, b) = (sexed[pair.first], sexed[pair.second])
     not (model.is_breeding_pair(a, b) or model.is_breeding_pair(b, a))
+      or a.is_doubted
+      or b.is_doubted
       or model.relatedness(flock, pair.first, pair.second) > limit
   })
 
@@ -91,6 +94,12 @@ fn expect_model_plan(
   }
 
   expect refused.is_empty()
+  for cage in found {
+    (male, female) = rows_of(cage.pairing, families)
+    expect not flock[male].is_doubted and not flock[female].is_doubted
+    expect model.relatedness(flock, male, female) <= limit
+  }
+
   expect Set.of(found.filter(cage => cage.is_kept).map(cage => pair_of(cage.pairing, families)))
     == Set.of(season.kept)
 

@@ -1,5 +1,6 @@
 // These tests run the real main on a simulated machine.
 import big { Nat }
+import random
 import server/scenarios { CommandResult, run_command }
 import ./model
 import ./records { Bird }
@@ -488,7 +489,7 @@ test "the whole report is the model's" (
     sexed = model.with_certain_sexes(gene, only(birds, possible))
     expect printed_rows(found.stdout, 5, 0).map(row => row[1])
       == possible.map(at => sexed[at].sex.map(sex => copy sex.name) else "?")
-    expect_model_pairings(found.stdout, gene, sexed, F64(sixteenths) / 16.0)
+    expect_model_pairings(found.stdout, gene, sexed, sexed, F64(sixteenths) / 16.0)
   })
 }
 
@@ -522,12 +523,13 @@ fn number(digits: Str) -> Nat {
   Nat.parse_decimal(digits) else panic("{digits} isn't a number")
 }
 
-fn expect_model_pairings(report: Str, gene: Gene, birds: [Bird], limit: F64) {
+// Relatedness goes by the parents in `written`.
+fn expect_model_pairings(report: Str, gene: Gene, birds: [Bird], written: [Bird], limit: F64) {
   printed = printed_rows(report, 7, 1)
   var expected_count = 0
   for m, male in birds {
     for f, female in birds {
-      related = model.relatedness(birds, m, f)
+      related = model.relatedness(written, m, f)
       if not model.is_breeding_pair(male, female) or related > limit { continue }
       histories = model.histories_of(gene, birds, [m, f])
       if not model.could_reveal(gene, histories, m, f) { continue }
@@ -1269,5 +1271,124 @@ test "the refusal says that it's doubted, whatever else is wrong with the pair" 
   with_tool(() => {
     expect run_command("- --color recessive --cages 2 {bad.options}", input: aviary)
       == refused("can't --keep {bad.message}")
+  })
+}
+
+// Son's only link to Sari and Ayu is through his father, Putih.
+const doubted_father =
+  "Bima,m,ordinary,, Sari,f,ordinary,, Putih,m,pale,Bima,Sari Ayu,f,,Bima,Sari Son,m,,Putih,"
+
+test "birds that are related through a doubted bird still count as related" with scenarios {
+  with_tool(() => {
+    options = "--color sex-linked --doubt Putih --doubt Bima"
+    expect run_on(doubted_father, "{options} --max-related 24%").stdout
+      .ends_with("no male and female that can breed are within --max-related 6/25.\n")
+    expect run_on(doubted_father, "{options} --max-related 24% --cages 2").stdout
+      .ends_with("no pairing that you allow within --max-related 6/25 would reveal anything.\n")
+    expect run_on(doubted_father, "{options} --cages 1 --keep Son,Sari")
+      == refused("can't --keep Sari and Son: they're too related, at 25.00%, for --max-related 0")
+
+    allowed = run_on(doubted_father, "{options} --max-related 25%").stdout
+    expect allowed.contains("  Son   Ayu      25.00%  ")
+    expect allowed.contains("  Son   Sari     25.00%  ")
+  })
+}
+
+test "so do birds whose shared ancestors get no odds" with scenarios {
+  rows = "A,m,pale,, B,f,pale,, Odd,,ordinary,A,B C,m,,A,B D,f,,A,B Cock,m,,C, Hen,f,,,D"
+  options = "--color recessive --doubt C --doubt D"
+  with_tool(() => {
+    found = run_on(rows, "{options} --max-related 12.5%").stdout
+    expect found.contains("no odds for the family of A, B, Odd.\n")
+    expect found.contains("  Cock  Hen      12.50%  ")
+    expect run_on(rows, "{options} --max-related 12%").stdout.contains("\nNo pairing to suggest")
+  })
+}
+
+fn random_doubts(seed: u64, birds: [Bird]) -> List<Text> {
+  var rng = random.new(seed +% 2)
+  List.filled_by(rng.between(1, 3), _ => copy birds[rng.below(birds.size)].name)
+}
+
+fn run_doubting(doubted: [Text], birds: [Bird], options: Str) -> CommandResult {
+  run_command(
+    "- {options}{doubted.map(name => " --doubt {name}").join("")}",
+    input: "name,sex,looks,father,mother,breed\n{rows_of(birds)}",
+  )
+}
+
+test "with doubts, the odds are the model's for blank cells, and relatedness is as written" (
+  seed: u64,
+  color: Inheritance,
+  sixteenths: Sixteenths,
+) with scenarios {
+  gene = random_gene(seed, color)
+  written = half_sexed(seed, random_birds(seed, 10))
+  doubted = random_doubts(seed, written)
+  birds = model.with_roles(model.rubbed_out(written, doubted))
+  rows = shuffled(seed, written)
+  options = "--color {color.name.replace("_", "-")} --frequency {gene.frequency} --exact"
+    + " --max-related {sixteenths}/16 --clutch 2 --top 100"
+
+  with_tool(() => {
+    found = run_doubting(doubted, rows, options)
+    possible = expect_model_chances(found.stdout, gene, birds, model.rubbed_out(rows, doubted))
+    expect found.exit_code == if possible.size == birds.size { 0 } else { 1 }
+    sexed = model.with_certain_sexes(gene, only(birds, possible))
+    expect_model_pairings(found.stdout, gene, sexed, written, F64(sixteenths) / 16.0)
+  })
+}
+
+// The conflicts, the families that get no odds and the table of birds.
+fn findings(report: Str) -> List<Text> {
+  report.split_text("\n\n")
+    .map(section => copy section.trim_end())
+    .filter(
+      section => ["Impossible", "Too interbred", "Bird "].any(start => section.starts_with(start))
+    )
+}
+
+test "the conflicts and the table are just those of records with the cells blank" (
+  seed: u64,
+  color: Inheritance,
+  max_cases: u8,
+) with scenarios {
+  birds = shuffled(seed, half_sexed(seed, random_birds(seed, 20)))
+  doubted = random_doubts(seed, birds)
+  options = "--color {color.name.replace("_", "-")} --exact --max-cases {4 * Int(max_cases) + 1}"
+  with_tool(() => {
+    found = run_doubting(doubted, birds, options)
+    blank = run_doubting([], model.rubbed_out(birds, doubted), options)
+    expect (found.exit_code, findings(found.stdout)) == (blank.exit_code, findings(blank.stdout))
+  })
+}
+
+table Slip   | rows: Str {
+  wrong_sex  | "A,f,,, B,,,A,"
+  both_roles | "A,,,, B,,,A, C,,,,A"
+  own_parent | "A,,,, B,,,B,A"
+  ring       | "A,,,C, B,,,A, C,,,B,"
+}
+
+test "a slip is reported as without --doubt, and another family's doubt still counts"
+    with scenarios {
+  // The slip's family also has a conflict, and a bird that's linked to it only through B.
+  rows = "{each(Slip.all).rows} M,,pale,, D,,pale,B,M E,,ordinary,D,M X,,pale,, Y,,pale,, Z,,ordinary,X,Y"
+  doubts = each("A", "B", "D", "E", "A --doubt B --doubt D")
+  with_tool(() => {
+    found = run_on(rows, "--color recessive --doubt Z --doubt {doubts}")
+    expect found.exit_code == 1
+    expect findings(found.stdout) == [
+      findings(run_on(rows, "--color recessive").stdout)[0],
+      findings(run_on("X,,pale,, Y,,pale,, Z,,,,", "--color recessive").stdout)[0],
+    ]
+  })
+}
+
+test "a doubted name can't send the terminal a command" with scenarios {
+  with_tool(() => {
+    name = "A{Char(u8(27))}"
+    found = run_on("{name},,,,", "--color recessive --doubt {name}")
+    expect found.exit_code == 0 and not found.stdout.has(27)
   })
 }

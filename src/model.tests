@@ -28,6 +28,17 @@ pub fn with_roles(take birds: List<Bird>) -> List<Bird> {
   birds
 }
 
+// The same birds, with the doubted ones' looks, fathers and mothers rubbed out, and marked `no`.
+pub fn rubbed_out(take birds: List<Bird>, doubted: [Text]) -> List<Bird> {
+  for edit bird in birds {
+    if doubted.has(bird.name) {
+      bird = Bird { name: bird.name, line: bird.line, sex: bird.sex, can_breed: false }
+    }
+  }
+
+  birds
+}
+
 // The bird's sex, if the records would be impossible with the other. Parents have to have theirs.
 pub fn certain_sex(gene: Gene, birds: [Bird], bird: Size) -> Sex? {
   if birds[bird].sex is some(sex) { return sex }
