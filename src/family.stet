@@ -56,8 +56,9 @@ pub fn split(birds: [Bird]) -> List<List<Size>> {
     rows.all_distinct(row => row) and every row in rows { row < birds.size }
   }
 
-  // A bird's parents are in its group, and a group has no birds that aren't linked.
+  // A bird's parents and chicks are in its group, and a group has no birds that aren't linked.
   claim every rows in result { has_all_parents(birds, rows) and are_linked(birds, rows) }
+  claim every rows in result { has_all_chicks(birds, rows) }
 
   labels = family_labels(birds)
   List.filled_by(birds.size, row => Size(row)).group_by(row => labels[row]).values()
@@ -67,6 +68,14 @@ spec fn has_all_parents(birds: [Bird], rows: [Size]) -> Bool {
   every chick in rows {
     every parent in 0..birds.size {
       if is_parent(birds, parent, chick) { rows.has(parent) }
+    }
+  }
+}
+
+pub spec fn has_all_chicks(birds: [Bird], rows: [Size]) -> Bool {
+  every chick in 0..birds.size {
+    every parent in rows {
+      if is_parent(birds, parent, chick) { rows.has(chick) }
     }
   }
 }
@@ -86,7 +95,7 @@ pub spec fn are_linked(birds: [Bird], rows: [Size]) -> Bool {
   }
 }
 
-spec fn keeps_chicks_with_parents(birds: [Bird], side: [Size]) -> Bool {
+pub spec fn keeps_chicks_with_parents(birds: [Bird], side: [Size]) -> Bool {
   every chick in 0..birds.size {
     every parent: Size {
       if is_parent(birds, parent, chick) { side.has(parent) == side.has(chick) }

@@ -1,4 +1,5 @@
 // Keeps each family's tree as the keeper wrote it down, which is what relatedness goes by.
+import ./copies
 import ./family { Family }
 import ./kinship { Kinship, Relatedness }
 import ./records { Bird }
@@ -6,21 +7,58 @@ import ./records { Bird }
 // `positions` says where each of the tree's birds is in it, by that bird's row in the records.
 pub data Lineage { tree: Family, positions: Map<Size, Size> }
 
+// It has birds of the flock as they were recorded, and all of their parents and chicks.
+pub spec fn Lineage.is_true_to(self, flock: [Bird]) -> Bool {
+  copies.are_true_copies(@tree.birds, @tree.rows, flock)
+    and family.keeps_chicks_with_parents(flock, @tree.rows)
+    and @has_positions()
+}
+
+spec fn Lineage.has_positions(self) -> Bool {
+  (every row in @tree.rows { @positions.has(row) })
+    and every row, at in @positions { @tree.rows.get(at) == row }
+}
+
+// Each row's lineage is true to the flock and has that row, and none of its other rows lacks one.
+pub spec fn are_right(lineages: [Frozen<Lineage>?], flock: [Bird]) -> Bool {
+  lineages.size == flock.size and every row, found in lineages {
+    if found is some(whole) {
+      whole.is_true_to(flock)
+        and whole.tree.rows.has(row)
+        and every other in whole.tree.rows { other < lineages.size and lineages[other] is not none }
+    }
+  }
+}
+
 // For each row of the records, its family's lineage, or none if that family has a parent of the
 // wrong sex or a bird that's its own ancestor.
 pub fn of_each(flock: [Bird]) -> List<Frozen<Lineage>?> {
+  claim are_right(result, flock)
+
   var lineages = List<Frozen<Lineage>?>()
   lineages.grow_to(flock.size, none)
   for rows in family.split(flock) {
+    invariant are_right(lineages, flock)
+
     tree = Family.of(flock, rows) catch _ { continue }
     found = Frozen.of(Lineage.of(tree))
-    for row in rows { lineages[row] = found }
+    prove found.is_true_to(flock)
+    spec before = lineages
+    for done, row in rows {
+      invariant lineages.size == flock.size and every at in 0..flock.size {
+        identical(lineages[at], if rows[..done].has(at) { some(found) } else { before[at] })
+      }
+
+      lineages[row] = found
+    }
   }
 
   lineages
 }
 
 fn Lineage.of(take tree: Family) -> Lineage {
+  claim result.tree == tree and result.has_positions()
+
   var positions = Map<Size, Size>()
   for position, row in tree.rows { positions[row] = position }
   Lineage { tree, positions }

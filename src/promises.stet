@@ -5,6 +5,7 @@ import ./cages { Cage }
 import ./clutch { Clutch }
 import ./copies
 import ./descent
+import ./doubts
 import ./family
 import ./genetics { Gene, Inheritance, Sex }
 import ./kinship
@@ -21,9 +22,18 @@ pub proof fn possible_records_are_believed(gene: Gene, flock: [Bird], max_cells:
   claim if Survey.of(gene, flock, max_cells) returns found {
     every unsolved in found.unsolved { unsolved.reason is :too_tangled }
   }
+
+  prove every found: Survey {
+    if doubts.are_believed(found.believed, flock) {
+      stories.is_possible(gene.inheritance, found.believed)
+    }
+  } by {
+    doubts.stay_possible(gene.inheritance, found.believed, flock)
+  }
 }
 
-// A suggested pairing never joins birds more closely related than the keeper allows.
+// A suggested pairing never joins birds more closely related than the keeper allows, by all the
+// parents that were written down, and never has a doubted bird.
 pub proof fn pairings_are_safe(
   gene: Gene,
   flock: [Bird],
@@ -59,7 +69,7 @@ pub proof fn pairings_are_safe(
   }
 }
 
-// Nor does a plan, even in a kept pair, and it has no bird that's marked `no`.
+// Nor does a plan, even in a kept pair, and it has no bird that's marked `no` or doubted.
 pub proof fn plans_are_safe(
   gene: Gene,
   flock: [Bird],
@@ -137,7 +147,8 @@ spec fn Link.joins(self, flock: [Bird], male: Size, female: Size) -> Bool {
     and descent.descends(flock, female, @ancestor, @above_female)
 }
 
-// It isn't marked `no`, and its family's rows could be true, but only if it's of this sex.
+// It isn't marked `no` or doubted, and its family's rows could be true, but only if it's of this
+// sex.
 spec fn can_breed_as(
   inheritance: Inheritance,
   flock: [Bird],
@@ -148,11 +159,19 @@ spec fn can_breed_as(
   solved = found.solved.get(member.family) else return false
   bird = flock.get(row_of(member, found)) else return false
   bird.can_breed
-    and stories.could_be_true(inheritance, flock, solved.family.rows)
-    and stories.leave_no_doubt(inheritance, flock, solved.family.rows, row_of(member, found), sex)
+    and not bird.is_doubted
+    and stories.could_be_true(inheritance, found.believed, solved.family.rows)
+    and stories.leave_no_doubt(
+      inheritance,
+      found.believed,
+      solved.family.rows,
+      row_of(member, found),
+      sex,
+    )
 }
 
-// Birds of different families share no ancestor, and neither is the other's.
+// Birds of different families share no ancestor, and neither is the other's, except through a
+// doubted bird's parents.
 pub proof fn families_share_no_ancestor(
   gene: Gene,
   flock: [Bird],
@@ -163,20 +182,20 @@ pub proof fn families_share_no_ancestor(
 ) {
   require a.family != b.family
   claim if Survey.of(gene, flock, max_cells) returns found {
-    not (has_ancestor(flock, found, a, ancestor) and has_ancestor(flock, found, b, ancestor))
+    not (has_ancestor(found, a, ancestor) and has_ancestor(found, b, ancestor))
   }
 
   prove every found: Survey {
     if is_right(found, gene.inheritance, flock) and is_member(a, found) and is_member(b, found) {
-      not (has_ancestor(flock, found, a, ancestor) and has_ancestor(flock, found, b, ancestor))
+      not (has_ancestor(found, a, ancestor) and has_ancestor(found, b, ancestor))
     }
   } by {
     are_strangers(gene.inheritance, flock, found, a, b, ancestor)
   }
 }
 
-spec fn has_ancestor(flock: [Bird], found: Survey, member: Member, ancestor: Size) -> Bool {
-  is_member(member, found) and descent.is_in_line(flock, row_of(member, found), ancestor)
+spec fn has_ancestor(found: Survey, member: Member, ancestor: Size) -> Bool {
+  is_member(member, found) and descent.is_in_line(found.believed, row_of(member, found), ancestor)
 }
 
 spec fn is_member(member: Member, found: Survey) -> Bool {

@@ -12,9 +12,15 @@ import ./records { Bird }
 import ./sexing
 import ./stories
 
-pub data Survey { solved: List<Solved> = [], unsolved: List<Unsolved> = [] }
+// `believed` is the records with the doubts set aside. The families are those that it gives.
+pub data Survey {
+  believed: ProofOnly<List<Bird>>,
+  solved: List<Solved> = [],
+  unsolved: List<Unsolved> = [],
+}
 
-// Each bird has its sex, if the records leave no doubt of it.
+// Each bird has its sex, if the records leave no doubt of it. The lineage is larger than the family
+// if a doubt has split it.
 pub data Solved { family: Family, odds: Odds, lineage: Frozen<Lineage> }
 
 // `rows` says where each bird is in the records.
@@ -53,19 +59,45 @@ pub spec fn Unsolved.is_right(self, inheritance: Inheritance, flock: [Bird]) -> 
     }
 }
 
+// Each doubt in the family is heeded, and its lineage has all of its birds, as they were written.
+pub spec fn Solved.heeds_doubts(self, believed: [Bird], flock: [Bird]) -> Bool {
+  @lineage.is_true_to(flock) and every row in @family.rows {
+    doubts.is_heeded(believed, flock, row) and @lineage.tree.rows.has(row)
+  }
+}
+
+pub spec fn Unsolved.heeds_doubts(self, believed: [Bird], flock: [Bird]) -> Bool {
+  @reason is :impossible_tree(_) or every row in @rows { doubts.is_heeded(believed, flock, row) }
+}
+
 pub fn Survey.of(gene: Gene, flock: [Bird], max_cells: Int) -> Survey {
   // Each bird is in exactly one family, so an impossible family is reported, and gets no odds.
   claim every row in 0..flock.size { result.times_listed(row) == 1 }
-  claim every solved in result.solved { solved.is_right(gene.inheritance, flock) }
-  claim every unsolved in result.unsolved { unsolved.is_right(gene.inheritance, flock) }
+  claim every solved in result.solved { solved.is_right(gene.inheritance, result.believed) }
+  claim every unsolved in result.unsolved { unsolved.is_right(gene.inheritance, result.believed) }
+
+  // Just the doubted birds' looks and parents are ignored, and they are unless there's a slip.
+  claim doubts.are_believed(result.believed, flock)
+  claim every solved in result.solved { solved.heeds_doubts(result.believed, flock) }
+  claim every unsolved in result.unsolved { unsolved.heeds_doubts(result.believed, flock) }
 
   lineages = lineage.of_each(flock)
   believed = doubts.set_aside(flock, lineages)
   groups = family.split(believed)
-  var survey = Survey {}
+  var survey = Survey { believed: proof_only(believed) }
   for done, rows in groups {
     invariant every row: Size {
       survey.times_listed(row) == groups[..done].count(group => group.has(row))
+    }
+
+    prove if rows.size > 0 and lineages[rows[0]] is some(whole) {
+      every row in rows {
+        whole.tree.rows.has(row) and doubts.is_heeded(believed, flock, row)
+      }
+    } by {
+      if rows.size > 0 and lineages[rows[0]] is some(whole) {
+        doubts.join_no_families(believed, flock, rows, whole.tree.rows)
+      }
     }
 
     survey.solved.push(solve(gene, believed, rows, lineages[rows[0]], max_cells)) catch unsolved {
@@ -86,11 +118,13 @@ fn solve(
   proved require rows.all_distinct(row => row) and family.are_linked(flock, rows)
   claim if succeeds {
     result.is_right(gene.inheritance, flock)
+      and identical(written, some(result.lineage))
       and every row: Size { result.family.rows.has(row) == rows.has(row) }
   }
 
   claim if fails Unsolved(unsolved) {
     unsolved.is_right(gene.inheritance, flock)
+      and (unsolved.reason is :impossible_tree(_) or written is not none)
       and every row: Size { unsolved.rows.has(row) == rows.has(row) }
   }
 

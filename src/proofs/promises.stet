@@ -3,7 +3,10 @@ part of promises
 // What `Survey.of` claims of the families that get odds.
 spec fn is_right(found: Survey, inheritance: Inheritance, flock: [Bird]) -> Bool {
   (every row in 0..flock.size { found.times_listed(row) == 1 })
-    and every solved in found.solved { solved.is_right(inheritance, flock) }
+    and doubts.are_believed(found.believed, flock)
+    and every solved in found.solved {
+      solved.is_right(inheritance, found.believed) and solved.heeds_doubts(found.believed, flock)
+    }
 }
 
 proof fn is_listed_twice(families: [Solved], first: Size, second: Size, row: Size) {
@@ -39,14 +42,49 @@ proof fn are_strangers(
     a.family != b.family,
     is_member(a, found),
     is_member(b, found)
-  claim not (descent.is_in_line(flock, row_of(a, found), ancestor)
-    and descent.is_in_line(flock, row_of(b, found), ancestor))
+  claim not (descent.is_in_line(found.believed, row_of(a, found), ancestor)
+    and descent.is_in_line(found.believed, row_of(b, found), ancestor))
 
-  ancestor_is_in_family(flock, found.solved[a.family].family, a.bird, ancestor)
-  ancestor_is_in_family(flock, found.solved[b.family].family, b.bird, ancestor)
-  if descent.is_in_line(flock, row_of(a, found), ancestor)
-      and descent.is_in_line(flock, row_of(b, found), ancestor) {
+  ancestor_is_in_family(found.believed, found.solved[a.family].family, a.bird, ancestor)
+  ancestor_is_in_family(found.believed, found.solved[b.family].family, b.bird, ancestor)
+  if descent.is_in_line(found.believed, row_of(a, found), ancestor)
+      and descent.is_in_line(found.believed, row_of(b, found), ancestor) {
     is_listed_twice(found.solved, min(a.family, b.family), max(a.family, b.family), ancestor)
+  }
+}
+
+proof fn ancestor_is_on_same_side(
+  flock: [Bird],
+  side: [Size],
+  chick: Size,
+  ancestor: Size,
+  generations: Int,
+) {
+  require family.keeps_chicks_with_parents(flock, side)
+  claim if descent.descends(flock, chick, ancestor, generations) {
+    side.has(ancestor) == side.has(chick)
+  }
+
+  decreases generations
+
+  if generations <= 0 or chick >= flock.size { return }
+  if flock[chick].father is some(row) {
+    ancestor_is_on_same_side(flock, side, row, ancestor, generations - 1)
+  }
+
+  if flock[chick].mother is some(row) {
+    ancestor_is_on_same_side(flock, side, row, ancestor, generations - 1)
+  }
+}
+
+proof fn line_keeps_to_its_side(flock: [Bird], side: [Size], chick: Size, ancestor: Size) {
+  require family.keeps_chicks_with_parents(flock, side)
+  claim if descent.is_in_line(flock, chick, ancestor) { side.has(ancestor) == side.has(chick) }
+
+  prove every up: descent.Generations {
+    if descent.descends(flock, chick, ancestor, up.count) { side.has(ancestor) == side.has(chick) }
+  } by {
+    ancestor_is_on_same_side(flock, side, chick, ancestor, up.count)
   }
 }
 
@@ -74,13 +112,19 @@ proof fn permitted_pair_is_safe(
   (cock, hen) = (row_of(male, found), row_of(female, found))
   his_family = found.solved[male.family].family
   her_family = found.solved[female.family].family
-  prove copies.is_true_copy(his_family.birds, his_family.rows, flock, male.bird)
-  prove copies.is_true_copy(her_family.birds, her_family.rows, flock, female.bird)
-  if male.family != female.family {
+  prove copies.is_true_copy(his_family.birds, his_family.rows, found.believed, male.bird)
+  prove copies.is_true_copy(her_family.birds, her_family.rows, found.believed, female.bird)
+  prove doubts.is_heeded(found.believed, flock, cock)
+    and doubts.is_heeded(found.believed, flock, hen)
+  lineage = found.solved[male.family].lineage
+  (birds, rows) = (lineage.tree.birds, lineage.tree.rows)
+  prove lineage.is_true_to(flock) and rows.has(cock)
+  if not rows.has(hen) {
     prove every ancestor: Size {
       not (descent.is_in_line(flock, cock, ancestor) and descent.is_in_line(flock, hen, ancestor))
     } by {
-      are_strangers(inheritance, flock, found, male, female, ancestor)
+      line_keeps_to_its_side(flock, rows, cock, ancestor)
+      line_keeps_to_its_side(flock, rows, hen, ancestor)
     }
 
     prove every steps: Size { descent.relatedness(flock, cock, hen, steps) == 0 } by {
@@ -90,13 +134,15 @@ proof fn permitted_pair_is_safe(
     return
   }
 
-  (birds, rows) = (his_family.birds, his_family.rows)
-  related = kinship.related(birds, male.bird, female.bird)
+  (his, hers) = (lineage.positions.get(cock) else 0, lineage.positions.get(hen) else 0)
+  prove rows.get(his) == cock and rows.get(hers) == hen
+  related = kinship.related(birds, his, hers)
+  prove related == pairings.relatedness_of(male, female, found.solved)
   prove every steps: Size {
     descent.relatedness(flock, cock, hen, steps) * limit.denominator
       <= limit.numerator * (1 << steps)
   } by {
-    descent.is_never_understated(birds, rows, flock, male.bird, female.bird, steps)
+    descent.is_never_understated(birds, rows, flock, his, hers, steps)
     scaled(descent.relatedness(flock, cock, hen, steps), related, 1 << steps, limit)
   }
 
@@ -104,7 +150,7 @@ proof fn permitted_pair_is_safe(
     if link.joins(flock, cock, hen) { limit.denominator <= limit.numerator * (1 << link.length()) }
   } by {
     descent.shared_ancestor_counts(
-      birds, rows, flock, male.bird, female.bird, link.ancestor, link.above_male, link.above_female,
+      birds, rows, flock, his, hers, link.ancestor, link.above_male, link.above_female,
     )
     scaled(1, related, 1 << link.length(), limit)
   }
