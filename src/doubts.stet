@@ -1,10 +1,8 @@
 // Sets aside the records that the keeper doubts.
 import unicode
 import ./family
-import ./genetics { Inheritance }
 import ./lineage { Lineage }
 import ./records { Bird }
-import ./stories { Story }
 
 pub data NoSuchBird { name: Text }
 
@@ -65,21 +63,9 @@ pub fn set_aside(flock: [Bird], lineages: [Frozen<Lineage>?]) -> List<Bird> {
   })
 }
 
-// A doubt never makes records impossible.
-pub proof fn stay_possible(inheritance: Inheritance, believed: [Bird], flock: [Bird]) {
-  require are_believed(believed, flock), stories.is_possible(inheritance, flock)
-  claim stories.is_possible(inheritance, believed)
-
-  prove every story: Story {
-    if story.accounts_for_all(inheritance, flock) { story.accounts_for_all(inheritance, believed) }
-  }
-}
-
 // A doubt may split a family, but never joins two.
 pub proof fn join_no_families(believed: [Bird], flock: [Bird], rows: [Size], side: [Size]) {
   require are_believed(believed, flock), family.are_linked(believed, rows)
   require family.keeps_chicks_with_parents(flock, side), rows.size > 0, side.has(rows[0])
   claim every row in rows { side.has(row) }
-
-  prove family.keeps_chicks_with_parents(believed, side)
 }

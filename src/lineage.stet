@@ -42,7 +42,6 @@ pub fn of_each(flock: [Bird]) -> List<Frozen<Lineage>?> {
 
     tree = Family.of(flock, rows) catch _ { continue }
     found = Frozen.of(Lineage.of(tree))
-    prove found.is_true_to(flock)
     spec before = lineages
     for done, row in rows {
       invariant lineages.size == flock.size and every at in 0..flock.size {

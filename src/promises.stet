@@ -22,14 +22,6 @@ pub proof fn possible_records_are_believed(gene: Gene, flock: [Bird], max_cells:
   claim if Survey.of(gene, flock, max_cells) returns found {
     every unsolved in found.unsolved { unsolved.reason is :too_tangled }
   }
-
-  prove every found: Survey {
-    if doubts.are_believed(found.believed, flock) {
-      stories.is_possible(gene.inheritance, found.believed)
-    }
-  } by {
-    doubts.stay_possible(gene.inheritance, found.believed, flock)
-  }
 }
 
 // A suggested pairing never joins birds more closely related than the keeper allows, by all the

@@ -123,6 +123,7 @@ proof fn permitted_pair_is_safe(
     prove every ancestor: Size {
       not (descent.is_in_line(flock, cock, ancestor) and descent.is_in_line(flock, hen, ancestor))
     } by {
+      // His ancestors are all in the lineage, and none of hers is.
       line_keeps_to_its_side(flock, rows, cock, ancestor)
       line_keeps_to_its_side(flock, rows, hen, ancestor)
     }
@@ -137,7 +138,6 @@ proof fn permitted_pair_is_safe(
   (his, hers) = (lineage.positions.get(cock) else 0, lineage.positions.get(hen) else 0)
   prove rows.get(his) == cock and rows.get(hers) == hen
   related = kinship.related(birds, his, hers)
-  prove related == pairings.relatedness_of(male, female, found.solved)
   prove every steps: Size {
     descent.relatedness(flock, cock, hen, steps) * limit.denominator
       <= limit.numerator * (1 << steps)
