@@ -82,8 +82,8 @@ pub fn rank(families: [Solved], next_clutch: Clutch, wishes: Wishes) -> Ranking 
       }
     }
 
-    is_new_family = m == 0 or males[m - 1].family != male.family
-    if is_new_family { relatives = Kinship.of(families[male.family].lineage.tree) }
+    is_new_lineage = m == 0 or not share_lineage(males[m - 1], male, families)
+    if is_new_lineage { relatives = Kinship.of(families[male.family].lineage.tree) }
 
     prospects = Prospects.of(male, females, families, relatives, next_clutch, wishes.max_related)
     if prospects.has_permitted_pair { ranking.has_permitted_pair = true }
@@ -124,12 +124,16 @@ pub fn candidates(
 
   var found = List<Pairing>(), relatives = Kinship.empty()
   for m, male in males {
-    is_new_family = m == 0 or males[m - 1].family != male.family
-    if is_new_family { relatives = Kinship.of(families[male.family].lineage.tree) }
+    is_new_lineage = m == 0 or not share_lineage(males[m - 1], male, families)
+    if is_new_lineage { relatives = Kinship.of(families[male.family].lineage.tree) }
     found.append(Prospects.of(male, females, families, relatives, next_clutch, limit).revealing)
   }
 
   found
+}
+
+fn share_lineage(a: Member, b: Member, families: [Solved]) -> Bool {
+  a.family == b.family or families[a.family].lineage.tree == families[b.family].lineage.tree
 }
 
 // These two are for a single pair. For many, `candidates` shares the work.
