@@ -78,10 +78,62 @@ which the shell has to pass on: `--keep 'Putih,"Raden, old"'`.
 These are refused, with exit code 2 and no report:
 - a value that isn't two different birds of your records;
 - a bird kept with two mates, a pair both kept and apart, or more kept pairs than cages;
-- a kept pair that's too related, has a bird marked `no`, or isn't surely a cock and a hen.
+- a kept pair that's too related, has a bird marked `no` or doubted, or isn't surely a cock and a hen.
 
 A plan uses just the families that get odds. If a kept bird's family gets none, there's no plan, and
 the report says so in place of any refusal of that last kind.
+
+## Doubting a record
+One wrong row takes the odds from its whole family. In examples/conflict.csv, an ordinary hen has a
+pale son, which can't be if the color is sex-linked:
+
+```
+$ out/aviary examples/conflict.csv --color sex-linked
+The color is sex-linked. Its gene's frequency in outside birds is taken to be 1/20.
+
+Impossible records, so no odds for the family of Bima, Sari, Putih, Mega, Jaka.
+  These can't all be true:
+    Sari (line 3) is ordinary and female
+    Putih (line 4) is colored and male, a chick of Bima and Sari
+
+Bird    Sex     Looks     Has the gene  Exactly
+Melati  female  ordinary            0%  0
+
+No pairing to suggest: no male and female that can breed are within --max-related 0.
+```
+
+If you can't check the row, `--doubt` sets it aside without rubbing it out, and the odds come back:
+
+```
+$ out/aviary examples/conflict.csv --color sex-linked --doubt Putih
+The color is sex-linked. Its gene's frequency in outside birds is taken to be 1/20.
+The odds ignore the looks and parents of Putih.
+
+Bird    Sex     Looks     Has the gene  Exactly
+Bima    male    ordinary          100%  1
+Sari    female  ordinary            0%  0
+Putih   male    ?                9.75%  39/400
+Mega    female  colored           100%  1
+Jaka    male    ordinary        50.00%  1/2
+Melati  female  ordinary            0%  0
+
+The best pairings within --max-related 0, for a clutch of 4:
+
+Rank  Male  Female  Related    Reveals  Settles
+   1  Jaka  Melati       0%  0.48 bits   34.18%
+...
+```
+
+The odds, the conflicts and the sexes are worked out as if that bird's looks, father and mother were
+blank. Its own recorded sex and its chicks still count. Give `--doubt` once for each bird. The whole
+value is one name, commas and all, and a name that no bird has is refused with exit code 2.
+
+A doubted bird is never paired, and can't be kept. **Its recorded parents still count toward how
+related other birds are,** since they may well be right. So a son of Putih would still be 25%
+related to Sari.
+
+A parent of the wrong sex, or a bird that's its own ancestor, is a slip to mend. Its whole family is
+reported just as without `--doubt`.
 
 ## The records
 They're a CSV file, or `-` for standard input, with a row for each bird in any order. **List the
@@ -120,6 +172,7 @@ The next clutch is judged unsexed, by how many of its chicks are colored.
 | `--cages` | off | How many cages to plan, in place of the ranking. |
 | `--keep` | none | Two birds that share a cage, as in `Jaka,Melati`. It needs `--cages`. |
 | `--apart` | none | Two birds that never do. It needs `--cages`. |
+| `--doubt` | none | A bird whose looks and parents the odds ignore. |
 | `--exact` | off | Prints fractions that are too long for the table. |
 | `--max-cases` | `10000000` | How many sums to hold in memory for one family. |
 
@@ -139,7 +192,11 @@ thousand cages for a thousand of each, all alike, took half a minute and 200 MB.
 
 ## What's checked
 **Proved.** These are about the birds as they were read from your rows, and the results as they're
-handed over to be printed. src/promises.stet has the main ones.
+handed over to be printed. src/promises.stet has the main ones. With `--doubt`, those on families,
+impossible records, conflicts and sexes are about your rows with the doubts set aside.
+- **Doubts.** Just the birds that you name are doubted, and a name is refused just if no bird has
+  it. Nothing is set aside but their looks and parents. Those are blank in every family that gets
+  odds, has a conflict or is too interbred. A doubted bird is in no pairing and no plan.
 - **Families.** Each bird is in exactly one family, with its own record and the parents that you
   named. A family has only birds that are linked through parents and chicks, and birds of different
   families share no ancestor.
@@ -153,9 +210,9 @@ handed over to be printed. src/promises.stet has the main ones.
   impossible with the other. A recorded sex, or a parent's, is always there. That every sex which
   the colors tell is found is only tested.
 - **Relatedness.** A pair in the ranking or in a plan, even a kept one, is a male and a female that
-  can breed, and their relatedness, worked out from your rows with no rounding, is within your
-  limit. So a limit of 0 allows no shared ancestor, one below 25% no shared parent, and one below
-  50% no parent with its chick.
+  can breed, and their relatedness, worked out from your rows as you wrote them, with no rounding,
+  is within your limit. So a limit of 0 allows no shared ancestor, one below 25% no shared parent,
+  and one below 50% no parent with its chick, even through a doubted bird.
 - **The ranking** is in order, to nine decimal places, and has no pair twice. Each pairing has that
   pair's own Reveals and Settles. One that's permitted and would reveal something is left out only
   if the list is full of ones that are as good. The proof takes the program's Reveals, Settles and
@@ -185,6 +242,8 @@ program.
 - **That a bird is given its sex whenever the colors tell it,** in random flocks of up to 20.
 - **That the search finds a plan,** the last tie-break between plans, and the order of the cages.
   Plans are compared with the best of all plans, in random flocks of 12.
+- That the report with `--doubt` has the chances, sexes and conflicts of records with those cells
+  blank, in random flocks of up to 20, and that a family with a slip is reported as without it.
 - Finding the birds that `--keep` and `--apart` name, that only what's listed above is refused, and
   adding up the totals that are printed.
 - That interbred flocks of about 350 get their odds and pairings, and in good time. The program
