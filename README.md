@@ -78,7 +78,8 @@ which the shell has to pass on: `--keep 'Putih,"Raden, old"'`.
 These are refused, with exit code 2 and no report:
 - a value that isn't two different birds of your records;
 - a bird kept with two mates, a pair both kept and apart, or more kept pairs than cages;
-- a kept pair that's too related, has a bird marked `no` or doubted, or isn't surely a cock and a hen.
+- a kept pair that's too related, has a bird marked `no` or doubted, or isn't surely a cock and a
+  hen.
 
 A plan uses just the families that get odds. If a kept bird's family gets none, there's no plan, and
 the report says so in place of any refusal of that last kind.
@@ -253,6 +254,6 @@ program.
 
 **Checked on every run,** where a failure stops the program: a bird's chance is between 0 and 1, a
 family's birds are ordered with parents before their chicks, a bird that's called its own ancestor
-really is, a bird whose sex only the sums can tell couldn't be of the other, and the pairs that the
-search chose for a plan fit in the cages and can't be bettered. The proofs above rely on the last
-four.
+really is, a family that's summed has no slip in its rows as you wrote them, a bird whose sex only
+the sums can tell couldn't be of the other, and the pairs that the search chose for a plan fit in
+the cages and can't be bettered. The proofs above rely on the last five.
