@@ -192,42 +192,44 @@ Planning 50 cages for 100 cocks and 100 hens added under a tenth of a second to 
 thousand cages for a thousand of each, all alike, took half a minute and 200 MB.
 
 ## What's checked
-**Proved.** These are about the birds as they were read from your rows, and the results as they're
-handed over to be printed. src/promises.stet has the main ones. With `--doubt`, those on families,
-impossible records, conflicts and sexes are about your rows with the doubts set aside.
-- **Doubts.** Just the birds that you name are doubted, and a name is refused just if no bird has
-  it. Nothing is set aside but their looks and parents. Those are blank in every family that gets
-  odds, has a conflict or is too interbred. A doubted bird is in no pairing and no plan.
+**Proved.** The proofs start after your rows are read, and end before the report is printed.
+**The chances, Reveals and Settles are only tested,** and so is whether relatedness is overstated.
+The ranking and the plan are proved best by the program's own figures. src/promises.stet has the
+main claims.
+- **Doubts.** The birds that you name are doubted, and no others. A name is refused if, and only if,
+  no bird has it. A doubted bird is in no pairing and no plan. Only its looks and parents are set
+  aside, and they always are, unless its family is reported for a slip: a parent of the wrong sex,
+  or a bird that's its own ancestor. The next four rules are about your rows with that done.
 - **Families.** Each bird is in exactly one family, with its own record and the parents that you
   named. A family has only birds that are linked through parents and chicks, and birds of different
   families share no ancestor.
-- **Impossible records.** A family is called impossible if, and only if, no sexes, order of hatching
-  and handing down of the gene could give what you recorded. Such a family gets no odds and no
-  pairings. src/stories.stet says what "could give" means, without using the program's rules.
-- **Conflicts.** The rows under "These can't all be true" can't be, even if every other row were
-  blank, and could be without any one of them. A blank sex is filled in there only for a father or
-  a mother.
+- **Impossible records.** A family is called impossible if, and only if, its rows can't all be true,
+  however the gene came down and whatever the blanks hold. Such a family gets no odds and no
+  pairings. That a parent reported as of the wrong sex really is so is only tested.
+  src/stories.stet says what "can be true" means, without using the program's rules.
+- **Conflicts.** The rows under "These can't all be true" contradict each other, even if every other
+  row were blank. Leave out any one, and the rest could be true. A blank sex is filled in there only
+  for a father or a mother.
 - **Sexes.** In the table and the pairings, a bird has a sex only if its family's records would be
   impossible with the other. A recorded sex, or a parent's, is always there. That every sex which
   the colors tell is found is only tested.
-- **Relatedness.** A pair in the ranking or in a plan, even a kept one, is a male and a female that
-  can breed, and their relatedness, worked out from your rows as you wrote them, with no rounding,
-  is within your limit. So a limit of 0 allows no shared ancestor, one below 25% no shared parent,
-  and one below 50% no parent with its chick, even through a doubted bird.
-- **The ranking** is in order, to nine decimal places, and has no pair twice. Each pairing has that
-  pair's own Reveals and Settles. One that's permitted and would reveal something is left out only
-  if the list is full of ones that are as good. The proof takes the program's Reveals, Settles and
-  relatedness as given, and assumes that working out the first two doesn't crash.
+- **Relatedness.** Every pair in the ranking or a plan, even a kept one, is a male and a female that
+  can breed, and is within your limit. That goes by all the parents that you wrote down, even a
+  doubted bird's, with no rounding. So a limit of 0 allows no shared ancestor, one below 25% no
+  shared parent, and one below 50% no parent with its chick.
+- **The ranking** is in order, to nine decimal places, and has no pair twice. Each pair is listed
+  with its own figures. A permitted pairing that would reveal something is left out only if the
+  list is full of ones that are at least as good.
 - **A plan** never uses a bird twice, or more cages than you have. It has every kept pair, and none
   that you keep apart. No other way to fill the remaining cages, with permitted pairings that would
-  reveal something, has a greater total, to nine decimal places a figure. Nor does one win a tie by
-  the other measure or by relatedness. The proof takes the figures as given, as the ranking's does,
-  and rests on a check of the search's answer that's made on every run.
+  reveal something, has a greater total, with each figure taken to nine decimal places. Nor does one
+  win a tie by the other measure or by relatedness. This rests on a check of the plan that's made on
+  every run.
 - **The rules of inheritance.** For a sex-linked color, a male has two copies, and a female has one,
   which is her father's and always shows. A chick of two recorded parents gets the gene only from a
   parent that has it. That the chances follow from these rules is only tested.
-- **Rounding.** A bird's fraction is rounded to the nearest 0.01%, and to 0% or 100% only if it's
-  exactly 0 or 1.
+- **Rounding.** A bird's chance is rounded to the nearest 0.01%, but to 0% or 100% only if its
+  fraction is exactly 0 or 1.
 
 No proof rules out a crash, or says how long a run takes.
 
