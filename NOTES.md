@@ -1,10 +1,7 @@
 # Notes
 
 ## Open questions
-- **Should a doubted bird's recorded parents still count toward how related two birds are?** The
-  ticket blanks them for the odds, the conflicts and the sexes, and doesn't name relatedness. They
-  may well be right, so they count, by rule 4: a doubted bird's son is still 25% related to its
-  mother, and the Related column says so. To have them not count, blank them in the records.
+None.
 
 ## Rules that must always hold
 With `--doubt`, rules 1, 3, 7 and 8 are about my records as rule 11 reads them.
@@ -58,6 +55,7 @@ With `--doubt`, rules 1, 3, 7 and 8 are about my records as rule 11 reads them.
   related pair first, and then as in the records. One that would reveal nothing isn't listed.
 - A bird may be in several of the listed pairings, since each is judged by itself.
 - The birds of a family that gets no odds are never paired.
+- A very interbred family may get its odds in one order of the rows, and not in another.
 - If one family is impossible and another is too interbred to sum, the exit code is 1.
 - Plans that tie, with each figure to nine decimal places, go by the total of the other measure,
   then by the smaller total relatedness, and then to the one with the highest-ranked pairing that
