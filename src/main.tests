@@ -1392,3 +1392,42 @@ test "a doubted name can't send the terminal a command" with scenarios {
     expect found.exit_code == 0 and not found.stdout.has(27)
   })
 }
+
+const notes_ignored = "aviary: ignoring these columns: notes\n"
+
+fn joined_warning(lines: Str) -> Text {
+  "aviary: a quoted cell joins these lines into one row: {lines}\n"
+}
+
+test "a row that two ditto marks swallow is warned of, and the report stays as it is"
+    with scenarios {
+  input = """
+    name,sex,looks,father,mother,notes
+    Bima,male,ordinary,,,bought
+    Sari,female,ordinary,,,"
+    Putih,female,pale,Bima,Sari,"
+
+    """
+
+  with_tool(() => {
+    expect run_command("- --color recessive", input: input) == CommandResult {
+      stdout: run_on("Bima,male,ordinary,, Sari,female,ordinary,,", "--color recessive").stdout,
+      stderr: joined_warning("3-4") + notes_ignored,
+    }
+  })
+}
+
+test "so are real notes that run over several lines, however the lines end" with scenarios {
+  input = "name,sex,looks,father,mother,notes\r\nBima,male,ordinary,,,\"bought\r\nin May\"\r\n"
+    + "Sari,female,ordinary,,,\"tame, sings\"\r\n"
+    + "Putih,female,pale,Bima,Sari,\"first pale chick\nweak at first\nnow well\"\r\n"
+    + "Raden,male,ordinary,,,\r\n"
+
+  rows = "Bima,m,ordinary,, Sari,f,ordinary,, Putih,f,pale,Bima,Sari Raden,m,ordinary,,"
+  with_tool(() => {
+    expect run_command("- --color recessive", input: input) == CommandResult {
+      stdout: run_on(rows, "--color recessive").stdout,
+      stderr: joined_warning("2-3, 5-7") + notes_ignored,
+    }
+  })
+}
