@@ -1431,3 +1431,47 @@ test "so are real notes that run over several lines, however the lines end" with
     }
   })
 }
+
+// Any cell may have line breaks, even in the header, a blank row or a row that can't be read. A
+// missing parent may well have been swallowed, so a refusal needs the warning most.
+test "just the rows that take several lines are listed, even if the records are refused" (seed: u64)
+    with scenarios {
+  var rng = random.new(seed), rows: List<Text> = ["name,sex,looks,father,mother,notes"]
+  for i in 0..rng.below(6) {
+    choices: List<Text> = [",,,,,", "b{i},m,ordinary,,,tame", "b{i},f,pale,,,"]
+    rows.push(choices[rng.below(3)])
+  }
+
+  is_refused = rng.below(3) == 0
+  if is_refused {
+    slips: List<Text> = ["x,,,Lost,,", "x,boy,,,,", "x,,", "x,,,,,,,"]
+    rows.insert(rng.between(1, rows.size), slips[rng.below(4)])
+  }
+
+  separator = [",", ";", "\t"][rng.below(3)]
+  var input = "", plain = "", joined = List<Text>()
+  for row in rows {
+    input.add(random_line_breaks(edit rng))
+    first = input.count("\n") + 1
+    cells = row.split(',').map(cell => "\"{cell}{random_line_breaks(edit rng)}\"")
+    input.add(cells.join(separator))
+    last = input.count("\n") + 1
+    if last > first { joined.push("{first}-{last}") }
+    input.add(["\n", "\r\n"][rng.below(2)])
+    plain.add("{row}\n")
+  }
+
+  with_tool(() => {
+    found = run_command("- --color recessive", input: input)
+    expect found.exit_code == if is_refused { 2 } else { 0 }
+    expect found.stdout == run_command("- --color recessive", input: plain).stdout
+    expect found.stderr.lines().filter(line => line.contains("joins")).map(line => "{line}\n")
+      == if joined.is_empty() { [] } else { [joined_warning(joined.join(", "))] }
+  })
+}
+
+// There's usually none.
+fn random_line_breaks(edit rng: random.Rng) -> Text {
+  if rng.below(8) > 0 { return "" }
+  ["\n", "\r\n"][rng.below(2)].repeat(rng.between(1, 3))
+}
