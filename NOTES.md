@@ -27,6 +27,7 @@ With `--doubt`, rules 1, 3, 7 and 8 are about my records as rule 11 reads them.
     fathers and mothers blank. So are the conflicts, the sexes, and which birds lose their odds. But
     a family with a parent of the wrong sex, or a bird that's its own ancestor, is reported whole,
     just as without `--doubt`.
+12. I'm told of every row that takes several lines.
 
 ## Other rules
 - The gene's frequency in outside birds is 1/20 unless the keeper sets it, and every report gives
@@ -40,6 +41,8 @@ With `--doubt`, rules 1, 3, 7 and 8 are about my records as rule 11 reads them.
 - `?` and `unknown` mean the same as a blank, so neither can be a bird's name. Under `breed`
   they're refused, since a blank there means yes.
 - A row that can't be read stops the whole run, since it may belong to any family.
+- The header and a blank row are listed too if they take several lines. That warning comes even if
+  the records are then refused, since a swallowed row may be why, but it stops at a misplaced quote.
 - A bird that is recorded as a father is taken to be male, and a mother female. A parent of the
   wrong sex, or a bird that is its own ancestor, makes its family impossible.
 - A bird that is both a father and a mother is reported with its first chick in the records for

@@ -151,6 +151,14 @@ chicks that looked ordinary too,** and birds that are dead or sold, since each o
 Each blank parent counts as a different, unrelated bird from outside. If two birds share a parent
 that you never saw, give that parent a row, or they won't count as related.
 
+A cell in quotes may run over several lines. **The program can't tell such a note from a slip:** two
+ditto marks (`"`) make one cell of all that's between them, and any bird there is lost. So a warning
+lists every row that takes more than one line, for you to check:
+
+```
+aviary: a quoted cell joins these lines into one row: 3-4, 9-12
+```
+
 **A bird of unknown sex is shown as `?`, and isn't paired.** But a blank sex is filled in if the
 records allow only one. A father is male, and a mother female. With a sex-linked color, the colors
 can tell it too: a colored chick of an ordinary mother is a hen, and an ordinary chick of a colored

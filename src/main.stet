@@ -75,6 +75,11 @@ fn main() -> u8 {
   }
 
   text = input.utf8() else return stop(:bad_input, "the records aren't UTF-8 text")
+  joined = records.joined_lines(text).map(lines => "{lines.first}-{lines.last}")
+  if not joined.is_empty() {
+    io.print_error("aviary: a quoted cell joins these lines into one row: {joined.join(", ")}")
+  }
+
   written = records.parse(text) catch e { return stop(:bad_input, "line {e.line}: {e.message}") }
   if not written.ignored_columns.is_empty() {
     io.print_error("aviary: ignoring these columns: {written.ignored_columns.join(", ")}")

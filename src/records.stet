@@ -29,6 +29,22 @@ pub fn parse(text: Str) -> Records {
   }
 }
 
+pub data Lines { first: Size, last: Size }
+
+// The rows that take more than one line, as far as the text is CSV. A stray quote may have
+// swallowed another row there, so this includes the header, and any row that `parse` would refuse.
+pub fn joined_lines(text: Str) -> List<Lines> {
+  var reader = csv.reader(text, csv.guess_separator(text)), joined = List<Lines>()
+  while reader.next() catch _ { false } {
+    breaks = reader.row.sum(value => value.count("\n"))
+    if breaks > 0 {
+      joined.push(Lines { first: reader.line, last: reader.line + breaks })
+    }
+  }
+
+  joined
+}
+
 // A bird whose parents are still names, since their rows may come later.
 data Row { bird: Bird, father: Text, mother: Text }
 

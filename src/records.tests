@@ -38,3 +38,9 @@ test "a row that can't be read is refused, with its line" {
   expect refusal("{header}Bima,,,,\nA,,,Bina,\n") == `3: the parent "Bina" has no row of its own`
   expect refusal("{header}\"A,,,,\n") == "2: a quote isn't closed"
 }
+
+test "the joined lines are listed up to a quote that's out of place" {
+  text = "\u{feff}\n{header}A,,,,\"\n\"\n{each("B\",,,,", "\"B\"x,,,,")}\nC,,,,\"\n\"\n"
+  expect joined_lines(text) == [Lines { first: 3, last: 4 }]
+  expect refusal(text).starts_with("5: ")
+}
