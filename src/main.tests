@@ -1475,3 +1475,49 @@ fn random_line_breaks(edit rng: random.Rng) -> Text {
   if rng.below(8) > 0 { return "" }
   ["\n", "\r\n"][rng.below(2)].repeat(rng.between(1, 3))
 }
+
+// The colors make Putih a hen, but Jaka's row has it as a father.
+const pale_father =
+  "Bima,male,ordinary,, Sari,female,ordinary,, Putih,,pale,Bima,Sari Jaka,male,ordinary,Putih,"
+
+test "a doubted bird's father isn't paired as a hen, though the table shows one" with scenarios {
+  with_tool(() => {
+    expect run_on("{pale_father} Raden,male,ordinary,,", "--color sex-linked --doubt Jaka")
+      == CommandResult {
+        stdout: """
+          The color is sex-linked. Its gene's frequency in outside birds is taken to be 1/20.
+          The odds ignore the looks and parents of Jaka.
+
+          Bird   Sex     Looks     Has the gene  Exactly
+          Bima   male    ordinary          100%  1
+          Sari   female  ordinary            0%  0
+          Putih  female  colored           100%  1
+          Jaka   male    ?                9.75%  39/400
+          Raden  male    ordinary         9.52%  2/21
+
+          The best pairings within --max-related 0, for a clutch of 4:
+
+          Rank  Male   Female  Related    Reveals  Settles
+             1  Raden  Sari         0%  0.26 bits    6.51%
+
+          Reveals: what the clutch would tell you on average. 1 bit answers a fifty-fifty question.
+          Settles: the chance that it proves whether a doubtful parent has the gene.
+
+          """,
+        stderr: "aviary: Putih isn't paired: it's female by the colors, but the father of Jaka,"
+          + " which is doubted\n",
+      }
+  })
+}
+
+test "a doubted bird's mother can't be kept as a cock, nor as a hen" with scenarios {
+  rows =
+    "Bima,male,pale,, Sari,female,ordinary,, Jaka,,ordinary,Bima,Sari Ayu,female,ordinary,,Jaka"
+      + " Melati,female,ordinary,, Raden,male,ordinary,,"
+
+  mate = each("Melati", "Raden")
+  with_tool(() => {
+    expect run_on(rows, "--color sex-linked --doubt Ayu --cages 1 --keep Jaka,{mate}")
+      == refused("can't --keep Jaka and {mate}: they're not surely a cock and a hen")
+  })
+}
