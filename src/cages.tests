@@ -84,6 +84,8 @@ fn expect_model_plan(
     not (model.is_breeding_pair(a, b) or model.is_breeding_pair(b, a))
       or a.is_doubted
       or b.is_doubted
+      or model.chick_against_sex(flock, pair.first, a.sex) is not none
+      or model.chick_against_sex(flock, pair.second, b.sex) is not none
       or model.relatedness(flock, pair.first, pair.second) > limit
   })
 

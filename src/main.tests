@@ -4,7 +4,7 @@ import random
 import server/scenarios { CommandResult, run_command }
 import ./model
 import ./records { Bird }
-import ./samples { half_sexed, random_birds, random_gene, shuffled }
+import ./samples { bred_birds, half_sexed, random_birds, random_gene, shuffled }
 
 fn with_tool(scene: fn()) { scenarios.run(main, autostart: false, scene) }
 
@@ -523,7 +523,7 @@ fn number(digits: Str) -> Nat {
   Nat.parse_decimal(digits) else panic("{digits} isn't a number")
 }
 
-// Relatedness goes by the parents in `written`.
+// Relatedness goes by the parents in `written`, and so does who is a father or a mother.
 fn expect_model_pairings(report: Str, gene: Gene, birds: [Bird], written: [Bird], limit: F64) {
   printed = printed_rows(report, 7, 1)
   var expected_count = 0
@@ -531,6 +531,10 @@ fn expect_model_pairings(report: Str, gene: Gene, birds: [Bird], written: [Bird]
     for f, female in birds {
       related = model.relatedness(written, m, f)
       if not model.is_breeding_pair(male, female) or related > limit { continue }
+      if [m, f].any(at => model.chick_against_sex(written, at, birds[at].sex) is not none) {
+        continue
+      }
+
       histories = model.histories_of(gene, birds, [m, f])
       if not model.could_reveal(gene, histories, m, f) { continue }
       expected_count += 1
@@ -1322,21 +1326,61 @@ test "with doubts, the odds are the model's for blank cells, and relatedness is 
   color: Inheritance,
   sixteenths: Sixteenths,
 ) with scenarios {
-  gene = random_gene(seed, color)
   written = half_sexed(seed, random_birds(seed, 10))
-  doubted = random_doubts(seed, written)
+  with_tool(() => {
+    expect_model_report(seed, color, written, random_doubts(seed, written), sixteenths)
+  })
+}
+
+// Random doubts seldom hide all of a bird's chicks, so each unsexed bird gets some to doubt.
+test "so they are if the colors give a doubted bird's parent either sex" (
+  seed: u64,
+  sixteenths: Sixteenths,
+) with scenarios {
+  var rng = random.new(seed), written = bred_birds(seed, :sex_linked, 10, kept_one_in: 10)
+  for parent in 0..10 {
+    if written[parent].sex is not none { continue }
+    is_father = rng.below(2) == 0
+    for _ in 0..rng.between(1, 2) {
+      var chick = Bird { name: "b{written.size}", line: written.size + 2 }
+      if is_father { chick.father = parent } else { chick.mother = parent }
+      written.push(chick)
+    }
+  }
+
+  doubted = written[10..].map(chick => copy chick.name)
+  with_tool(() => expect_model_report(seed, :sex_linked, written, doubted, sixteenths))
+}
+
+fn expect_model_report(
+  seed: u64,
+  color: Inheritance,
+  written: [Bird],
+  doubted: [Text],
+  sixteenths: Sixteenths,
+) {
+  gene = random_gene(seed, color)
   birds = model.with_roles(model.rubbed_out(written, doubted))
   rows = shuffled(seed, written)
   options = "--color {color.name.replace("_", "-")} --frequency {gene.frequency} --exact"
     + " --max-related {sixteenths}/16 --clutch 2 --top 100"
 
-  with_tool(() => {
-    found = run_doubting(doubted, rows, options)
-    possible = expect_model_chances(found.stdout, gene, birds, model.rubbed_out(rows, doubted))
-    expect found.exit_code == if possible.size == birds.size { 0 } else { 1 }
-    sexed = model.with_certain_sexes(gene, only(birds, possible))
-    expect_model_pairings(found.stdout, gene, sexed, written, F64(sixteenths) / 16.0)
-  })
+  found = run_doubting(doubted, rows, options)
+  possible = expect_model_chances(found.stdout, gene, birds, model.rubbed_out(rows, doubted))
+  expect found.exit_code == if possible.size == birds.size { 0 } else { 1 }
+  sexed = model.with_certain_sexes(gene, only(birds, possible))
+  expect_model_pairings(found.stdout, gene, sexed, written, F64(sixteenths) / 16.0)
+
+  var warnings = ""
+  for row, bird in rows {
+    sex = sexed.first_where(shown => shown.name == bird.name)?.sex else continue
+    chick = model.chick_against_sex(rows, row, sex) else continue
+    role = if sex is :female { "father" } else { "mother" }
+    warnings.add("aviary: {bird.name} isn't paired: it's {sex.name} by the colors,")
+    warnings.add(" but the {role} of {rows[chick].name}, which is doubted\n")
+  }
+
+  expect found.stderr == warnings
 }
 
 // The conflicts, the families that get no odds and the table of birds.

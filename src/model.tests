@@ -244,6 +244,14 @@ pub fn is_breeding_pair(male: Bird, female: Bird) -> Bool {
   male.sex == :male and female.sex == :female and male.can_breed and female.can_breed
 }
 
+// The first of the rows that has this bird as a father though it's a hen, or a mother though it's a
+// cock.
+pub fn chick_against_sex(written: [Bird], parent: Size, sex: Sex?) -> Size? {
+  written.find_where(chick => {
+    (sex == :female and chick.father == parent) or (sex == :male and chick.mother == parent)
+  })
+}
+
 // Every way to choose at most `cages` of the pairs with no bird twice, as rising positions.
 pub fn every_plan(pairs: [(Size, Size)], cages: Int) -> List<List<Size>> {
   var plans: List<List<Size>> = [[]]

@@ -25,7 +25,8 @@ pub proof fn possible_records_are_believed(gene: Gene, flock: [Bird], max_cells:
 }
 
 // A suggested pairing never joins birds more closely related than the keeper allows, by all the
-// parents that were written down, and never has a doubted bird.
+// parents that were written down. It never has a doubted bird, a father as its hen, or a mother as
+// its cock.
 pub proof fn pairings_are_safe(
   gene: Gene,
   flock: [Bird],
@@ -117,6 +118,8 @@ spec fn is_safe_pair(
   (male, female) = (row_of(cock, found), row_of(hen, found))
   can_breed_as(inheritance, flock, found, cock, :male)
     and can_breed_as(inheritance, flock, found, hen, :female)
+    // No row that was written, doubted or not, has the hen as a father or the cock as a mother.
+    and (every chick in flock { chick.father != female and chick.mother != male })
     and (every steps: Size {
       descent.relatedness(flock, male, female, steps) * limit.denominator
         <= limit.numerator * (1 << steps)
