@@ -28,6 +28,7 @@ With `--doubt`, rules 1, 3, 7 and 8 are about my records as rule 11 reads them.
     a family with a parent of the wrong sex, or a bird that's its own ancestor, is reported whole,
     just as without `--doubt`.
 12. I'm told of every row that takes several lines.
+13. A recorded father is never paired as a hen, nor a recorded mother as a cock, whatever I doubt.
 
 ## Other rules
 - The gene's frequency in outside birds is 1/20 unless the keeper sets it, and every report gives
@@ -79,3 +80,5 @@ With `--doubt`, rules 1, 3, 7 and 8 are about my records as rule 11 reads them.
   permitted. If both are doubted, the first in the records is named.
 - A bird that is both a father and a mother counts as a parent of the wrong sex, so doubting one of
   its chicks doesn't bring the odds back.
+- Each bird whose sex a doubted row disputes gets its own line of warning, in the order of the
+  records, even if it's marked `no`. If its family gets no odds, or the run is refused, it gets none.

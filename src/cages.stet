@@ -107,7 +107,7 @@ fn kept_cage(pair: Pair, families: [Solved], next_clutch: Clutch, limit: Share) 
     (second, first)
   }
 
-  if male.record(families).sex != :male or female.record(families).sex != :female {
+  if male.sex_to_pair(families) != :male or female.sex_to_pair(families) != :female {
     fail NotPermitted { pair, reason: :not_cock_and_hen }
   }
 

@@ -1,6 +1,8 @@
-// Keeps each family's tree as the keeper wrote it down, which is what relatedness goes by.
+// Keeps each family's tree as the keeper wrote it down, which is what relatedness goes by, and
+// who is a father or a mother.
 import ./copies
 import ./family { Family }
+import ./genetics { Sex }
 import ./kinship { Kinship, Relatedness }
 import ./records { Bird }
 
@@ -62,6 +64,10 @@ fn Lineage.of(take tree: Family) -> Lineage {
   for position, row in tree.rows { positions[row] = position }
   Lineage { tree, positions }
 }
+
+// The sex that's recorded for the bird in this row of the records, or that any chick's row gives
+// it.
+pub fn Lineage.sex_of(self, row: Size) -> Sex? { @tree.birds.get(try @positions.get(row))?.sex }
 
 // Of the birds in two rows of the records. One that's outside this lineage is related to none in
 // it.

@@ -77,12 +77,12 @@ fn main() -> u8 {
   text = input.utf8() else return stop(:bad_input, "the records aren't UTF-8 text")
   joined = records.joined_lines(text).map(lines => "{lines.first}-{lines.last}")
   if not joined.is_empty() {
-    io.print_error("aviary: a quoted cell joins these lines into one row: {joined.join(", ")}")
+    warn("a quoted cell joins these lines into one row: {joined.join(", ")}")
   }
 
   written = records.parse(text) catch e { return stop(:bad_input, "line {e.line}: {e.message}") }
   if not written.ignored_columns.is_empty() {
-    io.print_error("aviary: ignoring these columns: {written.ignored_columns.join(", ")}")
+    warn("ignoring these columns: {written.ignored_columns.join(", ")}")
   }
 
   flock = doubts.mark(options.doubt, written.birds) catch e {
@@ -100,6 +100,8 @@ fn main() -> u8 {
   output = full_report(options, gene, flock, found, to_plan) catch e {
     return stop(:bad_input, report.refusal(e, flock, options.max_related))
   }
+
+  for warning in report.disputed_sexes(found.solved, flock) { warn(warning) }
 
   io.with_stdout(print => print(output)) catch e {
     return stop(:output_lost, "the output is incomplete: {e.text()}")
@@ -142,6 +144,8 @@ fn outcome(found: Survey) -> Exit {
   is_impossible = found.unsolved.any(unsolved => unsolved.reason is not :too_tangled)
   if is_impossible { :impossible_records } else { :too_tangled }
 }
+
+fn warn(message: Str) { io.print_error("aviary: {message}") }
 
 fn stop(exit: Exit, message: Str) -> u8 {
   io.report(exit.code, "aviary: {system.unquoted_line(message)}")

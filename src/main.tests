@@ -1565,3 +1565,23 @@ test "a doubted bird's mother can't be kept as a cock, nor as a hen" with scenar
       == refused("can't --keep Jaka and {mate}: they're not surely a cock and a hen")
   })
 }
+
+test "the warning comes whenever the table shows that bird, and names its first doubted chick"
+    with scenarios {
+  rows = "Early,,,Putih, {pale_father}"
+  options = "--color sex-linked --doubt Jaka --doubt Early"
+  warning = "aviary: Putih isn't paired: it's female by the colors, but the father of Early,"
+    + " which is doubted\n"
+
+  with_tool(() => {
+    planned = run_on("{rows} Raden,m,ordinary,,", "{options} --cages 2")
+    expect planned.stderr == warning
+    expect planned.stdout.contains("  Raden  Sari ") and planned.stdout.contains("used: 1 of 2")
+
+    unplanned = run_on("{rows} X,,,X,", "{options} --cages 2 --keep X,Sari")
+    expect (unplanned.exit_code, unplanned.stderr) == (1, warning)
+
+    no_odds = run_on("{rows} Son,m,pale,Bima,Sari", options)
+    expect (no_odds.exit_code, no_odds.stderr) == (1, "")
+  })
+}

@@ -20,6 +20,8 @@ pub fn Member.record(self, families: [Solved]) -> read Bird {
   families[@family].family.birds[@bird]
 }
 
+pub fn Member.sex_to_pair(self, families: [Solved]) -> Sex? { families[@family].sex_to_pair(@bird) }
+
 // Where the bird is in the records.
 pub fn Member.row(self, families: [Solved]) -> Size { families[@family].family.rows[@bird] }
 
@@ -228,7 +230,9 @@ pub fn breeders(families: [Solved], sex: Sex) -> List<Member> {
             and (member.family < family or (member.family == family and member.bird < position)))
       }
 
-      if bird.sex == sex and bird.can_breed { members.push(Member { family, bird: position }) }
+      if solved.sex_to_pair(position) == sex and bird.can_breed {
+        members.push(Member { family, bird: position })
+      }
     }
   }
 

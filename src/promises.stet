@@ -9,6 +9,7 @@ import ./doubts
 import ./family
 import ./genetics { Gene, Inheritance, Sex }
 import ./kinship
+import ./lineage { Lineage }
 import ./pairings { Member, Wishes }
 import ./records { Bird }
 import ./season { Season }

@@ -51,6 +51,24 @@ pub fn chances(families: [Solved], shows_long_fractions: Bool) -> Text {
   unicode.format_table([header] + rows.map(row => row.1), [:left, :left, :left, :right])
 }
 
+// A warning for each bird of that table whose sex is disputed, in the order of the records.
+pub fn disputed_sexes(families: [Solved], flock: [Bird]) -> List<Text> {
+  var disputed = List<Size>()
+  for solved in families {
+    for position, row in solved.family.rows {
+      if solved.is_sex_disputed(position) { disputed.push(row) }
+    }
+  }
+
+  disputed.sorted().map(row => {
+    chick = flock.first_where(bird => bird.father == row or bird.mother == row)
+      else panic("only a chick's row can dispute a sex")
+    (shown, role) = if chick.father == row { ("female", "father") } else { ("male", "mother") }
+    "{name(flock[row])} isn't paired: it's {shown} by the colors, but the {role} of {name(chick)},"
+      + " which is doubted"
+  })
+}
+
 fn fraction(carrying: Chance, shows_long_fractions: Bool) -> Text {
   text = carrying.fraction()
   if shows_long_fractions or text.size <= max_fraction_width { text } else { "(see --exact)" }

@@ -4,7 +4,7 @@ import ./copies
 import ./deduction
 import ./doubts
 import ./family { Family, ImpossibleTree }
-import ./genetics { Gene, Inheritance }
+import ./genetics { Gene, Inheritance, Sex }
 import ./lineage { Lineage }
 import ./odds { Odds }
 import ./plan { TooTangled }
@@ -22,6 +22,18 @@ pub data Survey {
 // Each bird has its sex, if the records leave no doubt of it. The lineage is larger than the family
 // if a doubt has split it.
 pub data Solved { family: Family, odds: Odds, lineage: Frozen<Lineage> }
+
+// Whether the colors make the bird a hen though a doubted row has it as a father, or a cock though
+// one has it as a mother.
+pub fn Solved.is_sex_disputed(self, bird: Size) -> Bool {
+  shown = @family.birds[bird].sex else return false
+  @lineage.sex_of(@family.rows[bird]) is some(written) and written != shown
+}
+
+// The bird's sex, if it's sure enough for a pairing.
+pub fn Solved.sex_to_pair(self, bird: Size) -> Sex? {
+  if @is_sex_disputed(bird) { none } else { @family.birds[bird].sex }
+}
 
 // `rows` says where each bird is in the records.
 pub data Unsolved { birds: List<Bird>, rows: ProofOnly<List<Size>>, reason: Reason }

@@ -97,6 +97,28 @@ proof fn scaled(x: Int, y: Int, scale: Int, limit: Share) {
   prove x * kinship.whole * limit.denominator <= y * scale * limit.denominator
 }
 
+// A bird's lineage has all of its chicks, so it has the sex that each of their rows gives it.
+proof fn parent_is_sexed(flock: [Bird], whole: Lineage, parent: Size) {
+  require whole.is_true_to(flock), whole.tree.rows.has(parent)
+  claim every chick in flock {
+    (chick.father != parent or whole.sex_of(parent) == :male)
+      and (chick.mother != parent or whole.sex_of(parent) == :female)
+  }
+
+  (birds, rows) = (whole.tree.birds, whole.tree.rows)
+  prove family.is_in_order(birds)
+  prove every chick in 0..flock.size {
+    if family.is_parent(flock, parent, chick) { rows.has(chick) }
+  }
+
+  prove every at in 0..rows.size {
+    (flock[rows[at]].father != parent or whole.sex_of(parent) == :male)
+      and (flock[rows[at]].mother != parent or whole.sex_of(parent) == :female)
+  } by {
+    prove copies.is_true_copy(birds, rows, flock, at) and family.has_earlier_parents(birds, at)
+  }
+}
+
 proof fn permitted_pair_is_safe(
   inheritance: Inheritance,
   flock: [Bird],
@@ -116,6 +138,8 @@ proof fn permitted_pair_is_safe(
   prove copies.is_true_copy(her_family.birds, her_family.rows, found.believed, female.bird)
   prove doubts.is_heeded(found.believed, flock, cock)
     and doubts.is_heeded(found.believed, flock, hen)
+  parent_is_sexed(flock, found.solved[male.family].lineage, cock)
+  parent_is_sexed(flock, found.solved[female.family].lineage, hen)
   lineage = found.solved[male.family].lineage
   (birds, rows) = (lineage.tree.birds, lineage.tree.rows)
   prove lineage.is_true_to(flock) and rows.has(cock)
