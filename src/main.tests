@@ -248,14 +248,7 @@ test "a colored father's chicks are sexed by their looks, if they were seen" wit
         Kecil   ?       ?                 100%  1
         Melati  female  ?                5.00%  1/20
 
-        The best pairings within --max-related 0, for a clutch of 4:
-
-        Rank  Male  Female  Related    Reveals  Settles
-           1  Bima  Melati       0%  0.18 bits   89.06%
-           2  Jaka  Melati       0%  0.04 bits       0%
-
-        Reveals: what the clutch would tell you on average. 1 bit answers a fifty-fifty question.
-        Settles: the chance that it proves whether a doubtful parent has the gene.
+        No pairing within --max-related 0 would reveal anything.
 
         """,
     }
@@ -1583,5 +1576,79 @@ test "the warning comes whenever the table shows that bird, and names its first 
 
     no_odds = run_on("{rows} Son,m,pale,Bima,Sari", options)
     expect (no_odds.exit_code, no_odds.stderr) == (1, "")
+  })
+}
+
+const unseen_father =
+  "Wild,,,, Sari,female,ordinary,, Ayu,female,ordinary,, Putih,female,pale,Wild,Sari"
+    + " Jaka,male,ordinary,Wild,Ayu"
+
+test "a father that nobody saw gets odds, but no cage" with scenarios {
+  with_tool(() => {
+    expect run_on(unseen_father, "--color recessive --cages 2") == CommandResult {
+      stdout: """
+        The color is recessive. Its gene's frequency in outside birds is taken to be 1/20.
+
+        Bird   Sex     Looks     Has the gene  Exactly
+        Wild   male    ?                 100%  1
+        Sari   female  ordinary          100%  1
+        Ayu    female  ordinary         7.20%  59/819
+        Putih  female  colored           100%  1
+        Jaka   male    ordinary        53.60%  439/819
+
+        The best plan for --cages 2 within --max-related 0, for a clutch of 4:
+
+        Cage  Male  Female  Related    Reveals  Settles  Kept
+           1  Jaka  Sari         0%  0.47 bits   36.64%  no
+
+        Cages used: 1 of 2
+        Reveals, added up: 0.47 bits
+        Cages that settle a question, on average: 0.37
+
+        Reveals: what the clutch would tell you on average. 1 bit answers a fifty-fifty question.
+        Settles: the chance that it proves whether a doubtful parent has the gene.
+
+        """,
+    }
+
+    expect run_on(unseen_father, "--color recessive --cages 2 --keep Wild,Ayu") == refused(
+      "can't --keep Wild and Ayu: Wild's looks are blank, and it isn't marked yes under breed"
+    )
+  })
+}
+
+test "a bird whose looks are blank is paired only if it's marked yes" with scenarios {
+  input = """
+    name,sex,looks,father,mother,breed
+    Putih,female,pale,,,
+    Raden,male,ordinary,,,
+    Tegar,male,,,,yes
+    Gilang,male,{each("?", "unknown")},,,
+    Surya,male,,,,
+    """
+
+  with_tool(() => {
+    expect run_command("- --color recessive", input: input) == CommandResult {
+      stdout: """
+        The color is recessive. Its gene's frequency in outside birds is taken to be 1/20.
+
+        Bird    Sex     Looks     Has the gene  Exactly
+        Putih   female  colored           100%  1
+        Raden   male    ordinary         9.52%  2/21
+        Tegar   male    ?                9.75%  39/400
+        Gilang  male    ?                9.75%  39/400
+        Surya   male    ?                9.75%  39/400
+
+        The best pairings within --max-related 0, for a clutch of 4:
+
+        Rank  Male   Female  Related    Reveals  Settles
+           1  Tegar  Putih        0%  0.42 bits    9.16%
+           2  Raden  Putih        0%  0.40 bits    8.93%
+
+        Reveals: what the clutch would tell you on average. 1 bit answers a fifty-fifty question.
+        Settles: the chance that it proves whether a doubtful parent has the gene.
+
+        """,
+    }
   })
 }
