@@ -111,7 +111,7 @@ fn kept_cage(pair: Pair, families: [Solved], next_clutch: Clutch, limit: Share) 
     fail NotPermitted { pair, reason: :not_cock_and_hen }
   }
 
-  if [first, second].first_where(bird => not bird.record(families).can_breed) is some(retired) {
+  if [first, second].first_where(bird => not bird.record(families).can_breed()) is some(retired) {
     fail NotPermitted { pair, reason: :marked_no(retired.row(families)) }
   }
 

@@ -36,7 +36,7 @@ pub fn mark(names: [Text], flock: [Bird]) -> List<Bird> {
 pub spec fn is_heeded(believed: [Bird], flock: [Bird], row: Int) -> Bool {
   (some(now), some(was)) = (believed.get(row), flock.get(row)) else return false
   if not was.is_doubted { return now == was }
-  now == Bird { name: was.name, line: was.line, sex: was.sex, can_breed: false, is_doubted: true }
+  now == Bird { name: was.name, line: was.line, sex: was.sex, breed: :no, is_doubted: true }
 }
 
 // Nothing differs but what's doubted.
@@ -56,7 +56,7 @@ pub fn set_aside(flock: [Bird], lineages: [Frozen<Lineage>?]) -> List<Bird> {
 
   List.filled_by(flock.size, row => {
     if flock[row].is_doubted and lineages[row] is not none {
-      Bird { ..flock[row], looks: none, father: none, mother: none, can_breed: false }
+      Bird { ..flock[row], looks: none, father: none, mother: none, breed: :no }
     } else {
       flock[row]
     }

@@ -13,6 +13,12 @@ fn run_on(rows: Str, options: Str) -> CommandResult {
   run_command("- {options}", input: "name,sex,looks,father,mother\n{rows.replace(" ", "\n")}")
 }
 
+// The same, with every bird marked `yes`, so that one whose looks are blank can be paired.
+fn run_on_breeders(rows: Str, options: Str) -> CommandResult {
+  marked = rows.replace(" ", ",yes\n")
+  run_command("- {options}", input: "name,sex,looks,father,mother,breed\n{marked},yes")
+}
+
 const pale_chick =
   "Putih,,pale,Bima,Sari Bima,,ordinary,, Sari,,ordinary,, Ayu,f,ordinary,Bima,Sari"
 
@@ -380,10 +386,10 @@ test "Settles is 0% only if no clutch could prove anything, and is never 100%" w
 
     // The cock that nobody saw has the gene, but may have one copy or two.
     unseen = "P,,colored,, A,m,,P, B,f,colored,,"
-    expect run_on(unseen, "--color recessive").stdout.contains(" bits       0%\n")
+    expect run_on_breeders(unseen, "--color recessive").stdout.contains(" bits       0%\n")
 
     // An ordinary chick is all but certain, and would prove that this hen lacks the gene.
-    expect run_on(
+    expect run_on_breeders(
       "A,m,colored,, B,f,,,",
       "--color sex-linked --clutch 100 --frequency 0.001%",
     ).stdout.contains(" bits  >99.99%\n")
@@ -442,7 +448,7 @@ fn rows_of(birds: [Bird]) -> Text {
         bird.looks.map(looks => copy looks.name) else "",
         bird.father.map(at => copy birds[at].name) else "",
         bird.mother.map(at => copy birds[at].name) else "",
-        if bird.can_breed { "yes" } else { "no" },
+        bird.breed.map(breed => copy breed.name) else "",
       ].join(",")
     )
     .join("\n")
@@ -748,8 +754,10 @@ test "a plan's totals are 0 only if they're nothing" with scenarios {
   with_tool(() => {
     expect run_on("A,,ordinary,, B,,colored,, {chicks}", "--color recessive --cages 1").stdout
       .contains("added up: <0.01 bits\nCages that settle a question, on average: <0.01\n")
-    expect run_on("P,,colored,, A,m,,P, B,f,colored,,", "--color recessive --cages 1").stdout
-      .contains("on average: 0\n")
+    expect run_on_breeders(
+      "P,,colored,, A,m,,P, B,f,colored,,",
+      "--color recessive --cages 1",
+    ).stdout.contains("on average: 0\n")
   })
 }
 
@@ -1278,14 +1286,14 @@ const doubted_father =
 test "birds that are related through a doubted bird still count as related" with scenarios {
   with_tool(() => {
     options = "--color sex-linked --doubt Putih --doubt Bima"
-    expect run_on(doubted_father, "{options} --max-related 24%").stdout
+    expect run_on_breeders(doubted_father, "{options} --max-related 24%").stdout
       .ends_with("no male and female that can breed are within --max-related 6/25.\n")
-    expect run_on(doubted_father, "{options} --max-related 24% --cages 2").stdout
+    expect run_on_breeders(doubted_father, "{options} --max-related 24% --cages 2").stdout
       .ends_with("no pairing that you allow within --max-related 6/25 would reveal anything.\n")
-    expect run_on(doubted_father, "{options} --cages 1 --keep Son,Sari")
+    expect run_on_breeders(doubted_father, "{options} --cages 1 --keep Son,Sari")
       == refused("can't --keep Sari and Son: they're too related, at 25.00%, for --max-related 0")
 
-    allowed = run_on(doubted_father, "{options} --max-related 25%").stdout
+    allowed = run_on_breeders(doubted_father, "{options} --max-related 25%").stdout
     expect allowed.contains("  Son   Ayu      25.00%  ")
     expect allowed.contains("  Son   Sari     25.00%  ")
   })
@@ -1295,10 +1303,11 @@ test "so do birds whose shared ancestors get no odds" with scenarios {
   rows = "A,m,pale,, B,f,pale,, Odd,,ordinary,A,B C,m,,A,B D,f,,A,B Cock,m,,C, Hen,f,,,D"
   options = "--color recessive --doubt C --doubt D"
   with_tool(() => {
-    found = run_on(rows, "{options} --max-related 12.5%").stdout
+    found = run_on_breeders(rows, "{options} --max-related 12.5%").stdout
     expect found.contains("no odds for the family of A, B, Odd.\n")
     expect found.contains("  Cock  Hen      12.50%  ")
-    expect run_on(rows, "{options} --max-related 12%").stdout.contains("\nNo pairing to suggest")
+    expect run_on_breeders(rows, "{options} --max-related 12%").stdout
+      .contains("\nNo pairing to suggest")
   })
 }
 

@@ -32,7 +32,7 @@ pub fn with_roles(take birds: List<Bird>) -> List<Bird> {
 pub fn rubbed_out(take birds: List<Bird>, doubted: [Text]) -> List<Bird> {
   for edit bird in birds {
     if doubted.has(bird.name) {
-      bird = Bird { name: bird.name, line: bird.line, sex: bird.sex, can_breed: false }
+      bird = Bird { name: bird.name, line: bird.line, sex: bird.sex, breed: :no }
     }
   }
 
@@ -241,7 +241,11 @@ pub fn family_of(birds: [Bird], member: Size) -> List<Size> {
 }
 
 pub fn is_breeding_pair(male: Bird, female: Bird) -> Bool {
-  male.sex == :male and female.sex == :female and male.can_breed and female.can_breed
+  male.sex == :male and female.sex == :female and may_breed(male) and may_breed(female)
+}
+
+pub fn may_breed(bird: Bird) -> Bool {
+  if bird.looks is none { bird.breed == :yes } else { bird.breed != :no }
 }
 
 // The first of the rows that has this bird as a father though it's a hen, or a mother though it's a

@@ -230,7 +230,7 @@ pub fn breeders(families: [Solved], sex: Sex) -> List<Member> {
             and (member.family < family or (member.family == family and member.bird < position)))
       }
 
-      if solved.sex_to_pair(position) == sex and bird.can_breed {
+      if solved.sex_to_pair(position) == sex and bird.can_breed() {
         members.push(Member { family, bird: position })
       }
     }

@@ -65,7 +65,7 @@ type Eighths = Int where 0 <= it <= 6
 fn with_breeders_sexed(gene: Gene, birds: [Bird]) -> List<Bird> {
   var sexed = copy birds, answers = Map<(Looks?, Size?, Size?), Sex?>()
   for at, bird in birds {
-    if bird.can_breed and bird.sex is none {
+    if model.may_breed(bird) and bird.sex is none {
       sexed[at].sex = answers.get_or_insert_by(
         (bird.looks, bird.father, bird.mother),
         () => model.certain_sex(gene, birds, at),
@@ -139,7 +139,10 @@ fn expect_model_ranking_of_large_flock(gene: Gene, birds: [Bird]) {
 // by 4.
 fn expect_model_ranking_of_few_breeders(seed: u64, inheritance: Inheritance) {
   var birds = bred_birds(seed, inheritance, 600, kept_one_in: 200)
-  for position in 2..596 { birds[position].can_breed = false }
+  for position in 0..600 {
+    birds[position].breed = if 2 <= position < 596 { :no } else { :yes }
+  }
+
   sibling = copy birds.last_where(bird => bird.parents().size == 2) else panic("they have bred")
   for position in 600..1120 {
     birds.push(Bird { ..sibling, name: "b{position}", line: position + 2, sex: none, looks: none })
@@ -166,7 +169,8 @@ test "so is that of birds whose every history is unlikely" {
     + List.filled_by(from_a, i => " a{i},,ordinary,A,X").join("")
     + List.filled_by(from_b, i => " b{i},,ordinary,Y,B").join("")
 
-  expect_model_ranking_of_large_flock(one_in_ten(:recessive), family_of(rows).birds)
+  birds = family_of(rows).birds.map(bird => Bird { ..bird, breed: :yes })
+  expect_model_ranking_of_large_flock(one_in_ten(:recessive), birds)
 }
 
 // No looks are recorded, so any pair would reveal something.

@@ -143,8 +143,8 @@ spec fn Link.joins(self, flock: [Bird], male: Size, female: Size) -> Bool {
     and descent.descends(flock, female, @ancestor, @above_female)
 }
 
-// It isn't marked `no` or doubted, and its family's rows could be true, but only if it's of this
-// sex.
+// It isn't marked `no` or doubted, and it was seen or else is marked `yes`. Its family's rows could
+// be true, but only if it's of this sex.
 spec fn can_breed_as(
   inheritance: Inheritance,
   flock: [Bird],
@@ -154,7 +154,8 @@ spec fn can_breed_as(
 ) -> Bool {
   solved = found.solved.get(member.family) else return false
   bird = flock.get(row_of(member, found)) else return false
-  bird.can_breed
+  bird.breed != :no
+    and (bird.looks is not none or bird.breed == :yes)
     and not bird.is_doubted
     and stories.could_be_true(inheritance, found.believed, solved.family.rows)
     and stories.leave_no_doubt(

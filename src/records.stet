@@ -11,9 +11,13 @@ pub data Bird {
   looks: Looks? = none,
   father: Size? = none,
   mother: Size? = none,
-  can_breed: Bool = true,
+  breed: Breed? = none,
   is_doubted: Bool = false,
 }
+
+pub type Breed = yes | no
+
+pub fn Bird.can_breed(self) -> Bool { @breed != :no }
 
 pub fn Bird.parents(self) -> List<Size> { [@father, @mother].filter_map(parent => parent) }
 
@@ -85,7 +89,7 @@ fn read_row(reader: csv.Reader) -> Row {
     line: reader.line,
     sex: read_sex(reader),
     looks: read_looks(reader),
-    can_breed: read_can_breed(reader),
+    breed: read_breed(reader),
   }
 
   Row { bird, father: cell(reader, "father"), mother: cell(reader, "mother") }
@@ -109,11 +113,12 @@ fn read_looks(reader: csv.Reader) -> Looks? {
   }
 }
 
-fn read_can_breed(reader: csv.Reader) -> Bool {
-  if not reader.names.has(breed_column) { return true }
+fn read_breed(reader: csv.Reader) -> Breed? {
+  if not reader.names.has(breed_column) { return none }
   match cell(reader, breed_column).lower_ascii()[..] {
-    "yes" | "y" | "" => true
-    "no" | "n" => false
+    "yes" | "y" => :yes
+    "no" | "n" => :no
+    "" => none
     else => fail wrong_word(reader, breed_column, "yes, no or blank")
   }
 }

@@ -13,7 +13,7 @@ test "a spreadsheet's semicolons, capitals, spaces and blank rows are accepted" 
     + "; BIMA ;Ayu;Hen;Colored;;\r\n"
   expect parse(text) == Records {
     birds: [
-      Bird { name: "Bima", line: 2, sex: :male, can_breed: false },
+      Bird { name: "Bima", line: 2, sex: :male, breed: :no },
       Bird { name: "Ayu", line: 4, sex: :female, looks: :colored, father: 0 },
     ],
     ignored_columns: ["cage"],

@@ -44,7 +44,12 @@ pub fn random_birds(seed: u64, count: Size) -> List<Bird> {
     var bird = Bird { name: "b{position}", line: position + 2, looks: all_looks[rng.below(6)] }
     if rng.below(4) > 0 { bird.father = rng.choice(males) }
     if rng.below(4) > 0 { bird.mother = rng.choice(females) }
-    bird.can_breed = rng.below(8) > 0
+    bird.breed = match rng.below(8) {
+      0 => :no
+      1 | 2 => none
+      else => :yes
+    }
+
     if rng.below(6) > 0 {
       bird.sex = if rng.below(2) == 0 { :male } else { :female }
     }
