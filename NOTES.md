@@ -29,6 +29,7 @@ With `--doubt`, rules 1, 3, 7 and 8 are about my records as rule 11 reads them.
     just as without `--doubt`.
 12. I'm told of every row that takes several lines.
 13. A recorded father is never paired as a hen, nor a recorded mother as a cock, whatever I doubt.
+14. A bird that I never saw is never paired, unless I've marked it `yes`.
 
 ## Other rules
 - The gene's frequency in outside birds is 1/20 unless the keeper sets it, and every report gives
@@ -40,7 +41,7 @@ With `--doubt`, rules 1, 3, 7 and 8 are about my records as rule 11 reads them.
 - The next clutch is judged unsexed, by how many of its chicks are colored.
 - Names and words are matched without regard to case or the spaces around them.
 - `?` and `unknown` mean the same as a blank, so neither can be a bird's name. Under `breed`
-  they're refused, since a blank there means yes.
+  they're refused, since a blank there means yes for a bird that was seen.
 - A row that can't be read stops the whole run, since it may belong to any family.
 - The header and a blank row are listed too if they take several lines. That warning comes even if
   the records are then refused, since a swallowed row may be why, but it stops at a misplaced quote.
@@ -82,3 +83,5 @@ With `--doubt`, rules 1, 3, 7 and 8 are about my records as rule 11 reads them.
   its chicks doesn't bring the odds back.
 - Each bird whose sex a doubted row disputes gets its own line of warning, in the order of the
   records, even if it's marked `no`. If its family gets no odds, or the run is refused, it gets none.
+- A kept bird that's marked `no` is refused as that, even if its looks are blank too. If neither bird
+  of a kept pair can breed, the first in the records is named.

@@ -78,8 +78,8 @@ which the shell has to pass on: `--keep 'Putih,"Raden, old"'`.
 These are refused, with exit code 2 and no report:
 - a value that isn't two different birds of your records;
 - a bird kept with two mates, a pair both kept and apart, or more kept pairs than cages;
-- a kept pair that's too related, has a bird marked `no` or doubted, or isn't surely a cock and a
-  hen.
+- a kept pair that's too related, has a bird marked `no` or doubted, has one whose looks are blank
+  and that isn't marked `yes`, or isn't surely a cock and a hen.
 
 A plan uses just the families that get odds. If a kept bird's family gets none, there's no plan, and
 the report says so in place of any refusal of that last kind.
@@ -155,10 +155,11 @@ chicks that looked ordinary too,** and birds that are dead or sold, since each o
 | `sex` | `male` (`m`, `cock`), `female` (`f`, `hen`), or blank if you don't know. |
 | `looks` | `ordinary`, `colored` (`pale`), or blank if you never saw the bird. |
 | `father`, `mother` | The name of another row, or blank if you don't know. |
-| `breed` | Optional. `no` keeps a bird out of the pairings. Blank means `yes`. |
+| `breed` | Optional. `no` keeps a bird out of the pairings. Blank means `yes`, but `no` if the bird's looks are blank. |
 
 Each blank parent counts as a different, unrelated bird from outside. If two birds share a parent
-that you never saw, give that parent a row, or they won't count as related.
+that you never saw, give that parent a row, or they won't count as related. **A bird whose looks are
+blank gets its odds, but is paired only if you mark it `yes`.**
 
 A cell in quotes may run over several lines. **The program can't tell such a note from a slip:** two
 ditto marks (`"`) make one cell of all that's between them, and any bird there is lost. So a warning

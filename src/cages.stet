@@ -20,6 +20,7 @@ pub type Objection =
   | doubted(row: Size)
   | not_cock_and_hen
   | marked_no(row: Size)
+  | unseen(row: Size)
   | too_related(Relatedness)
 
 // The first row of the records that has a kept bird whose family gets no odds.
@@ -111,8 +112,10 @@ fn kept_cage(pair: Pair, families: [Solved], next_clutch: Clutch, limit: Share) 
     fail NotPermitted { pair, reason: :not_cock_and_hen }
   }
 
-  if [first, second].first_where(bird => not bird.record(families).can_breed()) is some(retired) {
-    fail NotPermitted { pair, reason: :marked_no(retired.row(families)) }
+  if [first, second].first_where(bird => not bird.record(families).can_breed()) is some(barred) {
+    row = barred.row(families)
+    is_marked = barred.record(families).breed == :no
+    fail NotPermitted { pair, reason: if is_marked { :marked_no(row) } else { :unseen(row) } }
   }
 
   relatedness = pairings.relatedness_of_pair(male, female, families)

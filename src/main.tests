@@ -1661,3 +1661,23 @@ test "a bird whose looks are blank is paired only if it's marked yes" with scena
     }
   })
 }
+
+table UnseenKeep | pair: Str           | reason: Str {
+  marked_no      | "No and Hen"        | "No is marked no under breed"
+  first_unseen   | "Blank and Retired" | "Blank's looks are blank, and it isn't marked yes under breed"
+  cocks          | "Blank and Yes"     | "they're not surely a cock and a hen"
+}
+
+test "an unseen bird can be kept if it's marked yes, and one marked no is refused as that"
+    with scenarios {
+  input = "name,sex,looks,father,mother,breed\nNo,m,,,,no\nBlank,m,,,,\nYes,m,,,,Y\n"
+    + "Hen,f,pale,,,\nRetired,f,pale,,,no"
+
+  options = "- --color recessive --cages 1 --keep"
+  bad = each(UnseenKeep.all)
+  with_tool(() => {
+    expect run_command("{options} Yes,Hen", input: input).stdout.contains("   1  Yes   Hen ")
+    expect run_command("{options} {bad.pair.replace(" and ", ",")}", input: input)
+      == refused("can't --keep {bad.pair}: {bad.reason}")
+  })
+}

@@ -131,6 +131,7 @@ pub fn refusal(kept: NotPermitted, flock: [Bird], max_related: Share) -> Text {
     :doubted(row) => "{name(flock[row])} is doubted"
     :not_cock_and_hen => "they're not surely a cock and a hen"
     :marked_no(row) => "{name(flock[row])} is marked no under breed"
+    :unseen(row) => "{name(flock[row])}'s looks are blank, and it isn't marked yes under breed"
     :too_related(relatedness) =>
       "they're too related, at {relatedness_percent(relatedness)}, for --max-related {max_related}"
   }
