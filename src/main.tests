@@ -1681,3 +1681,15 @@ test "an unseen bird can be kept if it's marked yes, and one marked no is refuse
       == refused("can't --keep {bad.pair}: {bad.reason}")
   })
 }
+
+test "a column with no heading is listed by its place, if it holds anything" with scenarios {
+  input = "name,sex,looks,father,mother,notes,,\nRaden,male,ordinary,,,sold,,no\n"
+    + "Putih,female,pale,,,,,\n"
+
+  with_tool(() => {
+    expect run_command("- --color recessive", input: input) == CommandResult {
+      stdout: run_on("Raden,male,ordinary,, Putih,female,pale,,", "--color recessive").stdout,
+      stderr: "aviary: ignoring these columns: notes, column 8\n",
+    }
+  })
+}
