@@ -1,3 +1,5 @@
+import random
+
 const header = "name,sex,looks,father,mother\n"
 
 test "a chick may come before its parents" {
@@ -43,4 +45,51 @@ test "the joined lines are listed up to a quote that's out of place" {
   text = "\u{feff}\n{header}A,,,,\"\n\"\n{each("B\",,,,", "\"B\"x,,,,")}\nC,,,,\"\n\"\n"
   expect joined_lines(text) == [Lines { first: 3, last: 4 }]
   expect refusal(text).starts_with("5: ")
+}
+
+// The other columns are put anywhere among the five. Each may have a heading, and any of its cells
+// may hold something. Even `?` is something, since the program doesn't know what the column is for.
+test "each other column is listed in its place, unless it has no heading and nothing in it" (
+  seed: u64,
+) {
+  var rng = random.new(seed)
+  var columns: List<(List<Text>, Text?)> = [
+    (["name", "A", "B", "C"], none),
+    (["sex", "m", "f", ""], none),
+    (["looks", "pale", "", ""], none),
+    (["father", "", "", "A"], none),
+    (["mother", "", "", "B"], none),
+  ]
+
+  blanks: List<Text> = ["", "", "  ", "\u{a0}"]
+  words: List<Text> = ["no", "?", "0"]
+  for i in 0..rng.below(5) {
+    var cells = List.filled_by(4, _ => copy blanks[rng.below(4)]), label: Text? = none
+    cells[0] = " ".repeat(i * rng.below(2))  // The same spaces twice are a repeated heading.
+    if rng.below(2) == 0 {
+      cells[rng.between(1, 3)] = words[rng.below(3)]
+      label = "column #"
+    }
+
+    if rng.below(3) == 0 {
+      cells[0] = "note {i}"
+      label = cells[0]
+    }
+
+    columns.push((cells, label))
+  }
+
+  plain = parse(as_csv(columns[..5].map(column => copy column.0)))
+  rng.shuffle(edit columns)
+  var expected = List<Text>()
+  for at, (_, label) in columns {
+    if label is some(text) { expected.push(text.replace("#", "{at + 1}")) }
+  }
+
+  expect parse(as_csv(columns.map(column => copy column.0)))
+    == Records { birds: plain.birds, ignored_columns: expected }
+}
+
+fn as_csv(columns: [List<Text>]) -> Text {
+  List.filled_by(columns[0].size, row => columns.map(cells => copy cells[row]).join(",")).join("\n")
 }
