@@ -27,7 +27,7 @@ With `--doubt`, rules 1, 3, 7 and 8 are about my records as rule 11 reads them.
     fathers and mothers blank. So are the conflicts, the sexes, and which birds lose their odds. But
     a family with a parent of the wrong sex, or a bird that's its own ancestor, is reported whole,
     just as without `--doubt`.
-12. I'm told of every row that takes several lines.
+12. I'm told of every row that takes several lines, and of every ignored column that holds anything.
 13. A recorded father is never paired as a hen, nor a recorded mother as a cock, whatever I doubt.
 14. A bird that I never saw is never paired, unless I've marked it `yes`.
 
@@ -45,6 +45,8 @@ With `--doubt`, rules 1, 3, 7 and 8 are about my records as rule 11 reads them.
 - A row that can't be read stops the whole run, since it may belong to any family.
 - The header and a blank row are listed too if they take several lines. That warning comes even if
   the records are then refused, since a swallowed row may be why, but it stops at a misplaced quote.
+- A column with no heading is warned of even if it holds only `?`. The ignored columns are listed
+  once all the rows can be read.
 - A bird that is recorded as a father is taken to be male, and a mother female. A parent of the
   wrong sex, or a bird that is its own ancestor, makes its family impossible.
 - A bird that is both a father and a mother is reported with its first chick in the records for

@@ -157,6 +157,9 @@ chicks that looked ordinary too,** and birds that are dead or sold, since each o
 | `father`, `mother` | The name of another row, or blank if you don't know. |
 | `breed` | Optional. `no` keeps a bird out of the pairings. Blank means `yes`, but `no` if the bird's looks are blank. |
 
+Any other column is ignored, and a warning lists it. One with no heading is listed by its place, as
+`column 7`, unless all of its cells are blank.
+
 Each blank parent counts as a different, unrelated bird from outside. If two birds share a parent
 that you never saw, give that parent a row, or they won't count as related. **A bird whose looks are
 blank gets its odds, but is paired only if you mark it `yes`.**

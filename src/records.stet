@@ -62,15 +62,25 @@ fn read_table(text: Str) -> Records {
     fail Unreadable { line: 1, message: "the header has no column called {missing}" }
   }
 
-  var rows = List<Row>()
+  var rows = List<Row>(), holds_anything = List.filled(reader.names.size, false)
   while reader.next() {
+    for column, value in reader.row {
+      if not unicode.trim(value).is_empty() { holds_anything[column] = true }
+    }
+
     // A spreadsheet saves a blank row as a row of empty cells.
     if reader.row.any(value => not value.is_blank()) { rows.push(read_row(reader)) }
   }
 
-  ignored_columns = reader.names.filter(name => {
-    not name.is_empty() and name != breed_column and not required_columns.has(name)
-  })
+  var ignored_columns = List<Text>()
+  for column, name in reader.names {
+    if name.is_empty() {
+      // A spreadsheet saves blank columns too.
+      if holds_anything[column] { ignored_columns.push("column {column + 1}") }
+    } else if name != breed_column and not required_columns.has(name) {
+      ignored_columns.push(name)
+    }
+  }
 
   Records { birds: link_parents(rows), ignored_columns }
 }
