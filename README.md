@@ -209,6 +209,7 @@ Marking dead and sold birds `no` saves most of that time. If the program finds n
 family within `--max-cases`, the family is named and gets no odds, and the exit code is 4. A
 thousand birds from ten generations of twenty pairs was too many.
 
+Listing all million pairings of a thousand cocks and a thousand hens took under a second and 400 MB.
 Planning 50 cages for 100 cocks and 100 hens added under a tenth of a second to ranking them. A
 thousand cages for a thousand of each, all alike, took half a minute and 200 MB.
 

@@ -147,25 +147,33 @@ spec fn is_listed_or_beaten(
       and every kept in best { is_as_good(kept, pairing, families, wishes.rank_by) })
 }
 
+spec fn Shortlist.all(self) -> [Pairing] { @best + @waiting }
+
+spec fn Shortlist.is_valid(self, families: [Solved], wishes: Wishes) -> Bool {
+  @best.size <= wishes.top
+    and has_no_repeats(@all())
+    and is_in_order(@best, families, wishes.rank_by)
+}
+
+spec fn Shortlist.accounts_for(self, pairing: Pairing, families: [Solved], wishes: Wishes) -> Bool {
+  is_listed(@waiting, pairing) or is_listed_or_beaten(@best, pairing, families, wishes)
+}
+
 // `rank`'s claims, for just the pairings that it has been through.
-spec fn is_best_of(
-  best: [Pairing],
+spec fn Shortlist.has_best_of(
+  self,
   families: [Solved],
   next_clutch: Clutch,
   wishes: Wishes,
   is_done: fn(Pairing) -> Bool,
 ) -> Bool {
-  is_valid_list(best, families, wishes)
-    and (every kept in best {
+  @is_valid(families, wishes)
+    and (every kept in @all() {
       is_candidate(kept, families, next_clutch, wishes.max_related) and is_done(kept)
     })
     and every pairing: Pairing {
       if is_candidate(pairing, families, next_clutch, wishes.max_related) and is_done(pairing) {
-        is_listed_or_beaten(best, pairing, families, wishes)
+        @accounts_for(pairing, families, wishes)
       }
     }
-}
-
-spec fn is_valid_list(best: [Pairing], families: [Solved], wishes: Wishes) -> Bool {
-  best.size <= wishes.top and has_no_repeats(best) and is_in_order(best, families, wishes.rank_by)
 }

@@ -1,5 +1,5 @@
 // Chooses the permitted pairings whose next clutch would tell the keeper most.
-part pairing_terms
+part pairing_terms, proofs/pairings
 
 import ./clutch { Clutch, Couple, Forecast }
 import ./genetics { Sex }
@@ -68,17 +68,15 @@ pub fn rank(families: [Solved], next_clutch: Clutch, wishes: Wishes) -> Ranking 
 
   males = breeders(families, :male)
   females = breeders(families, :female)
-  var ranking = Ranking {}, relatives = Kinship.empty()
+  var shortlist = Shortlist {}, has_permitted_pair = false, relatives = Kinship.empty()
   for m, male in males {
-    invariant is_best_of(
-      ranking.best,
+    invariant shortlist.has_best_of(
       families,
       next_clutch,
       wishes,
       done => males[..m].has(done.male),
     )
-
-    invariant ranking.has_permitted_pair or every earlier in males[..m] {
+    invariant has_permitted_pair or every earlier in males[..m] {
       every female in females {
         not is_permitted(earlier, female, families, wishes.max_related)
       }
@@ -88,17 +86,18 @@ pub fn rank(families: [Solved], next_clutch: Clutch, wishes: Wishes) -> Ranking 
     if is_new_lineage { relatives = Kinship.of(families[male.family].lineage.tree) }
 
     prospects = Prospects.of(male, females, families, relatives, next_clutch, wishes.max_related)
-    if prospects.has_permitted_pair { ranking.has_permitted_pair = true }
+    if prospects.has_permitted_pair { has_permitted_pair = true }
     for p, pairing in prospects.revealing {
-      invariant is_best_of(ranking.best, families, next_clutch, wishes, done => {
+      invariant shortlist.has_best_of(families, next_clutch, wishes, done => {
         males[..m].has(done.male) or is_listed(prospects.revealing[..p], done)
       })
 
-      ranking.offer(pairing, families, wishes)
+      shortlist.offer(pairing, families, wishes)
     }
   }
 
-  ranking
+  shortlist.merge(families, wishes)
+  Ranking { best: shortlist.best, has_permitted_pair }
 }
 
 // Every permitted pairing of these birds that would reveal something, in no special order.
@@ -252,26 +251,53 @@ fn couples(families: [Solved], male: Member, female: Member, joint: JointOdds?) 
   )
 }
 
-fn Ranking.offer(edit self, pairing: Pairing, families: [Solved], wishes: Wishes) {
-  proved require is_valid_list(@best, families, wishes)
-  proved require every kept in @best { not is_same_pair(kept, pairing) }
-  claim is_valid_list(@best, families, wishes)
-  claim every kept in @best {
-    identical(kept, pairing) or any was in old @best { identical(kept, was) }
+// The best pairings so far, and some that may be better. Those wait until there are enough of them
+// to be worth a sort, since putting each in its place would move most of a long list every time.
+data Shortlist { best: List<Pairing> = [], waiting: List<Pairing> = [] }
+
+fn Shortlist.offer(edit self, pairing: Pairing, families: [Solved], wishes: Wishes) {
+  proved require @is_valid(families, wishes)
+  proved require every kept in @all() { not is_same_pair(kept, pairing) }
+  claim @is_valid(families, wishes)
+  claim every kept in @all() {
+    identical(kept, pairing) or is_listed((old self).all(), kept)
   }
 
-  claim is_listed_or_beaten(@best, pairing, families, wishes)
+  claim @accounts_for(pairing, families, wishes)
   claim every other: Pairing {
-    if is_listed_or_beaten(old @best, other, families, wishes) {
+    if (old self).accounts_for(other, families, wishes) { @accounts_for(other, families, wishes) }
+  }
+
+  if @best.size == wishes.top
+      and @best.last() is some(worst)
+      and sort_key(worst, families, wishes.rank_by) < sort_key(pairing, families, wishes.rank_by) {
+    return
+  }
+
+  @waiting.push(pairing)
+  if @waiting.size >= wishes.top { @merge(families, wishes) }
+}
+
+fn Shortlist.merge(edit self, families: [Solved], wishes: Wishes) {
+  proved require @is_valid(families, wishes)
+  claim @is_valid(families, wishes) and @waiting.is_empty()
+  claim every kept in @best { is_listed((old self).all(), kept) }
+  claim every other: Pairing {
+    if (old self).accounts_for(other, families, wishes) {
       is_listed_or_beaten(@best, other, families, wishes)
     }
   }
 
-  key = sort_key(pairing, families, wishes.rank_by)
-  place = @best.partition_point(kept => sort_key(kept, families, wishes.rank_by) < key)
-  prove place == 0 or is_as_good(@best[place - 1], pairing, families, wishes.rank_by)
-  prove place == @best.size or is_as_good(pairing, @best[place], families, wishes.rank_by)
-  @best.insert(place, pairing)
+  @best.append(replace(edit @waiting, []))
+  @best.sort_by(pairing => sort_key(pairing, families, wishes.rank_by))
+  prove every other: Pairing {
+    if every kept in old @best { is_as_good(kept, other, families, wishes.rank_by) } {
+      every at in 0..(old @best).size { is_as_good(@best[at], other, families, wishes.rank_by) }
+    }
+  } by {
+    stays_beaten(old @best, old @waiting, @best, other, families, wishes.rank_by)
+  }
+
   @best.truncate(wishes.top)
 }
 
