@@ -104,19 +104,6 @@ proof fn parent_is_sexed(flock: [Bird], whole: Lineage, parent: Size) {
     (chick.father != parent or whole.sex_of(parent) == :male)
       and (chick.mother != parent or whole.sex_of(parent) == :female)
   }
-
-  (birds, rows) = (whole.tree.birds, whole.tree.rows)
-  prove family.is_in_order(birds)
-  prove every chick in 0..flock.size {
-    if family.is_parent(flock, parent, chick) { rows.has(chick) }
-  }
-
-  prove every at in 0..rows.size {
-    (flock[rows[at]].father != parent or whole.sex_of(parent) == :male)
-      and (flock[rows[at]].mother != parent or whole.sex_of(parent) == :female)
-  } by {
-    prove copies.is_true_copy(birds, rows, flock, at) and family.has_earlier_parents(birds, at)
-  }
 }
 
 proof fn permitted_pair_is_safe(
@@ -142,7 +129,6 @@ proof fn permitted_pair_is_safe(
   parent_is_sexed(flock, found.solved[female.family].lineage, hen)
   lineage = found.solved[male.family].lineage
   (birds, rows) = (lineage.tree.birds, lineage.tree.rows)
-  prove lineage.is_true_to(flock) and rows.has(cock)
   if not rows.has(hen) {
     prove every ancestor: Size {
       not (descent.is_in_line(flock, cock, ancestor) and descent.is_in_line(flock, hen, ancestor))
