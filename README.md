@@ -177,8 +177,8 @@ records allow only one. A father is male, and a mother female. With a sex-linked
 can tell it too: a colored chick of an ordinary mother is a hen, and an ordinary chick of a colored
 father is a cock. All of the family's records count, so a mother that you never saw may be known to
 be ordinary from her other chicks. Such a bird is shown as `male` or `female`, and is paired like
-any other, so put `no` under `breed` if it's too young. A bird that could be of either sex keeps its
-`?`, however likely one is.
+any other unless a doubted row says otherwise, so put `no` under `breed` if it's too young. A bird
+that could be of either sex keeps its `?`, however likely one is.
 
 The next clutch is judged unsexed, by how many of its chicks are colored.
 
@@ -235,10 +235,12 @@ main claims.
 - **Sexes.** In the table and the pairings, a bird has a sex only if its family's records would be
   impossible with the other. A recorded sex, or a parent's, is always there. That every sex which
   the colors tell is found is only tested.
-- **Relatedness.** Every pair in the ranking or a plan, even a kept one, is a male and a female that
-  can breed, and is within your limit. That goes by all the parents that you wrote down, even a
-  doubted bird's, with no rounding. So a limit of 0 allows no shared ancestor, one below 25% no
-  shared parent, and one below 50% no parent with its chick.
+- **Who is paired.** Every pair in the ranking or a plan, even a kept one, is a male and a female.
+  No row, even a doubted one, has its hen as a father or its cock as a mother. Neither bird is
+  marked `no`, and one whose looks are blank is marked `yes`.
+- **Relatedness.** Every such pair is within your limit. That goes by all the parents that you wrote
+  down, even a doubted bird's, with no rounding. So a limit of 0 allows no shared ancestor, one
+  below 25% no shared parent, and one below 50% no parent with its chick.
 - **The ranking** is in order, to nine decimal places, and has no pair twice. Each pair is listed
   with its own figures. A permitted pairing that would reveal something is left out only if the
   list is full of ones that are at least as good.
@@ -267,12 +269,16 @@ program.
 - **That a bird is given its sex whenever the colors tell it,** in random flocks of up to 20.
 - **That the search finds a plan,** the last tie-break between plans, and the order of the cages.
   Plans are compared with the best of all plans, in random flocks of 12.
+- That a doubted row keeps its parent out of the pairings only if the colors tell the other sex, and
+  that each such parent is warned of, in random flocks.
+- The warnings of rows that take several lines and of ignored columns, in random files.
 - That the report with `--doubt` has the chances, sexes and conflicts of records with those cells
   blank, in random flocks of up to 20, and that a family with a slip is reported as without it.
 - Finding the birds that `--keep` and `--apart` name, that only what's listed above is refused, and
   adding up the totals that are printed.
 - That interbred flocks of about 350 get their odds and pairings, and in good time. The program
   tries 65 ways to sum a family, so it may miss one that would fit in `--max-cases`.
+- That a million pairings are listed in seconds, in whatever order the best turn up.
 - Reading the options and the CSV's cells, printing the report, and the exit code. One test sends
   random flocks through the whole command, and compares what it prints with the model.
 
