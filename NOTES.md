@@ -84,6 +84,7 @@ With `--doubt`, rules 1, 3, 7 and 8 are about my records as rule 11 reads them.
 - A bird that is both a father and a mother counts as a parent of the wrong sex, so doubting one of
   its chicks doesn't bring the odds back.
 - Each bird whose sex a doubted row disputes gets its own line of warning, in the order of the
-  records, even if it's marked `no`. If its family gets no odds, or the run is refused, it gets none.
-- A kept bird that's marked `no` is refused as that, even if its looks are blank too. If neither bird
-  of a kept pair can breed, the first in the records is named.
+  records, even if it's marked `no`. If its family gets no odds, or the run is refused, it gets
+  none.
+- A kept bird that's marked `no` is refused as that, even if its looks are blank too. If neither
+  bird of a kept pair can breed, the first in the records is named.

@@ -133,10 +133,10 @@ A doubted bird is never paired, and can't be kept. **Its recorded parents still 
 related other birds are,** since they may well be right. So a son of Putih would still be 25%
 related to Sari.
 
-**Nor is its recorded father ever paired as a hen, or its mother as a cock.** If that parent's sex is
-blank, the colors may tell the other one. The table then shows what they tell, but the bird is in no
-ranking or plan, `--keep` refuses it as not surely a cock and a hen, and a warning names it and its
-first doubted chick:
+**Nor is its recorded father ever paired as a hen, or its mother as a cock.** If that parent's sex
+is blank, the colors may tell the other one. The table then shows what they tell, but the bird is in
+no ranking or plan, `--keep` refuses it as not surely a cock and a hen, and a warning names it and
+its first doubted chick:
 
 ```
 aviary: Putih isn't paired: it's female by the colors, but the father of Jaka, which is doubted

@@ -23,9 +23,12 @@ graded() {
   awk -v order="$1" 'BEGIN {
     print "name,sex,looks,father,mother,breed"
     for (i = 0; i < 1000; i++) {
-      chicks = order == "best-first" ? i / 100 : order == "worst-first" ? (999 - i) / 100 : i * 7 % 10
+      chicks = i * 7 % 10
+      if (order == "best-first") chicks = i / 100
+      if (order == "worst-first") chicks = (999 - i) / 100
       print "m" i ",male,ordinary,,,\nf" i ",female,ordinary,,,"
-      for (c = 1; c <= chicks; c++) print "c" i "-" c ",,ordinary,m" i ",,no\nd" i "-" c ",,ordinary,,f" i ",no"
+      for (c = 1; c <= chicks; c++)
+        print "c" i "-" c ",,ordinary,m" i ",,no\nd" i "-" c ",,ordinary,,f" i ",no"
     }
   }'
 }
