@@ -19,6 +19,12 @@ fn run_on_breeders(rows: Str, options: Str) -> CommandResult {
   run_command("- {options}", input: "name,sex,looks,father,mother,breed\n{marked},yes")
 }
 
+// The last two lines of every ranking and plan.
+const legend = """
+  Reveals: what the clutch would tell you on average. 1 bit answers a fifty-fifty question.
+  Settles: the chance that it proves whether a doubtful parent has the gene.
+  """
+
 const pale_chick =
   "Putih,,pale,Bima,Sari Bima,,ordinary,, Sari,,ordinary,, Ayu,f,ordinary,Bima,Sari"
 
@@ -43,8 +49,7 @@ test "each bird's chance is printed in the order of the records, and then the pa
              1  Jaka  Sari         0%  0.38 bits   12.43%
              2  Jaka  Ayu          0%  0.30 bits    8.29%
 
-          Reveals: what the clutch would tell you on average. 1 bit answers a fifty-fifty question.
-          Settles: the chance that it proves whether a doubtful parent has the gene.
+          {legend}
 
           """,
       }
@@ -149,8 +154,7 @@ test "the pale chick of two ordinary parents is shown and paired as a hen" with 
            1  Raden  Putih        0%  0.40 bits    8.93%
            2  Raden  Sari         0%  0.26 bits    6.51%
 
-        Reveals: what the clutch would tell you on average. 1 bit answers a fifty-fifty question.
-        Settles: the chance that it proves whether a doubtful parent has the gene.
+        {legend}
 
         """,
     }
@@ -182,8 +186,7 @@ test "a recessive color doesn't tell her sex" with scenarios {
         Rank  Male   Female  Related    Reveals  Settles
            1  Raden  Sari         0%  0.26 bits    6.51%
 
-        Reveals: what the clutch would tell you on average. 1 bit answers a fifty-fifty question.
-        Settles: the chance that it proves whether a doubtful parent has the gene.
+        {legend}
 
         """,
     }
@@ -222,8 +225,7 @@ test "a bird that the colors sex is paired only within the limit, and if it can 
         Rank  Male   Female  Related    Reveals  Settles
            1  Raden  Putih        0%  0.40 bits    8.93%
 
-        Reveals: what the clutch would tell you on average. 1 bit answers a fifty-fifty question.
-        Settles: the chance that it proves whether a doubtful parent has the gene.
+        {legend}
 
         """,
     }
@@ -292,8 +294,7 @@ test "a mother's other chicks can tell a chick's sex" with scenarios {
         Rank  Male   Female  Related    Reveals  Settles
            1  Raden  Putih        0%  0.40 bits    8.93%
 
-        Reveals: what the clutch would tell you on average. 1 bit answers a fifty-fifty question.
-        Settles: the chance that it proves whether a doubtful parent has the gene.
+        {legend}
 
         """,
     }
@@ -637,8 +638,7 @@ test "a plan takes the ranking's place, and --top has no effect on it" with scen
         Reveals, added up: 1.20 bits
         Cages that settle a question, on average: 0.42
 
-        Reveals: what the clutch would tell you on average. 1 bit answers a fifty-fifty question.
-        Settles: the chance that it proves whether a doubtful parent has the gene.
+        {legend}
 
         """,
     }
@@ -686,8 +686,7 @@ test "a plan can beat picking down the ranking" with scenarios {
         Reveals, added up: 1.21 bits
         Cages that settle a question, on average: 0.86
 
-        Reveals: what the clutch would tell you on average. 1 bit answers a fifty-fifty question.
-        Settles: the chance that it proves whether a doubtful parent has the gene.
+        {legend}
 
         """,
     }
@@ -741,8 +740,7 @@ test "a plan uses the families that get odds, and leaves a cage empty if that's 
         Reveals, added up: 0.83 bits
         Cages that settle a question, on average: 0.48
 
-        Reveals: what the clutch would tell you on average. 1 bit answers a fifty-fifty question.
-        Settles: the chance that it proves whether a doubtful parent has the gene.
+        {legend}
 
         """,
     }
@@ -816,8 +814,7 @@ test "birds that are kept apart never share a cage, but each may have another ma
         Reveals, added up: 1.46 bits
         Cages that settle a question, on average: 1.25
 
-        Reveals: what the clutch would tell you on average. 1 bit answers a fifty-fifty question.
-        Settles: the chance that it proves whether a doubtful parent has the gene.
+        {legend}
 
         """,
     }
@@ -904,8 +901,7 @@ test "a kept pair takes a cage, even if it would reveal nothing" with scenarios 
         Reveals, added up: 1.23 bits
         Cages that settle a question, on average: 0.56
 
-        Reveals: what the clutch would tell you on average. 1 bit answers a fifty-fifty question.
-        Settles: the chance that it proves whether a doubtful parent has the gene.
+        {legend}
 
         """,
     }
@@ -1025,8 +1021,7 @@ test "the odds come back once the wrong row is doubted" with scenarios {
         Rank  Male  Female  Related    Reveals  Settles
            1  Jaka  Melati       0%  0.48 bits   34.18%
 
-        Reveals: what the clutch would tell you on average. 1 bit answers a fifty-fifty question.
-        Settles: the chance that it proves whether a doubtful parent has the gene.
+        {legend}
 
         """,
     }
@@ -1073,8 +1068,7 @@ test "a doubted bird's chicks still count, and naming it again changes nothing" 
            2  Raden  Mega         0%  0.40 bits    8.93%
            3  Raden  Ayu          0%  0.26 bits    6.51%
 
-        Reveals: what the clutch would tell you on average. 1 bit answers a fifty-fifty question.
-        Settles: the chance that it proves whether a doubtful parent has the gene.
+        {legend}
 
         """,
     }
@@ -1117,8 +1111,7 @@ test "a conflict that's left takes the odds only from the birds that are still l
         Rank  Male   Female  Related    Reveals  Settles
            1  Raden  Mega         0%  0.40 bits    8.93%
 
-        Reveals: what the clutch would tell you on average. 1 bit answers a fifty-fifty question.
-        Settles: the chance that it proves whether a doubtful parent has the gene.
+        {legend}
 
         """,
     }
@@ -1158,8 +1151,7 @@ test "a doubted bird's parents tell nothing about its chicks" with scenarios {
         Rank  Male  Female  Related    Reveals  Settles
            1  Jaka  Mega         0%  0.21 bits    3.55%
 
-        Reveals: what the clutch would tell you on average. 1 bit answers a fifty-fifty question.
-        Settles: the chance that it proves whether a doubtful parent has the gene.
+        {legend}
 
         """,
     }
@@ -1208,8 +1200,7 @@ test "a plan leaves out the doubted birds, which are listed as in the records" w
         Reveals, added up: 0.88 bits
         Cages that settle a question, on average: 0.43
 
-        Reveals: what the clutch would tell you on average. 1 bit answers a fifty-fifty question.
-        Settles: the chance that it proves whether a doubtful parent has the gene.
+        {legend}
 
         """,
     }
@@ -1247,8 +1238,7 @@ test "a doubt doesn't hide a parent of the wrong sex" with scenarios {
         Rank  Male   Female  Related    Reveals  Settles
            1  Raden  Mega         0%  0.40 bits    8.93%
 
-        Reveals: what the clutch would tell you on average. 1 bit answers a fifty-fifty question.
-        Settles: the chance that it proves whether a doubtful parent has the gene.
+        {legend}
 
         """,
     }
@@ -1546,8 +1536,7 @@ test "a doubted bird's father isn't paired as a hen, though the table shows one"
           Rank  Male   Female  Related    Reveals  Settles
              1  Raden  Sari         0%  0.26 bits    6.51%
 
-          Reveals: what the clutch would tell you on average. 1 bit answers a fifty-fifty question.
-          Settles: the chance that it proves whether a doubtful parent has the gene.
+          {legend}
 
           """,
         stderr: "aviary: Putih isn't paired: it's female by the colors, but the father of Jaka,"
@@ -1614,8 +1603,7 @@ test "a father that nobody saw gets odds, but no cage" with scenarios {
         Reveals, added up: 0.47 bits
         Cages that settle a question, on average: 0.37
 
-        Reveals: what the clutch would tell you on average. 1 bit answers a fifty-fifty question.
-        Settles: the chance that it proves whether a doubtful parent has the gene.
+        {legend}
 
         """,
     }
@@ -1654,8 +1642,7 @@ test "a bird whose looks are blank is paired only if it's marked yes" with scena
            1  Tegar  Putih        0%  0.42 bits    9.16%
            2  Raden  Putih        0%  0.40 bits    8.93%
 
-        Reveals: what the clutch would tell you on average. 1 bit answers a fifty-fifty question.
-        Settles: the chance that it proves whether a doubtful parent has the gene.
+        {legend}
 
         """,
     }
