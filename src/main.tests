@@ -474,23 +474,9 @@ test "the whole report is the model's" (
   sixteenths: Sixteenths,
   has_more_blanks: Bool,
 ) with scenarios {
-  gene = random_gene(seed, color)
   drawn = random_birds(seed, 9)
-  recorded = if has_more_blanks { half_sexed(seed, drawn) } else { drawn }
-  birds = model.with_roles(recorded)
-  rows = shuffled(seed, recorded)
-  options = "--color {color.name.replace("_", "-")} --frequency {gene.frequency} --exact"
-    + " --max-related {sixteenths}/16 --clutch 2 --top 100"
-
-  with_tool(() => {
-    found = run_command("- {options}", input: "name,sex,looks,father,mother,breed\n{rows_of(rows)}")
-    possible = expect_model_chances(found.stdout, gene, birds, rows)
-    expect found.exit_code == if possible.size == birds.size { 0 } else { 1 }
-    sexed = model.with_certain_sexes(gene, only(birds, possible))
-    expect printed_rows(found.stdout, 5, 0).map(row => row[1])
-      == possible.map(at => sexed[at].sex.map(sex => copy sex.name) else "?")
-    expect_model_pairings(found.stdout, gene, sexed, sexed, F64(sixteenths) / 16.0)
-  })
+  written = if has_more_blanks { half_sexed(seed, drawn) } else { drawn }
+  with_tool(() => expect_model_report(seed, color, written, [], sixteenths))
 }
 
 type Sixteenths = Int where 0 <= it <= 12
@@ -1361,8 +1347,13 @@ fn expect_model_report(
   possible = expect_model_chances(found.stdout, gene, birds, model.rubbed_out(rows, doubted))
   expect found.exit_code == if possible.size == birds.size { 0 } else { 1 }
   sexed = model.with_certain_sexes(gene, only(birds, possible))
+  expect printed_rows(found.stdout, 5, 0).map(row => row[1])
+    == possible.map(at => sexed[at].sex.map(sex => copy sex.name) else "?")
   expect_model_pairings(found.stdout, gene, sexed, written, F64(sixteenths) / 16.0)
+  expect found.stderr == model_warnings(rows, sexed)
+}
 
+fn model_warnings(rows: [Bird], sexed: [Bird]) -> Text {
   var warnings = ""
   for row, bird in rows {
     sex = sexed.first_where(shown => shown.name == bird.name)?.sex else continue
@@ -1372,7 +1363,7 @@ fn expect_model_report(
     warnings.add(" but the {role} of {rows[chick].name}, which is doubted\n")
   }
 
-  expect found.stderr == warnings
+  warnings
 }
 
 // The conflicts, the families that get no odds and the table of birds.
