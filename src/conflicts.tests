@@ -55,7 +55,7 @@ test "the model agrees on what's impossible, and on each conflict" (
   expect_model_conflicts(inheritance, half_sexed(seed, birds))
 }
 
-test "so it does in a large inbred flock with a few wrong records" (
+test "the model agrees on the conflicts in a large inbred flock with a few wrong records" (
   seed: u64,
   inheritance: Inheritance,
 ) {

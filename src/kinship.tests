@@ -6,7 +6,7 @@ fn relatedness(rows: Str) -> Int {
   Kinship.of(family).between(family.birds.size - 2, family.birds.size - 1)
 }
 
-test "the textbook's relatives" {
+test "parents, siblings and cousins are as related as the textbook says" {
   siblings = "A,,,, B,,,, C,,,A,B D,,,A,B"
   expect relatedness("A,,,, B,,,,") == 0
   expect relatedness("A,,,, B,,,A,") == whole / 2
@@ -22,7 +22,7 @@ test "a very distant relative never counts as unrelated" {
   expect not is_within(found, Share { numerator: 0, denominator: 1 })
 }
 
-test "the limit itself is allowed" {
+test "a pair that's exactly as related as the limit is within it" {
   eighth = Share { numerator: 1, denominator: 8 }
   expect is_within(whole / 8, eighth) and not is_within(whole / 8 + 1, eighth)
 }

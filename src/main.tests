@@ -161,7 +161,7 @@ test "the pale chick of two ordinary parents is shown and paired as a hen" with 
   })
 }
 
-test "a recessive color doesn't tell her sex" with scenarios {
+test "a recessive color doesn't tell the sex of two ordinary parents' pale chick" with scenarios {
   input = """
     name,sex,looks,father,mother
     Bima,male,ordinary,,
@@ -429,8 +429,11 @@ test "a name can't send the terminal a command" with scenarios {
   })
 }
 
-test "damaged records never crash or hang it" (position: u16, new_byte: u8?, color: Inheritance)
-    with scenarios {
+test "damaged records never crash or hang the command" (
+  position: u16,
+  new_byte: u8?,
+  color: Inheritance,
+) with scenarios {
   var input =
     copy "name,sex,looks,father,mother,breed\nA,m,pale,,,y\nB,f,,A,,\nC,,ordinary,A,B,n\n".bytes
   index = Int(position) % input.size
@@ -958,7 +961,7 @@ test "there's no plan if a kept bird's family gets no odds" with scenarios {
   })
 }
 
-test "the first such bird is named, and no kept pair is then refused as not permitted"
+test "the first kept bird with no odds is named, and no kept pair is then refused as not permitted"
     with scenarios {
   rows = "P,m,,, Q,m,,, X,,,X, Y,,,Y, Z,,,X, R,f,,, W,f,,,"
   options = "--color recessive --cages 3 --keep P,Q --keep Z,R --keep Y,W"
@@ -1247,7 +1250,8 @@ table DoubtedKeep | options: Str                               | message: Str {
   both            | "--doubt Ayu --doubt Jaka --keep Ayu,Jaka" | "Jaka and Ayu: Jaka is doubted"
 }
 
-test "the refusal says that it's doubted, whatever else is wrong with the pair" with scenarios {
+test "a kept pair with a doubted bird is refused as doubted, whatever else is wrong with it"
+    with scenarios {
   bad = each(DoubtedKeep.all)
   with_tool(() => {
     expect run_command("- --color recessive --cages 2 {bad.options}", input: aviary)
@@ -1275,7 +1279,8 @@ test "birds that are related through a doubted bird still count as related" with
   })
 }
 
-test "so do birds whose shared ancestors get no odds" with scenarios {
+test "birds still count as related if a doubt cuts them off from ancestors that get no odds"
+    with scenarios {
   rows = "A,m,pale,, B,f,pale,, Odd,,ordinary,A,B C,m,,A,B D,f,,A,B Cock,m,,C, Hen,f,,,D"
   options = "--color recessive --doubt C --doubt D"
   with_tool(() => {
@@ -1311,7 +1316,7 @@ test "with doubts, the odds are the model's for blank cells, and relatedness is 
 }
 
 // Random doubts seldom hide all of a bird's chicks, so each unsexed bird gets some to doubt.
-test "so they are if the colors give a doubted bird's parent either sex" (
+test "the report is the model's if the colors give a doubted bird's parent either sex" (
   seed: u64,
   sixteenths: Sixteenths,
 ) with scenarios {
@@ -1375,7 +1380,7 @@ fn findings(report: Str) -> List<Text> {
     )
 }
 
-test "the conflicts and the table are just those of records with the cells blank" (
+test "with doubts, the conflicts and the table are just those of records with the cells blank" (
   seed: u64,
   color: Inheritance,
   max_cases: u8,
@@ -1444,7 +1449,7 @@ test "a row that two ditto marks swallow is warned of, and the report stays as i
   })
 }
 
-test "so are real notes that run over several lines, however the lines end" with scenarios {
+test "notes that run over several lines are warned of, however the lines end" with scenarios {
   input = "name,sex,looks,father,mother,notes\r\nBima,male,ordinary,,,\"bought\r\nin May\"\r\n"
     + "Sari,female,ordinary,,,\"tame, sings\"\r\n"
     + "Putih,female,pale,Bima,Sari,\"first pale chick\nweak at first\nnow well\"\r\n"
@@ -1548,7 +1553,7 @@ test "a doubted bird's mother can't be kept as a cock, nor as a hen" with scenar
   })
 }
 
-test "the warning comes whenever the table shows that bird, and names its first doubted chick"
+test "a disputed sex is warned of whenever the table shows the bird, with its first doubted chick"
     with scenarios {
   rows = "Early,,,Putih, {pale_father}"
   options = "--color sex-linked --doubt Jaka --doubt Early"

@@ -17,7 +17,7 @@ fn chances(inheritance: Inheritance, rows: Str) -> List<Text> {
 
 const colored_chick = "A,,ordinary,, B,,ordinary,, C,,colored,A,B"
 
-test "the ordinary sibling of a colored chick" {
+test "the ordinary sibling of a colored chick has the textbook's chance of carrying the gene" {
   expect chances(:recessive, "{colored_chick} D,,ordinary,A,B") == ["1", "1", "1", "2/3"]
   expect chances(:sex_linked, "{colored_chick} D,m,ordinary,A,B E,f,ordinary,A,B F,,ordinary,A,B")
     == ["1", "0", "1", "1/2", "0", "1/3"]
@@ -66,7 +66,7 @@ test "every chance in a large inbred flock is the model's" (seed: u64, inheritan
   }
 }
 
-test "so are chances from all through a flock of hundreds" {
+test "chances from all through a flock of hundreds are the model's" {
   inheritance = each(Inheritance.all)
   gene = random_gene(7, inheritance)
   birds = bred_birds(7, inheritance, 400)

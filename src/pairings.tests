@@ -151,19 +151,22 @@ fn expect_model_ranking_of_few_breeders(seed: u64, inheritance: Inheritance) {
   expect_model_ranking_of_large_flock(random_gene(seed, inheritance), birds)
 }
 
-test "so is that of a few breeders with hundreds of chicks" (seed: u64, inheritance: Inheritance) {
+test "the ranking of a few breeders with hundreds of chicks is the model's" (
+  seed: u64,
+  inheritance: Inheritance,
+) {
   set_time_limit(120s)
   expect_model_ranking_of_few_breeders(seed, inheritance)
 }
 
-test "even if their recorded chicks add little to the sums" {
+test "the ranking of a few breeders is the model's even if their chicks' looks add little to the sums" {
   expect_model_ranking_of_few_breeders(4339048139905491660, :recessive)
 }
 
 // A and B had a daughter that nobody saw, and her chick is colored, so one of them is a carrier.
 // But each has had only ordinary chicks by a colored mate, so any history is far less likely than
 // the smallest float. With equal numbers it's an even bet, and otherwise all but certain.
-test "so is that of birds whose every history is unlikely" {
+test "the ranking of birds whose every history is unlikely is the model's" {
   (from_a, from_b) = each((1100, 1100), (1100, 1103), (0, 1100), (1300, 100))
   rows = "A,,ordinary,, B,,ordinary,, X,,colored,, Y,,colored,, D,,,A,B E,,colored,Y,D"
     + List.filled_by(from_a, i => " a{i},,ordinary,A,X").join("")

@@ -56,7 +56,7 @@ test "the sexes are the model's, at any frequency" (seed: u64, inheritance: Inhe
   expect_model_sexes(gene, half_sexed(seed, random_birds(seed, 9)))
 }
 
-test "so they are in an inbred flock whose parents nobody saw" (seed: u64) {
+test "the sexes are the model's in an inbred flock whose parents nobody saw" (seed: u64) {
   var birds = half_sexed(seed, bred_birds(seed, :sex_linked, 20))
   for parent in birds.flat_map(bird => bird.parents()) { birds[parent].looks = none }
   expect_model_sexes(random_gene(seed, :sex_linked), birds)
