@@ -6,27 +6,44 @@ import ./model
 import ./records { Bird }
 import ./samples { bred_birds, half_sexed, random_birds, random_gene, shuffled }
 
-fn with_tool(scene: fn()) { scenarios.run(main, autostart: false, scene) }
+pub fn with_tool(scene: fn()) { scenarios.run(main, autostart: false, scene) }
 
 // Each row is "name,sex,looks,father,mother", and rows are separated by spaces.
-fn run_on(rows: Str, options: Str) -> CommandResult {
+pub fn run_on(rows: Str, options: Str) -> CommandResult {
   run_command("- {options}", input: "name,sex,looks,father,mother\n{rows.replace(" ", "\n")}")
 }
 
 // The same, with every bird marked `yes`, so that one whose looks are blank can be paired.
-fn run_on_breeders(rows: Str, options: Str) -> CommandResult {
+pub fn run_on_breeders(rows: Str, options: Str) -> CommandResult {
   marked = rows.replace(" ", ",yes\n")
   run_command("- {options}", input: "name,sex,looks,father,mother,breed\n{marked},yes")
 }
 
+pub fn refused(message: Str) -> CommandResult {
+  CommandResult { exit_code: 2, stderr: "aviary: {message}\n" }
+}
+
 // The last two lines of every ranking and plan.
-const legend = """
+pub const legend = """
   Reveals: what the clutch would tell you on average. 1 bit answers a fifty-fifty question.
   Settles: the chance that it proves whether a doubtful parent has the gene.
   """
 
-const pale_chick =
+pub const pale_chick =
   "Putih,,pale,Bima,Sari Bima,,ordinary,, Sari,,ordinary,, Ayu,f,ordinary,Bima,Sari"
+
+pub const aviary = """
+  name,sex,looks,father,mother,breed
+  Bima,male,ordinary,,,no
+  Sari,female,ordinary,,,yes
+  Putih,female,pale,Bima,Sari,yes
+  Jaka,male,ordinary,Bima,Sari,yes
+  Ayu,female,ordinary,Bima,Sari,yes
+  Raden,male,ordinary,,,yes
+  Melati,female,ordinary,,,yes
+  Kecil,,ordinary,Jaka,Melati,
+  Gilang,male,ordinary,Raden,Ayu,yes
+  """
 
 test "each bird's chance is printed in the order of the records, and then the pairings"
     with scenarios {
@@ -397,52 +414,6 @@ test "Settles is 0% only if no clutch could prove anything, and is never 100%" w
   })
 }
 
-fn refused(message: Str) -> CommandResult {
-  CommandResult { exit_code: 2, stderr: "aviary: {message}\n" }
-}
-
-test "bad options and unreadable records are refused" with scenarios {
-  with_tool(() => {
-    expect run_on(pale_chick, "") == refused("--color is needed (see --help)")
-    expect run_on(pale_chick, "--color recessive --frequency 100%")
-      == refused("--frequency: must be above 0% and below 100% (see --help)")
-    expect run_command("x --color recessive") == refused(`"x": no such file or folder`)
-    expect run_command("- --color recessive", input: [255])
-      == refused("the records aren't UTF-8 text")
-    expect run_on("A,,,B,", "--color recessive")
-      == refused(`line 2: the parent "B" has no row of its own`)
-  })
-}
-
-test "a column that isn't used is pointed out, in case it's misspelled" with scenarios {
-  with_tool(() => {
-    found = run_command("- --color recessive", input: "name,sex,looks,father,mother,bred\n")
-    expect (found.exit_code, found.stderr) == (0, "aviary: ignoring these columns: bred\n")
-  })
-}
-
-test "a name can't send the terminal a command" with scenarios {
-  with_tool(() => {
-    escape = Char(u8(27))
-    found = run_on("A{escape},,,A{escape}, B{escape},,,,", "--color recessive")
-    expect found.exit_code == 1 and not found.stdout.has(27)
-  })
-}
-
-test "damaged records never crash or hang the command" (
-  position: u16,
-  new_byte: u8?,
-  color: Inheritance,
-) with scenarios {
-  var input =
-    copy "name,sex,looks,father,mother,breed\nA,m,pale,,,y\nB,f,,A,,\nC,,ordinary,A,B,n\n".bytes
-  index = Int(position) % input.size
-  if new_byte is some(byte) { input[index] = byte } else { input.truncate(index) }
-  with_tool(() => {
-    expect run_command("- --color {color.name.replace("_", "-")}", input: input).exit_code <= 2
-  })
-}
-
 fn rows_of(birds: [Bird]) -> Text {
   birds
     .map(
@@ -584,19 +555,6 @@ test "a conflict's rows can't all be true with the others blank, and each is nee
     }
   })
 }
-
-const aviary = """
-  name,sex,looks,father,mother,breed
-  Bima,male,ordinary,,,no
-  Sari,female,ordinary,,,yes
-  Putih,female,pale,Bima,Sari,yes
-  Jaka,male,ordinary,Bima,Sari,yes
-  Ayu,female,ordinary,Bima,Sari,yes
-  Raden,male,ordinary,,,yes
-  Melati,female,ordinary,,,yes
-  Kecil,,ordinary,Jaka,Melati,
-  Gilang,male,ordinary,Raden,Ayu,yes
-  """
 
 test "a plan takes the ranking's place, and --top has no effect on it" with scenarios {
   options = "- --color recessive --max-related 25% --top 1 --cages 3"
@@ -1425,89 +1383,6 @@ test "a doubted name can't send the terminal a command" with scenarios {
   })
 }
 
-const notes_ignored = "aviary: ignoring these columns: notes\n"
-
-fn joined_warning(lines: Str) -> Text {
-  "aviary: a quoted cell joins these lines into one row: {lines}\n"
-}
-
-test "a row that two ditto marks swallow is warned of, and the report stays as it is"
-    with scenarios {
-  input = """
-    name,sex,looks,father,mother,notes
-    Bima,male,ordinary,,,bought
-    Sari,female,ordinary,,,"
-    Putih,female,pale,Bima,Sari,"
-
-    """
-
-  with_tool(() => {
-    expect run_command("- --color recessive", input: input) == CommandResult {
-      stdout: run_on("Bima,male,ordinary,, Sari,female,ordinary,,", "--color recessive").stdout,
-      stderr: joined_warning("3-4") + notes_ignored,
-    }
-  })
-}
-
-test "notes that run over several lines are warned of, however the lines end" with scenarios {
-  input = "name,sex,looks,father,mother,notes\r\nBima,male,ordinary,,,\"bought\r\nin May\"\r\n"
-    + "Sari,female,ordinary,,,\"tame, sings\"\r\n"
-    + "Putih,female,pale,Bima,Sari,\"first pale chick\nweak at first\nnow well\"\r\n"
-    + "Raden,male,ordinary,,,\r\n"
-
-  rows = "Bima,m,ordinary,, Sari,f,ordinary,, Putih,f,pale,Bima,Sari Raden,m,ordinary,,"
-  with_tool(() => {
-    expect run_command("- --color recessive", input: input) == CommandResult {
-      stdout: run_on(rows, "--color recessive").stdout,
-      stderr: joined_warning("2-3, 5-7") + notes_ignored,
-    }
-  })
-}
-
-// Any cell may have line breaks, even in the header, a blank row or a row that can't be read. A
-// missing parent may well have been swallowed, so a refusal needs the warning most.
-test "just the rows that take several lines are listed, even if the records are refused" (seed: u64)
-    with scenarios {
-  var rng = random.new(seed), rows: List<Text> = ["name,sex,looks,father,mother,notes"]
-  for i in 0..rng.below(6) {
-    choices: List<Text> = [",,,,,", "b{i},m,ordinary,,,tame", "b{i},f,pale,,,"]
-    rows.push(choices[rng.below(3)])
-  }
-
-  is_refused = rng.below(3) == 0
-  if is_refused {
-    slips: List<Text> = ["x,,,Lost,,", "x,boy,,,,", "x,,", "x,,,,,,,"]
-    rows.insert(rng.between(1, rows.size), slips[rng.below(4)])
-  }
-
-  separator = [",", ";", "\t"][rng.below(3)]
-  var input = "", plain = "", joined = List<Text>()
-  for row in rows {
-    input.add(random_line_breaks(edit rng))
-    first = input.count("\n") + 1
-    cells = row.split(',').map(cell => "\"{cell}{random_line_breaks(edit rng)}\"")
-    input.add(cells.join(separator))
-    last = input.count("\n") + 1
-    if last > first { joined.push("{first}-{last}") }
-    input.add(["\n", "\r\n"][rng.below(2)])
-    plain.add("{row}\n")
-  }
-
-  with_tool(() => {
-    found = run_command("- --color recessive", input: input)
-    expect found.exit_code == if is_refused { 2 } else { 0 }
-    expect found.stdout == run_command("- --color recessive", input: plain).stdout
-    expect found.stderr.lines().filter(line => line.contains("joins")).map(line => "{line}\n")
-      == if joined.is_empty() { [] } else { [joined_warning(joined.join(", "))] }
-  })
-}
-
-// There's usually none.
-fn random_line_breaks(edit rng: random.Rng) -> Text {
-  if rng.below(8) > 0 { return "" }
-  ["\n", "\r\n"][rng.below(2)].repeat(rng.between(1, 3))
-}
-
 // The colors make Putih a hen, but Jaka's row has it as a father.
 const pale_father =
   "Bima,male,ordinary,, Sari,female,ordinary,, Putih,,pale,Bima,Sari Jaka,male,ordinary,Putih,"
@@ -1662,17 +1537,5 @@ test "an unseen bird can be kept if it's marked yes, and one marked no is refuse
     expect run_command("{options} Yes,Hen", input: input).stdout.contains("   1  Yes   Hen ")
     expect run_command("{options} {bad.pair.replace(" and ", ",")}", input: input)
       == refused("can't --keep {bad.pair}: {bad.reason}")
-  })
-}
-
-test "a column with no heading is listed by its place, if it holds anything" with scenarios {
-  input = "name,sex,looks,father,mother,notes,,\nRaden,male,ordinary,,,sold,,no\n"
-    + "Putih,female,pale,,,,,\n"
-
-  with_tool(() => {
-    expect run_command("- --color recessive", input: input) == CommandResult {
-      stdout: run_on("Raden,male,ordinary,, Putih,female,pale,,", "--color recessive").stdout,
-      stderr: "aviary: ignoring these columns: notes, column 8\n",
-    }
   })
 }
