@@ -68,6 +68,12 @@ pub fn half_sexed(seed: u64, birds: [Bird]) -> List<Bird> {
   birds.map(bird => Bird { ..bird, sex: if rng.below(2) == 0 { bird.sex } else { none } })
 }
 
+// The names of a few of the birds, which may repeat.
+pub fn random_doubts(seed: u64, birds: [Bird]) -> List<Text> {
+  var rng = random.new(seed +% 2)
+  List.filled_by(rng.between(1, 3), _ => copy birds[rng.below(birds.size)].name)
+}
+
 // The same flock, with its rows in another order.
 pub fn shuffled(seed: u64, birds: [Bird]) -> List<Bird> {
   var order = List.filled_by(birds.size, position => Size(position)), rng = random.new(seed)

@@ -1,6 +1,6 @@
 // Birds that get odds but no mate: those that are doubted, of a disputed sex, or never seen.
 import server/scenarios { CommandResult, run_command }
-import ../main { aviary, legend, refused, run_on, with_tool }
+import ../main { aviary, legend, pale_son, refused, run_on, with_tool }
 import ../records { Bird }
 
 // The colors make Putih a hen, but Jaka's row has it as a father.
@@ -71,6 +71,14 @@ test "a plan leaves out the doubted birds, which are listed as in the records" w
 
         """,
     }
+  })
+}
+
+test "a doubted bird can't be kept" with scenarios {
+  options = "- --color sex-linked --cages 2 --doubt Putih --keep Putih,Melati"
+  with_tool(() => {
+    expect run_command(options, input: pale_son)
+      == refused("can't --keep Putih and Melati: Putih is doubted")
   })
 }
 
