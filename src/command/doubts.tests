@@ -3,7 +3,6 @@ import server/scenarios { CommandResult, run_command }
 import ../genetics { Inheritance }
 import ../main { legend, pale_son, refused, run_doubting, run_on, run_on_breeders, with_tool }
 import ../model
-import ../records { Bird }
 import ../samples { half_sexed, random_birds, random_doubts, shuffled }
 
 // Son's only link to Sari and Ayu is through his father, Putih.

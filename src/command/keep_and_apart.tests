@@ -1,7 +1,6 @@
 // Pairs that the keeper keeps together or apart in a plan.
 import server/scenarios { CommandResult, run_command }
 import ../main { aviary, legend, refused, run_on, with_tool }
-import ../records { Bird }
 
 table BadKeep | options: Str                                    | message: Str {
   siblings    | "--cages 3 --keep Jaka,Ayu"                     | "can't --keep Jaka and Ayu: they're too related, at 50.00%, for --max-related 1/4"

@@ -1,7 +1,6 @@
 // Families that get no odds, since their records are impossible or too interbred to sum.
 import server/scenarios { CommandResult }
 import ../main { pale_chick, run_on, with_tool }
-import ../records { Bird }
 
 table BadTree    | rows: Str       | message: Str {
   hen_as_father  | "A,f,,, B,,,A," | "A (line 2) is female, but is the father of B (line 3)"

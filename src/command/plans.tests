@@ -1,7 +1,6 @@
 // Planning the cages with --cages.
 import server/scenarios { CommandResult, run_command }
 import ../main { aviary, legend, refused, run_on, run_on_breeders, with_tool }
-import ../records { Bird }
 
 test "a plan takes the ranking's place, and --top has no effect on it" with scenarios {
   options = "- --color recessive --max-related 25% --top 1 --cages 3"

@@ -1,7 +1,6 @@
 // The usual report: each bird's chance, and then the best pairings.
 import server/scenarios { CommandResult }
 import ../main { legend, pale_chick, refused, run_on, run_on_breeders, with_tool }
-import ../records { Bird }
 
 test "each bird's chance is printed in the order of the records, and then the pairings"
     with scenarios {

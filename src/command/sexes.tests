@@ -1,7 +1,6 @@
 // The sexes that the colors tell.
 import server/scenarios { CommandResult, run_command }
 import ../main { legend, with_tool }
-import ../records { Bird }
 
 test "the pale chick of two ordinary parents is shown and paired as a hen" with scenarios {
   input = """

@@ -1,7 +1,6 @@
 // Birds that get odds but no mate: those that are doubted, of a disputed sex, or never seen.
 import server/scenarios { CommandResult, run_command }
 import ../main { aviary, legend, pale_son, refused, run_on, with_tool }
-import ../records { Bird }
 
 // The colors make Putih a hen, but Jaka's row has it as a father.
 const pale_father =
