@@ -3,7 +3,7 @@ import big { Nat }
 import random
 import server/scenarios
 import ../genetics { Gene, Inheritance }
-import ../main { aviary, run_doubting, with_tool }
+import ../main { run_doubting, with_tool }
 import ../model
 import ../records { Bird }
 import ../samples { bred_birds, half_sexed, random_birds, random_doubts, random_gene, shuffled }

@@ -1,8 +1,8 @@
 // Reading the options and the records: what's refused, and what's warned of.
 import random
-import server/scenarios { CommandResult, run_command }
+import server/scenarios { CommandResult, run_command, write_file }
 import ../genetics { Inheritance }
-import ../main { pale_chick, refused, run_on, with_tool }
+import ../main { legend, pale_chick, refused, run_on, with_tool }
 
 const notes_ignored = "aviary: ignoring these columns: notes\n"
 
@@ -26,6 +26,37 @@ test "bad options and unreadable records are refused" with scenarios {
       == refused("the records aren't UTF-8 text")
     expect run_on("A,,,B,", "--color recessive")
       == refused(`line 2: the parent "B" has no row of its own`)
+  })
+}
+
+test "a spreadsheet's file is read, with its byte-order mark, semicolons and short words"
+    with scenarios {
+  saved = "\u{feff}Mother;Father;Name;Sex;Looks;Breed\r\nsari;BIMA;Putih;hen;Pale;\r\n"
+    + "Sari;Bima;Jaka;cock;ordinary;y\r\n;;;;;\r\n?;unknown;Bima;;Ordinary;N\r\n"
+    + ";;Sari;F;ordinary;\r\n"
+
+  with_tool(() => {
+    write_file("birds.csv", saved)
+    expect run_command("birds.csv --color recessive --max-related 1/2") == CommandResult {
+      stdout: """
+        The color is recessive. Its gene's frequency in outside birds is taken to be 1/20.
+
+        Bird   Sex     Looks     Has the gene  Exactly
+        Putih  female  colored           100%  1
+        Jaka   male    ordinary        66.67%  2/3
+        Bima   male    ordinary          100%  1
+        Sari   female  ordinary          100%  1
+
+        The best pairings within --max-related 1/2, for a clutch of 4:
+
+        Rank  Male  Female  Related    Reveals  Settles
+           1  Jaka  Putih    50.00%  0.73 bits   62.50%
+           2  Jaka  Sari     50.00%  0.39 bits   45.57%
+
+        {legend}
+
+        """,
+    }
   })
 }
 

@@ -1,6 +1,6 @@
 // Families that get no odds, since their records are impossible or too interbred to sum.
-import server/scenarios { CommandResult }
-import ../main { pale_chick, run_on, with_tool }
+import server/scenarios { CommandResult, run_command }
+import ../main { legend, pale_chick, run_on, with_tool }
 
 table BadTree    | rows: Str       | message: Str {
   hen_as_father  | "A,f,,, B,,,A," | "A (line 2) is female, but is the father of B (line 3)"
@@ -103,6 +103,42 @@ test "a tree that can't exist is reported" with scenarios {
   })
 }
 
+test "a bird that's its own ancestor leaves the other families their odds and pairings"
+    with scenarios {
+  input = """
+    name,sex,looks,father,mother,breed
+    Bima,male,ordinary,Jaka,,
+    Jaka,male,ordinary,Bima,,
+    Raden,male,ordinary,,,
+    Putih,female,pale,,,
+    """
+
+  options = "- --color recessive"
+  with_tool(() => {
+    expect run_command(options, input: input) == CommandResult {
+      exit_code: 1,
+      stdout: """
+        The color is recessive. Its gene's frequency in outside birds is taken to be 1/20.
+
+        Impossible records, so no odds for the family of Bima, Jaka.
+          Bima is its own ancestor, as a chick of Jaka (line 3), a chick of Bima (line 2).
+
+        Bird   Sex     Looks     Has the gene  Exactly
+        Raden  male    ordinary         9.52%  2/21
+        Putih  female  colored           100%  1
+
+        The best pairings within --max-related 0, for a clutch of 4:
+
+        Rank  Male   Female  Related    Reveals  Settles
+           1  Raden  Putih        0%  0.40 bits    8.93%
+
+        {legend}
+
+        """,
+    }
+  })
+}
+
 test "a family that needs too many cases isn't called impossible" with scenarios {
   with_tool(() => {
     found = run_on("A,,,, B,,,, C,,,A,B", "--color recessive --max-cases 2")
@@ -110,6 +146,43 @@ test "a family that needs too many cases isn't called impossible" with scenarios
     expect found.stdout.contains(
       "Too interbred to sum exactly, so no odds for the family of A, B, C."
     )
+  })
+}
+
+test "a family that's too interbred leaves the other families their odds and pairings"
+    with scenarios {
+  input = """
+    name,sex,looks,father,mother,breed
+    Bima,male,ordinary,,,
+    Sari,female,ordinary,,,
+    Jaka,male,ordinary,Bima,Sari,
+    Raden,male,ordinary,,,
+    Putih,female,pale,,,
+    """
+
+  options = "- --color recessive --max-cases 2"
+  with_tool(() => {
+    expect run_command(options, input: input) == CommandResult {
+      exit_code: 4,
+      stdout: """
+        The color is recessive. Its gene's frequency in outside birds is taken to be 1/20.
+
+        Too interbred to sum exactly, so no odds for the family of Bima, Sari, Jaka.
+          Raise --max-cases, if there's time and memory for it.
+
+        Bird   Sex     Looks     Has the gene  Exactly
+        Raden  male    ordinary         9.52%  2/21
+        Putih  female  colored           100%  1
+
+        The best pairings within --max-related 0, for a clutch of 4:
+
+        Rank  Male   Female  Related    Reveals  Settles
+           1  Raden  Putih        0%  0.40 bits    8.93%
+
+        {legend}
+
+        """,
+    }
   })
 }
 

@@ -119,6 +119,44 @@ test "a doubted bird's father isn't paired as a hen, though the table shows one"
   })
 }
 
+test "a doubted bird's mother isn't paired as a cock, though the table shows one" with scenarios {
+  input = """
+    name,sex,looks,father,mother,breed
+    Bima,male,pale,,,
+    Sari,female,ordinary,,,
+    Jaka,,ordinary,Bima,Sari,
+    Ayu,female,ordinary,,Jaka,
+    Raden,male,ordinary,,,
+    """
+
+  options = "- --color sex-linked --doubt Ayu"
+  with_tool(() => {
+    expect run_command(options, input: input) == CommandResult {
+      stdout: """
+        The color is sex-linked. Its gene's frequency in outside birds is taken to be 1/20.
+        The odds ignore the looks and parents of Ayu.
+
+        Bird   Sex     Looks     Has the gene  Exactly
+        Bima   male    colored           100%  1
+        Sari   female  ordinary            0%  0
+        Jaka   male    ordinary          100%  1
+        Ayu    female  ?                5.00%  1/20
+        Raden  male    ordinary         9.52%  2/21
+
+        The best pairings within --max-related 0, for a clutch of 4:
+
+        Rank  Male   Female  Related    Reveals  Settles
+           1  Raden  Sari         0%  0.26 bits    6.51%
+
+        {legend}
+
+        """,
+      stderr: "aviary: Jaka isn't paired: it's male by the colors, but the mother of Ayu,"
+        + " which is doubted\n",
+    }
+  })
+}
+
 test "a doubted bird's mother can't be kept as a cock, nor as a hen" with scenarios {
   rows =
     "Bima,male,pale,, Sari,female,ordinary,, Jaka,,ordinary,Bima,Sari Ayu,female,ordinary,,Jaka"
@@ -230,5 +268,14 @@ test "an unseen bird can be kept if it's marked yes, and one marked no is refuse
     expect run_command("{options} Yes,Hen", input: input).stdout.contains("   1  Yes   Hen ")
     expect run_command("{options} {bad.pair.replace(" and ", ",")}", input: input)
       == refused("can't --keep {bad.pair}: {bad.reason}")
+  })
+}
+
+test "an unseen bird that's marked no is refused as that, whichever bird is named first"
+    with scenarios {
+  input = "name,sex,looks,father,mother,breed\nBima,male,,,,no\nSari,female,ordinary,,,\n"
+  with_tool(() => {
+    expect run_command("- --color recessive --cages 1 --keep Sari,Bima", input: input)
+      == refused("can't --keep Bima and Sari: Bima is marked no under breed")
   })
 }
