@@ -2,12 +2,8 @@ import random
 import ./genetics { Gene, Inheritance }
 import ./model
 import ./records { Bird }
-import ./samples { birds_of, one_in_ten, random_birds, random_gene, shuffled }
+import ./samples { Eighths, birds_of, one_in_ten, random_birds, random_gene, shuffled, wish }
 import ./survey { Survey }
-
-fn wish(eighths: share.Term, rank_by: RankBy = :reveals) -> Wishes {
-  Wishes { max_related: Share { numerator: eighths, denominator: 8 }, rank_by, top: 1000 }
-}
 
 fn planned(rows: Str, wishes: Wishes, cages: Int) -> Text {
   (gene, flock) = (one_in_ten(:recessive), birds_of(rows))
@@ -26,8 +22,6 @@ test "plans that tie go to the less related pairs, though that gives up the rank
   expect planned(rows, wish(4), 1) == "Other+X"
   expect planned(rows, wish(4), 2) == "Other+Pale Son+X"
 }
-
-type Eighths = Int where 0 <= it <= 6
 
 fn nine_places(measure: F64) -> Int {
   (measure * 1e9 + 1e-4).round().to_int() else panic("it's at most 2")

@@ -25,23 +25,14 @@ test "a blank sex takes a chick's row to fill it in, and a recorded one doesn't"
   expect conflicts(:sex_linked, "A,,ordinary,, C,m,colored,,A {chicks}") == ["A C"]
 }
 
-// Whether these birds' records could be true, if nothing were known of any other bird.
-fn could_be_true(inheritance: Inheritance, take birds: List<Bird>, trusted: [Size]) -> Bool {
-  for position in 0..birds.size {
-    if not trusted.has(position) { birds[position] = Bird { name: "", line: 0 } }
-  }
-
-  not model.histories_of(one_in_ten(inheritance), model.with_roles(birds), []).is_empty()
-}
-
 fn expect_model_conflicts(inheritance: Inheritance, birds: [Bird]) {
-  found = find_all(one_in_ten(inheritance), birds)
-  expect found.is_empty()
-    == not model.histories_of(one_in_ten(inheritance), model.with_roles(birds), []).is_empty()
+  gene = one_in_ten(inheritance)
+  found = find_all(gene, birds)
+  expect found.is_empty() == not model.histories_of(gene, model.with_roles(birds), []).is_empty()
   for conflict in found {
-    expect not could_be_true(inheritance, birds, conflict)
-    for doubted in conflict {
-      expect could_be_true(inheritance, birds, conflict.filter(position => position != doubted))
+    expect not model.could_be_true_alone(gene, birds, conflict)
+    for left_out in conflict {
+      expect model.could_be_true_alone(gene, birds, conflict.filter(at => at != left_out))
     }
   }
 }

@@ -1,20 +1,16 @@
 import ./model
-import ./samples { random_offers }
+import ./samples { plain_offer, random_offers }
 
 fn taken(offers: [Offer], cages: Int) -> List<Offer> {
   market = Market.of(offers, cages)
   offers.filter(offer => market.is_taken(offer))
 }
 
-fn offer_of(cock: Size, hen: Size, first: Int) -> Offer {
-  Offer { cock, hen, worth: Worth { first } }
-}
-
 test "the best pair is split up only if two others are worth more" {
-  (best, his, hers) = (offer_of(0, 1, 10), offer_of(0, 3, 6), offer_of(2, 1, 5))
+  (best, his, hers) = (plain_offer(0, 1, 10), plain_offer(0, 3, 6), plain_offer(2, 1, 5))
   expect taken([best, his, hers], 1) == [best]
   expect taken([best, his, hers], each(2, Int.max_value())) == [his, hers]
-  expect taken([best, his, offer_of(2, 1, 3)], 2) == [best]
+  expect taken([best, his, plain_offer(2, 1, 3)], 2) == [best]
   expect taken([best], 0).is_empty() and taken([], 3).is_empty()
 }
 

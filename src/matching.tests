@@ -1,11 +1,7 @@
-import ./samples { random_offers }
-
-fn offer_of(cock: Size, hen: Size, first: Int) -> Offer {
-  Offer { cock, hen, worth: Worth { first } }
-}
+import ./samples { plain_offer, random_offers }
 
 test "the check accepts the best plan, and no lesser or impossible one" {
-  (top, his, hers) = (offer_of(0, 1, 10), offer_of(0, 3, 6), offer_of(2, 1, 4))
+  (top, his, hers) = (plain_offer(0, 1, 10), plain_offer(0, 3, 6), plain_offer(2, 1, 4))
   offers = [top, his, hers]
   market = Market.of(offers, 1)
   expect is_shown_best([top], offers, 1, market)

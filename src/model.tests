@@ -39,6 +39,18 @@ pub fn rubbed_out(take birds: List<Bird>, doubted: [Text]) -> List<Bird> {
   birds
 }
 
+// The flock as it would be if every other bird were a stranger of which nothing is known.
+pub fn only(birds: [Bird], chosen: [Size]) -> List<Bird> {
+  List.filled_by(birds.size, at => {
+    if chosen.has(at) { birds[at] } else { Bird { name: "", line: 0 } }
+  })
+}
+
+// Whether these rows could all be true, if nothing were known of any other bird.
+pub fn could_be_true_alone(gene: Gene, birds: [Bird], rows: [Size]) -> Bool {
+  not histories_of(gene, with_roles(only(birds, rows)), []).is_empty()
+}
+
 // The bird's sex, if the records would be impossible with the other. Parents have to have theirs.
 pub fn certain_sex(gene: Gene, birds: [Bird], bird: Size) -> Sex? {
   if birds[bird].sex is some(sex) { return sex }

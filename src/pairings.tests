@@ -1,7 +1,7 @@
 import ./genetics { Gene, Inheritance, Looks, Sex }
 import ./model
 import ./samples {
-  birds_of, bred_birds, family_of, one_in_ten, random_birds, random_gene, shuffled,
+  Eighths, birds_of, bred_birds, family_of, one_in_ten, random_birds, random_gene, shuffled, wish,
 }
 import ./survey { Survey }
 
@@ -10,10 +10,6 @@ fn ranked(gene: Gene, birds: [Bird], wishes: Wishes) -> List<(Bird, Bird, Foreca
   rank(families, Clutch.new(gene, 3), wishes).best.map(pairing => {
     (copy pairing.male.record(families), copy pairing.female.record(families), pairing.forecast)
   })
-}
-
-fn wish(eighths: share.Term, rank_by: RankBy = :reveals, top: Size = 100) -> Wishes {
-  Wishes { max_related: Share { numerator: eighths, denominator: 8 }, rank_by, top }
 }
 
 fn pairs(rows: Str, wishes: Wishes) -> Text {
@@ -58,8 +54,6 @@ test "the likeliest proof isn't always the most revealing pairing" {
   expect pairs(rows, wish(0, :reveals, 1)) == "Even+X"
   expect pairs(rows, wish(0, :settles, 1)) == "Likely+X"
 }
-
-type Eighths = Int where 0 <= it <= 6
 
 // The model is slow on a large flock, so it's asked just once about chicks whose records are alike.
 fn with_breeders_sexed(gene: Gene, birds: [Bird]) -> List<Bird> {

@@ -4,6 +4,7 @@ import ./family { Family }
 import ./genetics { Gene, Inheritance, Looks, Sex }
 import ./market { Offer }
 import ./model { Allele, Alleles }
+import ./pairings { RankBy, Wishes }
 import ./records { Bird }
 import ./share { Share }
 import ./worth { Worth }
@@ -24,6 +25,13 @@ pub fn names(birds: [Bird]) -> Text { birds.map(bird => bird.name).join(" ") }
 
 pub fn one_in_ten(inheritance: Inheritance) -> Gene {
   Gene { inheritance, frequency: Share { numerator: 1, denominator: 10 } }
+}
+
+// A limit on relatedness, in eighths.
+pub type Eighths = Int where 0 <= it <= 6
+
+pub fn wish(eighths: Eighths, rank_by: RankBy = :reveals, top: Size = 1000) -> Wishes {
+  Wishes { max_related: Share { numerator: eighths, denominator: 8 }, rank_by, top }
 }
 
 // It's as likely to have few digits as many, and may be as near to 0 or 1 as the keeper can type.
@@ -132,6 +140,11 @@ pub fn bred_birds(
 fn random_copy(edit rng: random.Rng, parent: Alleles?) -> Allele {
   known = parent else return if rng.below(3) == 0 { :color } else { :plain }
   if known.maternal is :gap or rng.below(2) == 0 { known.paternal } else { known.maternal }
+}
+
+// An offer that has nothing to break a tie with.
+pub fn plain_offer(cock: Size, hen: Size, first: Int) -> Offer {
+  Offer { cock, hen, worth: Worth { first } }
 }
 
 // Some of the pairs of up to five cocks and five hens, in any order. A measure often has only a

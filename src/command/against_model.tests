@@ -63,9 +63,9 @@ test "a conflict's rows can't all be true with the others blank, and each is nee
     conflicts = printed_conflicts(found.stdout, birds)
     expect found.exit_code == if conflicts.is_empty() { 0 } else { 1 }
     for conflict in conflicts {
-      expect not could_be_true_alone(gene, birds, conflict)
+      expect not model.could_be_true_alone(gene, birds, conflict)
       for left_out in conflict {
-        expect could_be_true_alone(gene, birds, conflict.filter(at => at != left_out))
+        expect model.could_be_true_alone(gene, birds, conflict.filter(at => at != left_out))
       }
     }
   })
@@ -87,7 +87,7 @@ fn expect_model_report(
   found = run_doubting(doubted, rows, options)
   possible = expect_model_chances(found.stdout, gene, birds, model.rubbed_out(rows, doubted))
   expect found.exit_code == if possible.size == birds.size { 0 } else { 1 }
-  sexed = model.with_certain_sexes(gene, only(birds, possible))
+  sexed = model.with_certain_sexes(gene, model.only(birds, possible))
   expect printed_rows(found.stdout, 5, 0).map(row => row[1])
     == possible.map(at => sexed[at].sex.map(sex => copy sex.name) else "?")
   expect_model_pairings(found.stdout, gene, sexed, written, F64(sixteenths) / 16.0)
@@ -100,7 +100,7 @@ fn expect_model_chances(report: Str, gene: Gene, birds: [Bird], rows: [Bird]) ->
   var possible = List<Size>()
   for row, bird in rows {
     at = birds.find_where(other => other.name == bird.name) else panic("they're the same birds")
-    histories = model.histories_of(gene, only(birds, model.family_of(birds, at)), [at])
+    histories = model.histories_of(gene, model.only(birds, model.family_of(birds, at)), [at])
     if histories.is_empty() {
       members = model.family_of(rows, row).map(member => rows[member].name).join(", ")
       expect report.contains("Impossible records, so no odds for the family of {members}.\n")
@@ -156,17 +156,6 @@ fn model_warnings(rows: [Bird], sexed: [Bird]) -> Text {
   }
 
   warnings
-}
-
-fn could_be_true_alone(gene: Gene, birds: [Bird], rows: [Size]) -> Bool {
-  not model.histories_of(gene, model.with_roles(only(birds, rows)), []).is_empty()
-}
-
-// The flock as it would be if every other bird were a stranger of which nothing is known.
-fn only(birds: [Bird], chosen: [Size]) -> List<Bird> {
-  List.filled_by(birds.size, at => {
-    if chosen.has(at) { birds[at] } else { Bird { name: "", line: 0 } }
-  })
 }
 
 // Each printed line that has this many words, and has a bird's name at this place among them.
