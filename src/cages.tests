@@ -27,7 +27,7 @@ fn nine_places(measure: F64) -> Int {
   (measure * 1e9 + 1e-4).round().to_int() else panic("it's at most 2")
 }
 
-fn rows_of(pairing: Pairing, families: [Solved]) -> (Size, Size) {
+fn cock_and_hen_rows(pairing: Pairing, families: [Solved]) -> (Size, Size) {
   (pairing.male.record(families).line - 2, pairing.female.record(families).line - 2)
 }
 
@@ -91,7 +91,7 @@ fn expect_model_plan(
 
   expect refused.is_empty()
   for cage in found {
-    (male, female) = rows_of(cage.pairing, families)
+    (male, female) = cock_and_hen_rows(cage.pairing, families)
     expect not flock[male].is_doubted and not flock[female].is_doubted
     expect model.relatedness(flock, male, female) <= limit
   }
@@ -103,12 +103,12 @@ fn expect_model_plan(
   ranking = pairings.rank(families, next_clutch, wishes).best
   idle = season.kept.filter(pair => not ranking.any(pairing => pair_of(pairing, families) == pair))
   allowed = ranking.filter(pairing => {
-    (male, female) = rows_of(pairing, families)
+    (male, female) = cock_and_hen_rows(pairing, families)
     not season.apart.has(Pair.of(male, female))
       and not idle.any(pair => pair.has(male) or pair.has(female))
   })
 
-  pairs = allowed.map(pairing => rows_of(pairing, families))
+  pairs = allowed.map(pairing => cock_and_hen_rows(pairing, families))
   plans = model.every_plan(pairs, season.cages - idle.size).filter(positions => {
     positions.count(at => season.kept.has(Pair.of(pairs[at].0, pairs[at].1)))
       == season.kept.size - idle.size

@@ -11,7 +11,7 @@ test "birds that share a chick are one family, and a lone bird is its own" {
 
 test "the groups are the model's, in the order of the rows" (seed: u64) {
   birds = shuffled(seed, random_birds(seed, 12))
-  groups = List.filled_by(birds.size, row => model.family_of(birds, row))
+  groups = List.filled_by(birds.size, row => model.linked_rows(birds, row))
   expect split(birds) == Set.of(groups).keys()
 }
 

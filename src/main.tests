@@ -17,25 +17,20 @@ pub fn run_on_breeders(rows: Str, options: Str) -> CommandResult {
 }
 
 pub fn run_doubting(doubted: [Text], birds: [Bird], options: Str) -> CommandResult {
-  run_command(
-    "- {options}{doubted.map(name => " --doubt {name}").join("")}",
-    input: "name,sex,looks,father,mother,breed\n{rows_of(birds)}",
-  )
+  run_command("- {options}{doubted.map(name => " --doubt {name}").join("")}", input: csv_of(birds))
 }
 
-fn rows_of(birds: [Bird]) -> Text {
-  birds
-    .map(
-      bird => [
-        copy bird.name,
-        bird.sex.map(sex => copy sex.name) else "",
-        bird.looks.map(looks => copy looks.name) else "",
-        bird.father.map(at => copy birds[at].name) else "",
-        bird.mother.map(at => copy birds[at].name) else "",
-        bird.breed.map(breed => copy breed.name) else "",
-      ].join(",")
-    )
-    .join("\n")
+fn csv_of(birds: [Bird]) -> Text {
+  rows = birds.map(bird => [
+    copy bird.name,
+    bird.sex.map(sex => copy sex.name) else "",
+    bird.looks.map(looks => copy looks.name) else "",
+    bird.father.map(at => copy birds[at].name) else "",
+    bird.mother.map(at => copy birds[at].name) else "",
+    bird.breed.map(breed => copy breed.name) else "",
+  ])
+
+  "name,sex,looks,father,mother,breed\n{rows.map(cells => cells.join(",")).join("\n")}"
 }
 
 pub fn refused(message: Str) -> CommandResult {

@@ -238,7 +238,7 @@ fn lines_of_descent(birds: [Bird], chick: Size?) -> List<List<Size>> {
 }
 
 // The birds that are linked to this one through parents and chicks, in the order of the rows.
-pub fn family_of(birds: [Bird], member: Size) -> List<Size> {
+pub fn linked_rows(birds: [Bird], member: Size) -> List<Size> {
   var linked: List<Size> = [member]
   for _ in birds {
     for position, bird in birds {

@@ -100,9 +100,9 @@ fn expect_model_chances(report: Str, gene: Gene, birds: [Bird], rows: [Bird]) ->
   var possible = List<Size>()
   for row, bird in rows {
     at = birds.find_where(other => other.name == bird.name) else panic("they're the same birds")
-    histories = model.histories_of(gene, model.only(birds, model.family_of(birds, at)), [at])
+    histories = model.histories_of(gene, model.only(birds, model.linked_rows(birds, at)), [at])
     if histories.is_empty() {
-      members = model.family_of(rows, row).map(member => rows[member].name).join(", ")
+      members = model.linked_rows(rows, row).map(member => rows[member].name).join(", ")
       expect report.contains("Impossible records, so no odds for the family of {members}.\n")
       continue
     }
