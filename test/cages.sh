@@ -1,16 +1,9 @@
 #!/bin/sh
 # Plans many cages with the built program, $PROGRAM.
 set -eu
+. "$(dirname "$0")/flock.sh"
 
-# Prints that many cocks and hens, which are all alike, so that every full plan ties.
-strangers() {
-  awk -v count="$1" 'BEGIN {
-    print "name,sex,looks,father,mother"
-    for (i = 1; i <= count; i++) print "m" i ",male,ordinary,,\nf" i ",female,ordinary,,"
-  }'
-}
-
-# 100 cocks and 100 hens take a few seconds at most. The ties go to the earliest birds.
+# 100 cocks and 100 hens take a few seconds at most. Every full plan ties, so the earliest win.
 strangers 100 |
   timeout 10 "$PROGRAM" - --color recessive --cages 50 --keep m1,f100 --apart m2,f1 > out
 grep -Eq '^ +1  m1 +f100 .* yes$' out

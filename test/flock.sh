@@ -1,7 +1,20 @@
-# Helpers for the scripts that run $PROGRAM on closely interbred flocks.
+# Helpers for the scripts that run $PROGRAM on large flocks.
 
-# Prints a flock from a seed, a number of generations and the pairs in each. Every pair has two sons
-# and two daughters, and the next pairs are drawn from those. Every bird can still breed.
+# Prints that many unrelated cocks and as many hens. All look ordinary, unless a second number is
+# given: with 5, every fifth hen is pale.
+strangers() {
+  awk -v count="$1" -v pale_every="${2:-0}" 'BEGIN {
+    print "name,sex,looks,father,mother"
+    for (i = 1; i <= count; i++) {
+      print "m" i ",male,ordinary,,"
+      print "f" i ",female," (pale_every && i % pale_every == 0 ? "pale" : "ordinary") ",,"
+    }
+  }'
+}
+
+# Prints a closely interbred flock from a seed, a number of generations and the pairs in each. Every
+# pair has two sons and two daughters, and the next pairs are drawn from those. Every bird can still
+# breed.
 flock() {
   awk -v state="$1" -v generations="$2" -v pairs="$3" '
     function below(n) { state = state * 16807 % 2147483647; return state % n }

@@ -1,6 +1,7 @@
 #!/bin/sh
 # Runs the built program, $PROGRAM, on flocks far larger than one keeper's.
 set -eu
+. "$(dirname "$0")/flock.sh"
 
 header=name,sex,looks,father,mother
 
@@ -20,11 +21,7 @@ grep -Eq '^m200 +male +ordinary +66.67%  2/3$' out
 grep -Eq '^ +10  m' out
 
 # 2,000 unrelated birds make a million pairings. The best use the one colored hen.
-awk -v header=$header 'BEGIN {
-  print header
-  for (i = 1; i <= 1000; i++) { print "m" i ",male,ordinary,,"; print "f" i ",female,ordinary,," }
-  print "pale,female,colored,,"
-}' > strangers.csv
+{ strangers 1000; echo pale,female,colored,,; } > strangers.csv
 "$PROGRAM" strangers.csv --color recessive > out
 grep -Eq '^ +1  m1 +pale ' out
 

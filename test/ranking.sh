@@ -1,13 +1,10 @@
 #!/bin/sh
 # Lists a million pairings with the built program, $PROGRAM. That takes seconds, and not minutes.
 set -eu
+. "$(dirname "$0")/flock.sh"
 
 # 1,000 cocks and 1,000 hens, of which every fifth is pale.
-awk 'BEGIN {
-  print "name,sex,looks,father,mother"
-  for (i = 1; i <= 1000; i++)
-    print "m" i ",male,ordinary,,\nf" i ",female," (i % 5 ? "ordinary" : "pale") ",,"
-}' > strangers.csv
+strangers 1000 5 > strangers.csv
 timeout 30 "$PROGRAM" strangers.csv --color recessive --top 1000000 > out
 
 # The pale hens come first, and the ties go to the earliest birds.
