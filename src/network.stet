@@ -2,19 +2,19 @@
 import ./deduction { Candidates }
 import ./family { Family }
 import ./genetics { Gene, Genotype }
-import ./plan { Plan }
+import ./merge_order { MergeOrder }
 import ./records { Bird }
 import ./weights { Table, Weight }
 
 // The total weight of the inheritances in which a bird has this genotype. It's never 0.
 pub data Outcome<W> { genotype: Genotype, weight: W }
 
-// A table for each bird, and the plan for merging them.
+// A table for each bird, and the order in which to merge them.
 pub type Network {
   candidates: List<Candidates>,
   counts: List<Size>,
   tables: List<Table<u64>>,
-  steps: Plan,
+  order: MergeOrder,
 }
 
 pub fn Network.of(gene: Gene, family: Family, candidates: [Candidates], max_cells: Int) -> Network {
@@ -23,8 +23,8 @@ pub fn Network.of(gene: Gene, family: Family, candidates: [Candidates], max_cell
     inheritance_table(gene, candidates, bird, family.birds[bird])
   })
 
-  steps = Plan.new(tables.map(table => table.scope), counts, max_cells)
-  Network { candidates, counts, tables, steps }
+  order = MergeOrder.new(tables.map(table => table.scope), counts, max_cells)
+  Network { candidates, counts, tables, order }
 }
 
 // The weight of each way that a chick could have come from its parents. A bird with one candidate
@@ -59,8 +59,8 @@ pub fn Network.outcomes<W: Weight>(
       weights.merge(tables[bird], Table { scope: [bird], cells }, tables[bird].scope, @counts)
   }
 
-  for merge in @steps.merges {
-    scope = @steps.scopes[merge.merged]
+  for merge in @order.merges {
+    scope = @order.scopes[merge.merged]
     tables.push(weights.merge(tables[merge.left], tables[merge.right], scope, @counts))
   }
 
@@ -77,10 +77,10 @@ pub fn Network.outcomes<W: Weight>(
 // tables, merged. So one pass each way serves every bird.
 fn Network.complements<W: Weight>(self, tables: [Table<W>]) -> List<Table<W>> {
   var complements = List.filled(tables.size, weights.one<W>())
-  for _, merge in reverse @steps.merges {
+  for _, merge in reverse @order.merges {
     above = replace(edit complements[merge.merged], weights.one<W>())
     for (side, other) in [(merge.left, merge.right), (merge.right, merge.left)] {
-      complements[side] = weights.merge(above, tables[other], @steps.scopes[side], @counts)
+      complements[side] = weights.merge(above, tables[other], @order.scopes[side], @counts)
     }
   }
 

@@ -7,7 +7,7 @@ import ./family { Family, ImpossibleTree }
 import ./genetics { Gene, Inheritance, Sex }
 import ./lineage { Lineage }
 import ./odds { Odds }
-import ./plan { TooTangled }
+import ./merge_order { TooTangled }
 import ./records { Bird }
 import ./sexing
 import ./stories

@@ -1,7 +1,7 @@
 // Tables of weights, with a cell for each way to give some birds their genotypes.
 import big { Nat }
 import ./estimate { Estimate }
-import ./plan { Scope }
+import ./merge_order { Scope }
 
 // Each bird's own chance is exact. Pairings need many more sums, and use estimates.
 pub trait Weight: Copy + Owned {
@@ -38,7 +38,7 @@ pub fn merge<W: Weight>(
   scope: [Size],
   counts: [Size],
 ) -> Table<W> {
-  birds = plan.union(scope, plan.union(left.scope, right.scope)).sorted()
+  birds = merge_order.union(scope, merge_order.union(left.scope, right.scope)).sorted()
   dials = birds.map(bird => Dial {
     count: counts[bird],
     left_stride: stride(bird, left.scope, counts),

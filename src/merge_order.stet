@@ -1,4 +1,4 @@
-// Plans a sum over all of a family's genotypes, without listing them.
+// Orders a sum over all of a family's genotypes, so that they needn't be listed.
 //
 // There's a table of weights for each bird. They're merged two at a time until one is left, and
 // each merge sums over the birds that no other table has. The order only affects the work.
@@ -13,7 +13,7 @@ pub data Merge { left: Size, right: Size, merged: Size }
 
 // Tables are numbered by their place in `scopes`. The given ones come first, and the last is final.
 // `steps` is how many products the merges have to work out.
-pub data Plan { scopes: List<Scope> = [], merges: List<Merge> = [], steps: Int = 0 }
+pub data MergeOrder { scopes: List<Scope> = [], merges: List<Merge> = [], steps: Int = 0 }
 
 // The merged tables would have more cells than were allowed, in each order that was tried.
 pub data TooTangled {}
@@ -21,71 +21,72 @@ pub data TooTangled {}
 // In an interbred family, the first order often takes several times the work of the best of these.
 const other_orders = 64
 
-// A plan that needs no more than this isn't worth the time that it takes to look for a better one.
+// An order that needs no more than this isn't worth the time that it takes to look for a better
+// one.
 const few_steps_per_bird = 300
 
 // `counts` says how many genotypes each bird may have.
-pub fn Plan.new(scopes: [Scope], counts: [Size], max_cells: Int) -> Plan {
+pub fn MergeOrder.new(scopes: [Scope], counts: [Size], max_cells: Int) -> MergeOrder {
   first = attempt(scopes, counts, max_cells, List.filled(counts.size, 1))
-  if first is some(plan) and plan.steps <= few_steps_per_bird * counts.size { return plan }
+  if first is some(order) and order.steps <= few_steps_per_bird * counts.size { return order }
 
   others = parallel.filled_by(other_orders, seed => {
     var rng = random.new(u64(seed))
     attempt(scopes, counts, max_cells, counts.map(_ => rng.between(100, 200)))
   })
 
-  plans = ([first] + others).filter_map(plan => plan)
-  plans.min_by(plan => plan.steps) else fail TooTangled {}
+  orders = ([first] + others).filter_map(order => order)
+  orders.min_by(order => order.steps) else fail TooTangled {}
 }
 
 // Returns none if the order that these handicaps lead to needs too many cells.
-fn attempt(scopes: [Scope], counts: [Size], max_cells: Int, handicaps: [Int]) -> Plan? {
-  var planner = Planner { counts, cells_left: max_cells, holders: List.filled(counts.size, []) }
+fn attempt(scopes: [Scope], counts: [Size], max_cells: Int, handicaps: [Int]) -> MergeOrder? {
+  var merger = Merger { counts, cells_left: max_cells, holders: List.filled(counts.size, []) }
   var links = Links.new(counts.size)
   for scope in scopes {
-    _ = planner.add(scope)
+    _ = merger.add(scope)
     links.link_all(scope)
   }
 
   while links.remove_cheapest(handicaps) is some(bird) {
-    planner.merge_all(copy planner.holders[bird]) catch TooTangled {} { return none }
+    merger.merge_all(copy merger.holders[bird]) catch TooTangled {} { return none }
   }
 
   // Parts of a family are independent if only birds of known genotype connect them.
-  planner.merge_all(planner.unmerged.keys()) catch TooTangled {} { return none }
-  planner.plan
+  merger.merge_all(merger.unmerged.keys()) catch TooTangled {} { return none }
+  merger.order
 }
 
-type Planner {
+type Merger {
   counts: [Size],
   cells_left: Int,
   holders: List<List<Size>>,  // For each bird, the unmerged tables that have it.
   unmerged: Set<Size> = Set(),
-  plan: Plan = Plan {},
+  order: MergeOrder = MergeOrder {},
 }
 
-fn Planner.add(edit self, scope: Scope) -> Size {
-  added = @plan.scopes.size
-  @plan.scopes.push(scope)
+fn Merger.add(edit self, scope: Scope) -> Size {
+  added = @order.scopes.size
+  @order.scopes.push(scope)
   _ = @unmerged.add(added)
   for bird in scope { @holders[bird].push(added) }
   added
 }
 
 // The smallest go first, so that a large table is gone through as few times as possible.
-fn Planner.merge_all(edit self, tables: [Size]) {
-  var waiting = Heap.of(tables.map(table => (@cells(@plan.scopes[table]), table)), (a, b) => a < b)
+fn Merger.merge_all(edit self, tables: [Size]) {
+  var waiting = Heap.of(tables.map(table => (@cells(@order.scopes[table]), table)), (a, b) => a < b)
   while waiting.pop((a, b) => a < b) is some((_, left))
       and waiting.pop((a, b) => a < b) is some((_, right)) {
     merged = @merge(left, right)
-    waiting.push((@cells(@plan.scopes[merged]), merged), (a, b) => a < b)
+    waiting.push((@cells(@order.scopes[merged]), merged), (a, b) => a < b)
   }
 }
 
-fn Planner.merge(edit self, left: Size, right: Size) -> Size {
+fn Merger.merge(edit self, left: Size, right: Size) -> Size {
   for table in [left, right] { _ = @unmerged.swap_remove(table) }
-  var scope = union(@plan.scopes[left], @plan.scopes[right])
-  @plan.steps = @plan.steps.checked_add(@cells(scope)) else fail TooTangled {}
+  var scope = union(@order.scopes[left], @order.scopes[right])
+  @order.steps = @order.steps.checked_add(@cells(scope)) else fail TooTangled {}
   for bird in scope {
     @holders[bird].retain(table => table != left and table != right)
   }
@@ -97,11 +98,11 @@ fn Planner.merge(edit self, left: Size, right: Size) -> Size {
   if cells > @cells_left { fail TooTangled {} }
   @cells_left -= cells
   merged = @add(scope)
-  @plan.merges.push(Merge { left, right, merged })
+  @order.merges.push(Merge { left, right, merged })
   merged
 }
 
-fn Planner.cells(self, scope: [Size]) -> Int {
+fn Merger.cells(self, scope: [Size]) -> Int {
   var cells = 1
   for bird in scope {
     cells = cells.checked_mul(@counts[bird]) else fail TooTangled {}
