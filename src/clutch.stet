@@ -11,7 +11,7 @@ pub data Forecast {
   // What's learned on average: the mutual information of the count and the pair's genotypes. No
   // more is learned about the rest of the flock than this, since only the pair affects the clutch.
   bits: F64,
-  // The chance of proving whether the father has the gene, or the mother, where that's in doubt.
+  // The chance of proving whether the father has the gene, or the mother, where that's not known.
   // It's 0 only if no clutch could prove that.
   settles: F64,
 }
@@ -39,19 +39,19 @@ pub fn Clutch.forecast(self, couples: [Couple]) -> Forecast? {
   rates = couples.map(couple => @colored_quarters(couple))
   if rates.all(rate => rate == rates[0]) { return none }
 
-  var before = Doubt {}
+  var before = Possibilities {}
   for couple in couples { before.include(couple) }
 
   var bits = 0.0, settles = 0.0
   for likelihood in @likelihoods {
-    var chance = 0.0, after = Doubt {}
+    var chance = 0.0, after = Possibilities {}
     for i, couple in couples {
       chance += couple.chance * likelihood[rates[i]]
       if likelihood[rates[i]] > 0.0 { after.include(couple) }
     }
 
-    is_possible = after != Doubt {}
-    if is_possible and after.birds_in_doubt() < before.birds_in_doubt() {
+    is_possible = after != Possibilities {}
+    if is_possible and after.unsettled_birds() < before.unsettled_birds() {
       settles += max(chance, F64.smallest_normal())  // `chance` may have been rounded to 0.
     }
 
@@ -71,18 +71,18 @@ fn Clutch.colored_quarters(self, couple: Couple) -> Int {
 }
 
 // What's still possible for each of the pair. It's kept apart from the chances, which are rounded.
-data Doubt {
+data Possibilities {
   father_with_gene: Bool = false,
   father_without: Bool = false,
   mother_with_gene: Bool = false,
   mother_without: Bool = false,
 }
 
-fn Doubt.include(edit self, couple: Couple) {
+fn Possibilities.include(edit self, couple: Couple) {
   if couple.father.has_gene() { @father_with_gene = true } else { @father_without = true }
   if couple.mother.has_gene() { @mother_with_gene = true } else { @mother_without = true }
 }
 
-fn Doubt.birds_in_doubt(self) -> Int {
+fn Possibilities.unsettled_birds(self) -> Int {
   Int(@father_with_gene and @father_without) + Int(@mother_with_gene and @mother_without)
 }

@@ -12,7 +12,7 @@ import ./stories
 pub type Conflict = List<Size>
 
 // After each conflict it sets aside that conflict's last bird, and looks for another, so that one
-// run shows every chick that's in doubt. Parents have to come before their chicks, and no sex may
+// run shows every chick that may be wrong. Parents have to come before their chicks, and no sex may
 // have been filled in, since it would hide the row that it came from.
 pub fn find_all(gene: Gene, birds: [Bird]) -> List<Conflict> {
   proved require family.has_parents_first(birds)

@@ -15,7 +15,7 @@ test "tables that share no bird are merged too" {
   expect MergeOrder.new([[0], [], [2]], [2, 1, 2], 10).merges.size == 2
 }
 
-test "an order that needs too many cells is refused" {
+test "an order that needs too many cases is refused" {
   expect MergeOrder.new(line(200), List.filled(200, 3), 100) fails TooTangled {}
 }
 

@@ -17,13 +17,13 @@ pub type Network {
   order: MergeOrder,
 }
 
-pub fn Network.of(gene: Gene, family: Family, candidates: [Candidates], max_cells: Int) -> Network {
+pub fn Network.of(gene: Gene, family: Family, candidates: [Candidates], max_cases: Int) -> Network {
   counts = candidates.map(genotypes => Size(genotypes.size))
   tables = List.filled_by(family.birds.size, bird => {
     inheritance_table(gene, candidates, bird, family.birds[bird])
   })
 
-  order = MergeOrder.new(tables.map(table => table.scope), counts, max_cells)
+  order = MergeOrder.new(tables.map(table => table.scope), counts, max_cases)
   Network { candidates, counts, tables, order }
 }
 

@@ -17,8 +17,8 @@ pub type Odds {
 }
 
 // `candidates` has to come from `deduction.deduce`, so the records are known to be possible.
-pub fn Odds.of(gene: Gene, family: Family, candidates: [Candidates], max_cells: Int) -> Odds {
-  sums = Network.of(gene, family, candidates, max_cells)
+pub fn Odds.of(gene: Gene, family: Family, candidates: [Candidates], max_cases: Int) -> Odds {
+  sums = Network.of(gene, family, candidates, max_cases)
   outcomes = sums.outcomes<Nat>()
   total = total_weight(outcomes[0])
   chances = outcomes.map(of_bird => of_bird.map(outcome => {
@@ -45,20 +45,20 @@ fn total_weight(outcomes: [Outcome<Nat>]) -> Nat {
 
 // One bird's odds together with those of each bird in its family. Relatives' genes go together, and
 // so do those of two birds that have had chicks, so their own chances can't just be multiplied.
-pub type JointOdds { cases: List<(Genotype, List<List<Outcome<Estimate>>>)>, total: Estimate }
+pub type JointOdds { by_father: List<(Genotype, List<List<Outcome<Estimate>>>)>, total: Estimate }
 
 pub fn Odds.jointly(self, father: Size) -> JointOdds {
-  cases = parallel.map(@outcomes[father], case => {
-    (case.genotype, @sums.outcomes<Estimate>((father, case.genotype)))
+  by_father = parallel.map(@outcomes[father], his => {
+    (his.genotype, @sums.outcomes<Estimate>((father, his.genotype)))
   })
 
   var total = Estimate.from_u64(0)
-  for (_, outcomes) in cases { total = total.add(outcomes[father][0].weight) }
-  JointOdds { cases, total }
+  for (_, outcomes) in by_father { total = total.add(outcomes[father][0].weight) }
+  JointOdds { by_father, total }
 }
 
 pub fn JointOdds.couples(self, mother: Size) -> List<Couple> {
-  @cases.flat_map(((father, outcomes)) => outcomes[mother].map(outcome => {
+  @by_father.flat_map(((father, outcomes)) => outcomes[mother].map(outcome => {
     Couple { father, mother: outcome.genotype, chance: outcome.weight.share_of(@total) }
   }))
 }

@@ -18,9 +18,9 @@ import ./stories { Story }
 import ./survey { Solved, Survey }
 
 // Records that could be true are never called impossible.
-pub proof fn possible_records_are_believed(gene: Gene, flock: [Bird], max_cells: Int) {
+pub proof fn possible_records_are_believed(gene: Gene, flock: [Bird], max_cases: Int) {
   require stories.is_possible(gene.inheritance, flock)
-  claim if Survey.of(gene, flock, max_cells) returns found {
+  claim if Survey.of(gene, flock, max_cases) returns found {
     every unsolved in found.unsolved { unsolved.reason is :too_tangled }
   }
 }
@@ -31,11 +31,11 @@ pub proof fn possible_records_are_believed(gene: Gene, flock: [Bird], max_cells:
 pub proof fn pairings_are_safe(
   gene: Gene,
   flock: [Bird],
-  max_cells: Int,
+  max_cases: Int,
   next_clutch: Clutch,
   wishes: Wishes,
 ) {
-  claim if Survey.of(gene, flock, max_cells) returns found {
+  claim if Survey.of(gene, flock, max_cases) returns found {
     if pairings.rank(found.solved, next_clutch, wishes) returns ranking {
       every pairing in ranking.best {
         is_safe_pair(
@@ -67,12 +67,12 @@ pub proof fn pairings_are_safe(
 pub proof fn plans_are_safe(
   gene: Gene,
   flock: [Bird],
-  max_cells: Int,
+  max_cases: Int,
   next_clutch: Clutch,
   wishes: Wishes,
   decided: Season,
 ) {
-  claim if Survey.of(gene, flock, max_cells) returns found {
+  claim if Survey.of(gene, flock, max_cases) returns found {
     if cages.plan(found.solved, next_clutch, wishes, decided) returns plan {
       every cage in plan {
         is_safe_pair(
@@ -172,13 +172,13 @@ spec fn can_breed_as(
 pub proof fn families_share_no_ancestor(
   gene: Gene,
   flock: [Bird],
-  max_cells: Int,
+  max_cases: Int,
   a: Member,
   b: Member,
   ancestor: Size,
 ) {
   require a.family != b.family
-  claim if Survey.of(gene, flock, max_cells) returns found {
+  claim if Survey.of(gene, flock, max_cases) returns found {
     not (has_ancestor(found, a, ancestor) and has_ancestor(found, b, ancestor))
   }
 

@@ -82,7 +82,7 @@ pub spec fn Unsolved.heeds_doubts(self, believed: [Bird], flock: [Bird]) -> Bool
   @reason is :impossible_tree(_) or every row in @rows { doubts.is_heeded(believed, flock, row) }
 }
 
-pub fn Survey.of(gene: Gene, flock: [Bird], max_cells: Int) -> Survey {
+pub fn Survey.of(gene: Gene, flock: [Bird], max_cases: Int) -> Survey {
   // Each bird is in exactly one family, so an impossible family is reported, and gets no odds.
   claim every row in 0..flock.size { result.times_listed(row) == 1 }
   claim every solved in result.solved { solved.is_right(gene.inheritance, result.believed) }
@@ -112,7 +112,7 @@ pub fn Survey.of(gene: Gene, flock: [Bird], max_cells: Int) -> Survey {
       }
     }
 
-    survey.solved.push(solve(gene, believed, rows, lineages[rows[0]], max_cells)) catch unsolved {
+    survey.solved.push(solve(gene, believed, rows, lineages[rows[0]], max_cases)) catch unsolved {
       survey.unsolved.push(unsolved)
     }
   }
@@ -120,58 +120,59 @@ pub fn Survey.of(gene: Gene, flock: [Bird], max_cells: Int) -> Survey {
   survey
 }
 
+// `lineage` is the family's tree as it was written, before any doubt was set aside.
 fn solve(
   gene: Gene,
-  flock: [Bird],
+  believed: [Bird],
   rows: [Size],
-  written: Frozen<Lineage>?,
-  max_cells: Int,
+  lineage: Frozen<Lineage>?,
+  max_cases: Int,
 ) -> Solved {
-  proved require rows.all_distinct(row => row) and family.are_linked(flock, rows)
+  proved require rows.all_distinct(row => row) and family.are_linked(believed, rows)
   claim if succeeds {
-    result.is_right(gene.inheritance, flock)
-      and identical(written, some(result.lineage))
+    result.is_right(gene.inheritance, believed)
+      and identical(lineage, some(result.lineage))
       and every row: Size { result.family.rows.has(row) == rows.has(row) }
   }
 
   claim if fails Unsolved(unsolved) {
-    unsolved.is_right(gene.inheritance, flock)
-      and (unsolved.reason is :impossible_tree(_) or written is not none)
+    unsolved.is_right(gene.inheritance, believed)
+      and (unsolved.reason is :impossible_tree(_) or lineage is not none)
       and every row: Size { unsolved.rows.has(row) == rows.has(row) }
   }
 
-  checked = Family.of(flock, rows) catch fault {
-    members = family.select(flock, rows)
+  checked = Family.of(believed, rows) catch fault {
+    members = family.select(believed, rows)
     fail Unsolved { birds: members, rows: proof_only(rows), reason: :impossible_tree(fault) }
   }
 
-  whole = written else panic("a tree that could exist has a lineage")
+  whole = lineage else panic("a tree that could exist has a lineage")
   birds = checked.birds
   prove family.is_in_order(birds)
-  prove family.are_linked(flock, checked.rows)
-  proof copies.are_as_possible(gene.inheritance, birds, checked.rows, flock)
+  prove family.are_linked(believed, checked.rows)
+  proof copies.are_as_possible(gene.inheritance, birds, checked.rows, believed)
   candidates = deduction.deduce(gene, birds) else {
-    recorded = family.select(flock, checked.rows)
-    prove recorded == copies.as_recorded(birds, checked.rows, flock)
+    recorded = family.select(believed, checked.rows)
+    prove recorded == copies.as_recorded(birds, checked.rows, believed)
     reason = Reason.impossible_looks(conflicts.find_all(gene, recorded))
     fail Unsolved { birds, rows: proof_only(checked.rows), reason }
   }
 
-  found = Odds.of(gene, checked, candidates, max_cells) catch TooTangled {} {
+  found = Odds.of(gene, checked, candidates, max_cases) catch TooTangled {} {
     fail Unsolved { birds, rows: proof_only(checked.rows), reason: :too_tangled }
   }
 
   sexed = sexing.with_sexes_told(gene, checked, candidates, found)
   prove every at, row in checked.rows {
     if sexed.birds[at].sex is some(sex) {
-      stories.leave_no_doubt(gene.inheritance, flock, checked.rows, row, sex)
+      stories.leave_no_doubt(gene.inheritance, believed, checked.rows, row, sex)
     }
   } by {
     copies.sex_is_as_sure(
       gene.inheritance,
       birds,
       checked.rows,
-      flock,
+      believed,
       at,
       sexed.birds[at].sex else :male,
     )
