@@ -28,7 +28,7 @@ spec fn is_right(cage: Cage, families: [Solved], next_clutch: Clutch, limit: Sha
   if cage.reveals_nothing {
     cage.is_kept and pairings.is_fruitless(cage.pairing, families, next_clutch, limit)
   } else {
-    pairings.is_candidate(cage.pairing, families, next_clutch, limit)
+    pairings.is_revealing(cage.pairing, families, next_clutch, limit)
   }
 }
 
@@ -56,7 +56,7 @@ spec fn is_open(
   limit: Share,
   season: Season,
 ) -> Bool {
-  pairings.is_candidate(pairing, families, next_clutch, limit)
+  pairings.is_revealing(pairing, families, next_clutch, limit)
     and not season.apart.has(pair_in(pairing, families))
     and every kept in season.kept { share_no_bird(kept, pair_in(pairing, families)) }
 }

@@ -145,7 +145,7 @@ fn best_around_kept(
 
   males = pairings.breeders(families, :male).filter(bird => is_free(bird, families, season))
   females = pairings.breeders(families, :female).filter(bird => is_free(bird, families, season))
-  ranked = pairings.candidates(males, females, families, next_clutch, wishes.max_related)
+  ranked = pairings.revealing_pairings(males, females, families, next_clutch, wishes.max_related)
     .filter(pairing => not season.apart.has(pair_of(pairing, families)))
     .sorted_by(pairing => pairings.sort_key(pairing, families, wishes.rank_by))
 

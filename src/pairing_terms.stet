@@ -76,7 +76,7 @@ pub spec fn relatedness_of(male: Member, female: Member, families: [Solved]) -> 
 }
 
 // The pairing is permitted, would reveal something, and has that pair's own figures.
-pub spec fn is_candidate(
+pub spec fn is_revealing(
   pairing: Pairing,
   families: [Solved],
   next_clutch: Clutch,
@@ -114,8 +114,8 @@ spec fn is_listed(pairings: [Pairing], pairing: Pairing) -> Bool {
   any listed in pairings { identical(listed, pairing) }
 }
 
-// These are all of the male's candidate pairings with these females, once each.
-spec fn are_his_candidates(
+// These are all of the male's revealing pairings with these females, once each.
+spec fn are_his_revealing(
   found: [Pairing],
   male: Member,
   females: [Member],
@@ -125,14 +125,14 @@ spec fn are_his_candidates(
 ) -> Bool {
   has_no_repeats(found)
     and (every pairing in found {
-      is_candidate(pairing, families, next_clutch, limit)
+      is_revealing(pairing, families, next_clutch, limit)
         and pairing.male == male
         and females.has(pairing.female)
     })
     and every pairing: Pairing {
       if pairing.male == male
           and females.has(pairing.female)
-          and is_candidate(pairing, families, next_clutch, limit) {
+          and is_revealing(pairing, families, next_clutch, limit) {
         is_listed(found, pairing)
       }
     }
@@ -172,10 +172,10 @@ spec fn Shortlist.has_best_of(
 ) -> Bool {
   @is_valid(families, wishes)
     and (every kept in @all() {
-      is_candidate(kept, families, next_clutch, wishes.max_related) and is_done(kept)
+      is_revealing(kept, families, next_clutch, wishes.max_related) and is_done(kept)
     })
     and every pairing: Pairing {
-      if is_candidate(pairing, families, next_clutch, wishes.max_related) and is_done(pairing) {
+      if is_revealing(pairing, families, next_clutch, wishes.max_related) and is_done(pairing) {
         @accounts_for(pairing, families, wishes)
       }
     }

@@ -50,11 +50,11 @@ pub fn rank(families: [Solved], next_clutch: Clutch, wishes: Wishes) -> Ranking 
   // It lists as many as were asked for, if there are that many, and leaves out none that's better.
   claim result.best.size <= wishes.top and has_no_repeats(result.best)
   claim every pairing in result.best {
-    is_candidate(pairing, families, next_clutch, wishes.max_related)
+    is_revealing(pairing, families, next_clutch, wishes.max_related)
   }
 
   claim every pairing: Pairing {
-    if is_candidate(pairing, families, next_clutch, wishes.max_related) {
+    if is_revealing(pairing, families, next_clutch, wishes.max_related) {
       is_listed_or_beaten(result.best, pairing, families, wishes)
     }
   }
@@ -101,7 +101,7 @@ pub fn rank(families: [Solved], next_clutch: Clutch, wishes: Wishes) -> Ranking 
 }
 
 // Every permitted pairing of these birds that would reveal something, in no special order.
-pub fn candidates(
+pub fn revealing_pairings(
   males: [Member],
   females: [Member],
   families: [Solved],
@@ -110,7 +110,7 @@ pub fn candidates(
 ) -> List<Pairing> {
   proved require are_breeders(males, :male, families) and are_breeders(females, :female, families)
   claim every pairing in result {
-    is_candidate(pairing, families, next_clutch, limit)
+    is_revealing(pairing, families, next_clutch, limit)
       and males.has(pairing.male)
       and females.has(pairing.female)
   }
@@ -118,7 +118,7 @@ pub fn candidates(
   claim every pairing: Pairing {
     if males.has(pairing.male)
         and females.has(pairing.female)
-        and is_candidate(pairing, families, next_clutch, limit) {
+        and is_revealing(pairing, families, next_clutch, limit) {
       is_listed(result, pairing)
     }
   }
@@ -137,7 +137,7 @@ fn share_lineage(a: Member, b: Member, families: [Solved]) -> Bool {
   a.family == b.family or families[a.family].lineage.tree == families[b.family].lineage.tree
 }
 
-// These two are for a single pair. For many, `candidates` shares the work.
+// These two are for a single pair. For many, `revealing_pairings` shares the work.
 pub fn relatedness_of_pair(male: Member, female: Member, families: [Solved]) -> Relatedness {
   claim result == relatedness_of(male, female, families)
 
@@ -173,7 +173,7 @@ fn Prospects.of(
 ) -> Prospects {
   proved require is_breeder(male, :male, families) and are_breeders(females, :female, families)
   proved require relatives.describes(families[male.family].lineage.tree.birds)
-  claim are_his_candidates(result.revealing, male, females, families, next_clutch, limit)
+  claim are_his_revealing(result.revealing, male, females, families, next_clutch, limit)
   claim every female in females {
     if is_permitted(male, female, families, limit) { result.has_permitted_pair }
   }
@@ -189,7 +189,7 @@ fn Prospects.of(
   joint = if needs_joint { some(families[male.family].odds.jointly(male.bird)) } else { none }
   var prospects = Prospects {}
   for f, female in females {
-    invariant are_his_candidates(
+    invariant are_his_revealing(
       prospects.revealing,
       male,
       females[..f],
@@ -208,7 +208,7 @@ fn Prospects.of(
     prove identical(found, forecast_for(families, next_clutch, male, female))
     forecast = found else continue
     pairing = Pairing { male, female, relatedness, forecast }
-    prove is_candidate(pairing, families, next_clutch, limit)
+    prove is_revealing(pairing, families, next_clutch, limit)
     prove not females[..f].has(female)
     prospects.revealing.push(pairing)
   }

@@ -209,7 +209,7 @@ test "noise doesn't change how any simple fraction is ranked" {
   }
 }
 
-test "the candidates are the whole ranking's pairings of the birds that are asked about" (
+test "the revealing pairings are the whole ranking's, of the birds that are asked about" (
   seed: u64,
   inheritance: Inheritance,
   eighths: Eighths,
@@ -219,7 +219,7 @@ test "the candidates are the whole ranking's pairings of the birds that are aske
   (next_clutch, wishes) = (Clutch.new(gene, 3), wish(eighths))
   males = breeders(families, :male).filter(male => male.bird != 1)
   females = breeders(families, :female).filter(female => female.bird != 2)
-  found = candidates(males, females, families, next_clutch, wishes.max_related)
+  found = revealing_pairings(males, females, families, next_clutch, wishes.max_related)
   expect found.sorted_by(pairing => sort_key(pairing, families, :reveals))
     == rank(families, next_clutch, wishes).best
       .filter(pairing => males.has(pairing.male) and females.has(pairing.female))
