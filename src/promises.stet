@@ -1,7 +1,7 @@
 // What the keeper is promised, from the rows that were read to the results that are printed.
 part proofs/promises
 
-import ./cages { Cage }
+import ./cages
 import ./clutch { Clutch }
 import ./copies
 import ./descent
@@ -10,7 +10,7 @@ import ./family
 import ./genetics { Gene, Inheritance, Sex }
 import ./kinship
 import ./lineage { Lineage }
-import ./pairings { Member, Wishes }
+import ./pairings { Member, Pairing, Wishes }
 import ./records { Bird }
 import ./season { Season }
 import ./share { Share }
@@ -45,22 +45,7 @@ pub proof fn pairings_are_safe(
     }
   }
 
-  prove every found: Survey {
-    every pairing: pairings.Pairing {
-      if is_right(found, gene.inheritance, flock)
-          and pairings.is_permitted(
-            pairing.male, pairing.female, found.solved, wishes.max_related,
-          ) {
-        is_safe_pair(
-          gene.inheritance, flock, found, pairing.male, pairing.female, wishes.max_related,
-        )
-      }
-    }
-  } by {
-    permitted_pair_is_safe(
-      gene.inheritance, flock, found, pairing.male, pairing.female, wishes.max_related,
-    )
-  }
+  permitted_pairs_are_safe(gene.inheritance, flock, wishes.max_related)
 }
 
 // Nor does a plan, even in a kept pair, and it has no bird that's marked `no` or doubted.
@@ -83,23 +68,7 @@ pub proof fn plans_are_safe(
     }
   }
 
-  prove every found: Survey {
-    every cage: Cage {
-      if is_right(found, gene.inheritance, flock)
-          and pairings.is_permitted(
-            cage.pairing.male, cage.pairing.female, found.solved, wishes.max_related,
-          ) {
-        is_safe_pair(
-          gene.inheritance, flock, found, cage.pairing.male, cage.pairing.female,
-          wishes.max_related,
-        )
-      }
-    }
-  } by {
-    permitted_pair_is_safe(
-      gene.inheritance, flock, found, cage.pairing.male, cage.pairing.female, wishes.max_related,
-    )
-  }
+  permitted_pairs_are_safe(gene.inheritance, flock, wishes.max_related)
 }
 
 // The row of the records that has this bird, whose name is the one that's printed.

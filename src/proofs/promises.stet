@@ -106,6 +106,20 @@ proof fn parent_is_sexed(flock: [Bird], whole: Lineage, parent: Size) {
   }
 }
 
+// The ranking and the plan both claim that their pairs are permitted, and this does the rest.
+proof fn permitted_pairs_are_safe(inheritance: Inheritance, flock: [Bird], limit: Share) {
+  claim every found: Survey {
+    every pairing: Pairing {
+      if is_right(found, inheritance, flock)
+          and pairings.is_permitted(pairing.male, pairing.female, found.solved, limit) {
+        is_safe_pair(inheritance, flock, found, pairing.male, pairing.female, limit)
+      }
+    }
+  } by {
+    permitted_pair_is_safe(inheritance, flock, found, pairing.male, pairing.female, limit)
+  }
+}
+
 proof fn permitted_pair_is_safe(
   inheritance: Inheritance,
   flock: [Bird],
