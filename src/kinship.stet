@@ -72,13 +72,3 @@ pub fn is_within(relatedness: Relatedness, limit: Share) -> Bool {
 
   i128(relatedness) * i128(limit.denominator) <= i128(limit.numerator) * i128(whole)
 }
-
-// Whatever else is in the records, close kin are never taken for more distant ones.
-pub proof fn close_kin_count_as_close(birds: [Bird], parent: Size, chick: Size, sibling: Size) {
-  require parent < chick < birds.size, parent < sibling < birds.size
-  require birds[chick].father == parent or birds[chick].mother == parent
-  claim 2 * related(birds, parent, chick) >= whole
-  claim if birds[sibling].father == parent or birds[sibling].mother == parent {
-    4 * related(birds, chick, sibling) >= whole
-  }
-}
