@@ -5,10 +5,10 @@ import ./clutch { Clutch, Forecast }
 import ./kinship { Relatedness }
 import ./market { Offer }
 import ./matching
-import ./pairings { Member, Pairing, RankBy, Wishes }
+import ./pairings { Pairing, RankBy, Wishes }
 import ./season { Pair, Season }
 import ./share { Share }
-import ./survey { Solved }
+import ./survey { Member, Solved }
 import ./worth { Total, Worth }
 
 // Only a kept pair can reveal nothing, and then its forecast is all 0.

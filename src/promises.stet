@@ -10,12 +10,12 @@ import ./family
 import ./genetics { Gene, Inheritance, Sex }
 import ./kinship
 import ./lineage { Lineage }
-import ./pairings { Member, Pairing, Wishes }
+import ./pairings { Pairing, Wishes }
 import ./records { Bird }
 import ./season { Season }
 import ./share { Share }
 import ./stories { Story }
-import ./survey { Solved, Survey }
+import ./survey { Member, Solved, Survey }
 
 // Records that could be true are never called impossible.
 pub proof fn possible_records_are_believed(gene: Gene, flock: [Bird], max_cases: Int) {

@@ -35,6 +35,26 @@ pub fn Solved.sex_to_pair(self, bird: Size) -> Sex? {
   if @is_sex_disputed(bird) { none } else { @family.birds[bird].sex }
 }
 
+// A bird, by its family's position and its own position in that family.
+pub data Member { family: Size, bird: Size }
+
+pub fn Member.record(self, families: [Solved]) -> read Bird {
+  families[@family].family.birds[@bird]
+}
+
+pub fn Member.sex_to_pair(self, families: [Solved]) -> Sex? { families[@family].sex_to_pair(@bird) }
+
+// Where the bird is in the records.
+pub fn Member.row(self, families: [Solved]) -> Size { families[@family].family.rows[@bird] }
+
+// The bird in this row of the records, or none if its family gets no odds.
+pub fn Member.in_row(row: Size, families: [Solved]) -> Member? {
+  claim if result is some(member) { member.row(families) == row }
+
+  family = try families.find_where(solved => solved.family.rows.has(row))
+  Member { family, bird: try families[family].family.rows.find(row) }
+}
+
 // `rows` says where each bird is in the records.
 pub data Unsolved { birds: List<Bird>, rows: ProofOnly<List<Size>>, reason: Reason }
 
