@@ -1,6 +1,7 @@
 // Plans the season: which pair goes in each breeding cage.
 part cage_terms, proofs/cages
 
+import ./breeding { Barred }
 import ./clutch { Clutch, Forecast }
 import ./kinship { Relatedness }
 import ./market { Offer }
@@ -16,12 +17,7 @@ pub data Cage { pairing: Pairing, is_kept: Bool = false, reveals_nothing: Bool =
 
 pub data NotPermitted { pair: Pair, reason: Objection }
 
-pub type Objection =
-  | doubted(row: Size)
-  | not_cock_and_hen
-  | marked_no(row: Size)
-  | unseen(row: Size)
-  | too_related(Relatedness)
+pub type Objection = barred(Barred) | too_related(Relatedness)
 
 // The first row of the records that has a kept bird whose family gets no odds.
 pub fn kept_without_odds(season: Season, families: [Solved]) -> Size? {
@@ -96,26 +92,8 @@ fn kept_cage(pair: Pair, families: [Solved], next_clutch: Clutch, limit: Share) 
 
   first = Member.in_row(pair.first, families) else panic("each kept bird has odds")
   second = Member.in_row(pair.second, families) else panic("each kept bird has odds")
-
-  // This comes first, since the doubt may be what leaves the bird's sex unknown.
-  if [first, second].first_where(bird => bird.record(families).is_doubted) is some(doubted) {
-    fail NotPermitted { pair, reason: :doubted(doubted.row(families)) }
-  }
-
-  (male, female) = if first.record(families).sex == :male {
-    (first, second)
-  } else {
-    (second, first)
-  }
-
-  if male.sex_to_pair(families) != :male or female.sex_to_pair(families) != :female {
-    fail NotPermitted { pair, reason: :not_cock_and_hen }
-  }
-
-  if [first, second].first_where(bird => not bird.record(families).can_breed()) is some(barred) {
-    row = barred.row(families)
-    is_marked = barred.record(families).breed == :no
-    fail NotPermitted { pair, reason: if is_marked { :marked_no(row) } else { :unseen(row) } }
+  (male, female) = breeding.cock_and_hen(first, second, families) catch barred {
+    fail NotPermitted { pair, reason: :barred(barred) }
   }
 
   relatedness = pairings.relatedness_of_pair(male, female, families)
@@ -143,8 +121,8 @@ fn best_around_kept(
     }
   }
 
-  males = pairings.breeders(families, :male).filter(bird => is_free(bird, families, season))
-  females = pairings.breeders(families, :female).filter(bird => is_free(bird, families, season))
+  males = breeding.breeders(families, :male).filter(bird => is_free(bird, families, season))
+  females = breeding.breeders(families, :female).filter(bird => is_free(bird, families, season))
   ranked = pairings.revealing_pairings(males, females, families, next_clutch, wishes.max_related)
     .filter(pairing => not season.apart.has(pair_of(pairing, families)))
     .sorted_by(pairing => pairings.sort_key(pairing, families, wishes.rank_by))

@@ -31,12 +31,11 @@ pub fn mark(names: [Text], flock: [Bird]) -> List<Bird> {
   flock.map(bird => Bird { ..bird, is_doubted: doubted.has(unicode.name_key(bird.name)) })
 }
 
-// The row is as it was written, but if the bird is doubted, its looks and parents are blank, and
-// it's marked `no`.
+// The row is as it was written, but if the bird is doubted, its looks and parents are blank.
 pub spec fn is_heeded(believed: [Bird], flock: [Bird], row: Int) -> Bool {
   (some(now), some(was)) = (believed.get(row), flock.get(row)) else return false
   if not was.is_doubted { return now == was }
-  now == Bird { name: was.name, line: was.line, sex: was.sex, breed: :no, is_doubted: true }
+  now == Bird { name: was.name, line: was.line, sex: was.sex, breed: was.breed, is_doubted: true }
 }
 
 // Nothing differs but what's doubted.
@@ -46,8 +45,8 @@ pub spec fn are_believed(believed: [Bird], flock: [Bird]) -> Bool {
   }
 }
 
-// The records that the odds go by, in which a doubted bird is one from outside that nobody saw, and
-// that can't breed. A family that has no lineage is left as it is, so that its slip is reported.
+// The records that the odds go by, in which a doubted bird is one from outside that nobody saw. A
+// family that has no lineage is left as it is, so that its slip is reported.
 pub fn set_aside(flock: [Bird], lineages: [Frozen<Lineage>?]) -> List<Bird> {
   claim are_believed(result, flock)
   claim every row in 0..flock.size {
@@ -56,7 +55,7 @@ pub fn set_aside(flock: [Bird], lineages: [Frozen<Lineage>?]) -> List<Bird> {
 
   List.filled_by(flock.size, row => {
     if flock[row].is_doubted and lineages[row] is not none {
-      Bird { ..flock[row], looks: none, father: none, mother: none, breed: :no }
+      Bird { ..flock[row], looks: none, father: none, mother: none }
     } else {
       flock[row]
     }

@@ -2,6 +2,7 @@
 import cli
 import io
 import system
+import ./breeding
 import ./cages
 import ./clutch { ChickCount, Clutch }
 import ./doubts
@@ -101,7 +102,7 @@ fn main() -> u8 {
     return stop(:bad_input, report.refusal(e, flock, options.max_related))
   }
 
-  for warning in report.disputed_sexes(found.solved, flock) { warn(warning) }
+  for dispute in breeding.disputes(found.solved, flock) { warn(report.dispute(dispute)) }
 
   io.with_stdout(print => print(output)) catch e {
     return stop(:output_lost, "the output is incomplete: {e.text()}")

@@ -8,16 +8,6 @@ pub spec fn is_permitted(male: Member, female: Member, families: [Solved], limit
       <= limit.numerator * kinship.whole
 }
 
-pub spec fn is_breeder(member: Member, sex: Sex, families: [Solved]) -> Bool {
-  solved = families.get(member.family) else return false
-  bird = solved.family.birds.get(member.bird) else return false
-  row = solved.family.rows.get(member.bird) else return false
-  bird.sex == sex
-    and (solved.lineage.sex_of(row) else sex) == sex
-    and bird.breed != :no
-    and (bird.looks is not none or bird.breed == :yes)
-}
-
 spec fn are_breeders(members: [Member], sex: Sex, families: [Solved]) -> Bool {
   members.all_distinct(member => member)
     and every member in members { is_breeder(member, sex, families) }

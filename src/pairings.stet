@@ -1,6 +1,7 @@
 // Chooses the permitted pairings whose next clutch would tell the keeper most.
 part pairing_terms, proofs/pairings
 
+import ./breeding { breeders, is_breeder }
 import ./clutch { Clutch, Couple, Forecast }
 import ./genetics { Sex }
 import ./kinship { Kinship, Relatedness }
@@ -194,28 +195,6 @@ fn Prospects.of(
   }
 
   prospects
-}
-
-pub fn breeders(families: [Solved], sex: Sex) -> List<Member> {
-  claim every member: Member { result.has(member) == is_breeder(member, sex, families) }
-  claim result.all_distinct(member => member)
-
-  var members = List<Member>()
-  for family, solved in families {
-    for position, bird in solved.family.birds {
-      invariant every member: Member {
-        members.has(member)
-          == (is_breeder(member, sex, families)
-            and (member.family < family or (member.family == family and member.bird < position)))
-      }
-
-      if solved.sex_to_pair(position) == sex and bird.can_breed() {
-        members.push(Member { family, bird: position })
-      }
-    }
-  }
-
-  members
 }
 
 fn couples(families: [Solved], male: Member, female: Member, joint: JointOdds?) -> List<Couple> {

@@ -17,11 +17,6 @@ pub data Bird {
 
 pub type Breed = yes | no
 
-// A bird that nobody saw may not be in the aviary at all, so for it a blank means no.
-pub fn Bird.can_breed(self) -> Bool {
-  if @breed is some(marked) { marked is :yes } else { @looks is not none }
-}
-
 pub fn Bird.parents(self) -> List<Size> { [@father, @mother].filter_map(parent => parent) }
 
 pub data Records { birds: List<Bird>, ignored_columns: List<Text> }

@@ -1,6 +1,7 @@
 // Words the results for the keeper.
 import printf
 import unicode
+import ./breeding { Bar, Dispute }
 import ./cages { Cage, NotPermitted }
 import ./chance { Chance }
 import ./conflicts { Conflict }
@@ -51,22 +52,10 @@ pub fn chances(families: [Solved], shows_long_fractions: Bool) -> Text {
   unicode.format_table([header] + rows.map(row => row.1), [:left, :left, :left, :right])
 }
 
-// A warning for each bird of that table whose sex is disputed, in the order of the records.
-pub fn disputed_sexes(families: [Solved], flock: [Bird]) -> List<Text> {
-  var disputed = List<Size>()
-  for solved in families {
-    for position, row in solved.family.rows {
-      if solved.is_sex_disputed(position) { disputed.push(row) }
-    }
-  }
-
-  disputed.sorted().map(row => {
-    chick = flock.first_where(bird => bird.father == row or bird.mother == row)
-      else panic("only a chick's row can dispute a sex")
-    (shown, role) = if chick.father == row { ("female", "father") } else { ("male", "mother") }
-    "{name(flock[row])} isn't paired: it's {shown} by the colors, but the {role} of {name(chick)},"
-      + " which is doubted"
-  })
+pub fn dispute(found: Dispute) -> Text {
+  role = if found.sex is :female { "father" } else { "mother" }
+  "{name(found.parent)} isn't paired: it's {found.sex.name} by the colors,"
+    + " but the {role} of {name(found.chick)}, which is doubted"
 }
 
 fn fraction(carrying: Chance, shows_long_fractions: Bool) -> Text {
@@ -128,15 +117,21 @@ pub fn no_plan(kept: Bird) -> Text { "No plan, since the family of {name(kept)} 
 
 pub fn refusal(kept: NotPermitted, flock: [Bird], max_related: Share) -> Text {
   reason = match kept.reason {
-    :doubted(row) => "{name(flock[row])} is doubted"
-    :not_cock_and_hen => "they're not surely a cock and a hen"
-    :marked_no(row) => "{name(flock[row])} is marked no under breed"
-    :unseen(row) => "{name(flock[row])}'s looks are blank, and it isn't marked yes under breed"
+    :barred(bird) => bar(bird.bar, flock[bird.row])
     :too_related(relatedness) =>
       "they're too related, at {relatedness_percent(relatedness)}, for --max-related {max_related}"
   }
 
   "can't --keep {name(flock[kept.pair.first])} and {name(flock[kept.pair.second])}: {reason}"
+}
+
+fn bar(reason: Bar, bird: Bird) -> Text {
+  match reason {
+    :doubted => "{name(bird)} is doubted"
+    :not_surely_that_sex => "they're not surely a cock and a hen"
+    :marked_no => "{name(bird)} is marked no under breed"
+    :unseen => "{name(bird)}'s looks are blank, and it isn't marked yes under breed"
+  }
 }
 
 fn pairing_row(

@@ -4,7 +4,7 @@ import ./copies
 import ./deduction
 import ./doubts
 import ./family { Family, ImpossibleTree }
-import ./genetics { Gene, Inheritance, Sex }
+import ./genetics { Gene, Inheritance }
 import ./lineage { Lineage }
 import ./odds { Odds }
 import ./merge_order { TooTangled }
@@ -23,26 +23,12 @@ pub data Survey {
 // if a doubt has split it.
 pub data Solved { family: Family, odds: Odds, lineage: Frozen<Lineage> }
 
-// Whether the colors make the bird a hen though a doubted row has it as a father, or a cock though
-// one has it as a mother.
-pub fn Solved.is_sex_disputed(self, bird: Size) -> Bool {
-  shown = @family.birds[bird].sex else return false
-  @lineage.sex_of(@family.rows[bird]) is some(written) and written != shown
-}
-
-// The bird's sex, if it's sure enough for a pairing.
-pub fn Solved.sex_to_pair(self, bird: Size) -> Sex? {
-  if @is_sex_disputed(bird) { none } else { @family.birds[bird].sex }
-}
-
 // A bird, by its family's position and its own position in that family.
 pub data Member { family: Size, bird: Size }
 
 pub fn Member.record(self, families: [Solved]) -> read Bird {
   families[@family].family.birds[@bird]
 }
-
-pub fn Member.sex_to_pair(self, families: [Solved]) -> Sex? { families[@family].sex_to_pair(@bird) }
 
 // Where the bird is in the records.
 pub fn Member.row(self, families: [Solved]) -> Size { families[@family].family.rows[@bird] }
