@@ -25,8 +25,7 @@ pub fn kept_without_odds(season: Season, families: [Solved]) -> Size? {
   rows.filter(row => Member.in_row(row, families) is none).min()
 }
 
-// Returns the best plan, in the ranking's order. Each kept bird has to have odds. `wishes.top` has
-// no effect.
+// Returns the best plan, in the ranking's order. Each kept bird has to have odds.
 pub fn plan(families: [Solved], next_clutch: Clutch, wishes: Wishes, season: Season) -> List<Cage> {
   // It never uses a bird twice, or more cages than the keeper has.
   claim if succeeds {

@@ -100,7 +100,7 @@ fn expect_model_plan(
     == Set.of(season.kept)
 
   // A kept pair that isn't in the ranking takes a cage and its birds, and adds nothing.
-  ranking = pairings.rank(families, next_clutch, wishes).best
+  ranking = pairings.rank(families, next_clutch, wishes, 1000).best
   idle = season.kept.filter(pair => not ranking.any(pairing => pair_of(pairing, families) == pair))
   allowed = ranking.filter(pairing => {
     (male, female) = cock_and_hen_rows(pairing, families)

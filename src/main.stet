@@ -124,7 +124,7 @@ fn full_report(
   if to_plan is some(decided) and cages.kept_without_odds(decided, found.solved) is some(row) {
     sections.push(report.no_plan(flock[row]))
   } else if not found.solved.is_empty() {
-    wishes = Wishes { max_related: options.max_related, rank_by: options.rank_by, top: options.top }
+    wishes = Wishes { max_related: options.max_related, rank_by: options.rank_by }
     next_clutch = Clutch.new(gene, options.clutch)
     if to_plan is some(decided) {
       plan = cages.plan(found.solved, next_clutch, wishes, decided)
@@ -132,7 +132,7 @@ fn full_report(
         report.plan(plan, found.solved, decided.cages, options.clutch, options.max_related)
       )
     } else {
-      ranking = pairings.rank(found.solved, next_clutch, wishes)
+      ranking = pairings.rank(found.solved, next_clutch, wishes, options.top)
       sections.push(report.ranking(ranking, found.solved, options.clutch, options.max_related))
     }
   }

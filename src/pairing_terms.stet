@@ -133,23 +133,27 @@ spec fn is_listed_or_beaten(
   best: [Pairing],
   pairing: Pairing,
   families: [Solved],
-  wishes: Wishes,
+  rank_by: RankBy,
+  top: Top,
 ) -> Bool {
   (any kept in best { identical(kept, pairing) })
-    or (best.size == wishes.top
-      and every kept in best { is_as_good(kept, pairing, families, wishes.rank_by) })
+    or (best.size == top and every kept in best { is_as_good(kept, pairing, families, rank_by) })
 }
 
 spec fn Shortlist.all(self) -> [Pairing] { @best + @waiting }
 
-spec fn Shortlist.is_valid(self, families: [Solved], wishes: Wishes) -> Bool {
-  @best.size <= wishes.top
-    and has_no_repeats(@all())
-    and is_in_order(@best, families, wishes.rank_by)
+spec fn Shortlist.is_valid(self, families: [Solved], rank_by: RankBy, top: Top) -> Bool {
+  @best.size <= top and has_no_repeats(@all()) and is_in_order(@best, families, rank_by)
 }
 
-spec fn Shortlist.accounts_for(self, pairing: Pairing, families: [Solved], wishes: Wishes) -> Bool {
-  is_listed(@waiting, pairing) or is_listed_or_beaten(@best, pairing, families, wishes)
+spec fn Shortlist.accounts_for(
+  self,
+  pairing: Pairing,
+  families: [Solved],
+  rank_by: RankBy,
+  top: Top,
+) -> Bool {
+  is_listed(@waiting, pairing) or is_listed_or_beaten(@best, pairing, families, rank_by, top)
 }
 
 // `rank`'s claims, for just the pairings that it has been through.
@@ -158,15 +162,16 @@ spec fn Shortlist.has_best_of(
   families: [Solved],
   next_clutch: Clutch,
   wishes: Wishes,
+  top: Top,
   is_done: fn(Pairing) -> Bool,
 ) -> Bool {
-  @is_valid(families, wishes)
+  @is_valid(families, wishes.rank_by, top)
     and (every kept in @all() {
       is_revealing(kept, families, next_clutch, wishes.max_related) and is_done(kept)
     })
     and every pairing: Pairing {
       if is_revealing(pairing, families, next_clutch, wishes.max_related) and is_done(pairing) {
-        @accounts_for(pairing, families, wishes)
+        @accounts_for(pairing, families, wishes.rank_by, top)
       }
     }
 }

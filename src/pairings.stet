@@ -12,14 +12,14 @@ import ./survey { Member, Solved }
 
 pub type RankBy = reveals | settles
 pub type Top = Int where it >= 0
-pub data Wishes { max_related: Share, rank_by: RankBy, top: Top }
+pub data Wishes { max_related: Share, rank_by: RankBy }
 
 pub data Pairing { male: Member, female: Member, relatedness: Relatedness, forecast: Forecast }
 
 // `best` leaves out any pairing that would reveal nothing.
 pub data Ranking { best: List<Pairing> = [], has_permitted_pair: Bool = false }
 
-pub fn rank(families: [Solved], next_clutch: Clutch, wishes: Wishes) -> Ranking {
+pub fn rank(families: [Solved], next_clutch: Clutch, wishes: Wishes, top: Top) -> Ranking {
   // A suggested pairing never joins birds more closely related than the keeper allows.
   claim every pairing in result.best {
     is_permitted(pairing.male, pairing.female, families, wishes.max_related)
@@ -29,14 +29,14 @@ pub fn rank(families: [Solved], next_clutch: Clutch, wishes: Wishes) -> Ranking 
   claim is_in_order(result.best, families, wishes.rank_by)
 
   // It lists as many as were asked for, if there are that many, and leaves out none that's better.
-  claim result.best.size <= wishes.top and has_no_repeats(result.best)
+  claim result.best.size <= top and has_no_repeats(result.best)
   claim every pairing in result.best {
     is_revealing(pairing, families, next_clutch, wishes.max_related)
   }
 
   claim every pairing: Pairing {
     if is_revealing(pairing, families, next_clutch, wishes.max_related) {
-      is_listed_or_beaten(result.best, pairing, families, wishes)
+      is_listed_or_beaten(result.best, pairing, families, wishes.rank_by, top)
     }
   }
 
@@ -55,6 +55,7 @@ pub fn rank(families: [Solved], next_clutch: Clutch, wishes: Wishes) -> Ranking 
       families,
       next_clutch,
       wishes,
+      top,
       done => males[..m].has(done.male),
     )
     invariant has_permitted_pair or every earlier in males[..m] {
@@ -69,15 +70,15 @@ pub fn rank(families: [Solved], next_clutch: Clutch, wishes: Wishes) -> Ranking 
     prospects = Prospects.of(male, females, families, relatives, next_clutch, wishes.max_related)
     if prospects.has_permitted_pair { has_permitted_pair = true }
     for p, pairing in prospects.revealing {
-      invariant shortlist.has_best_of(families, next_clutch, wishes, done => {
+      invariant shortlist.has_best_of(families, next_clutch, wishes, top, done => {
         males[..m].has(done.male) or is_listed(prospects.revealing[..p], done)
       })
 
-      shortlist.offer(pairing, families, wishes)
+      shortlist.offer(pairing, families, wishes.rank_by, top)
     }
   }
 
-  shortlist.merge(families, wishes)
+  shortlist.merge(families, wishes.rank_by, top)
   Ranking { best: shortlist.best, has_permitted_pair }
 }
 
@@ -214,50 +215,52 @@ fn couples(families: [Solved], male: Member, female: Member, joint: JointOdds?) 
 // to be worth a sort, since putting each in its place would move most of a long list every time.
 data Shortlist { best: List<Pairing> = [], waiting: List<Pairing> = [] }
 
-fn Shortlist.offer(edit self, pairing: Pairing, families: [Solved], wishes: Wishes) {
-  proved require @is_valid(families, wishes)
+fn Shortlist.offer(edit self, pairing: Pairing, families: [Solved], rank_by: RankBy, top: Top) {
+  proved require @is_valid(families, rank_by, top)
   proved require every kept in @all() { not is_same_pair(kept, pairing) }
-  claim @is_valid(families, wishes)
+  claim @is_valid(families, rank_by, top)
   claim every kept in @all() {
     identical(kept, pairing) or is_listed((old self).all(), kept)
   }
 
-  claim @accounts_for(pairing, families, wishes)
+  claim @accounts_for(pairing, families, rank_by, top)
   claim every other: Pairing {
-    if (old self).accounts_for(other, families, wishes) { @accounts_for(other, families, wishes) }
+    if (old self).accounts_for(other, families, rank_by, top) {
+      @accounts_for(other, families, rank_by, top)
+    }
   }
 
-  if @best.size == wishes.top
+  if @best.size == top
       and @best.last() is some(worst)
-      and sort_key(worst, families, wishes.rank_by) < sort_key(pairing, families, wishes.rank_by) {
+      and sort_key(worst, families, rank_by) < sort_key(pairing, families, rank_by) {
     return
   }
 
   @waiting.push(pairing)
-  if @waiting.size >= wishes.top { @merge(families, wishes) }
+  if @waiting.size >= top { @merge(families, rank_by, top) }
 }
 
-fn Shortlist.merge(edit self, families: [Solved], wishes: Wishes) {
-  proved require @is_valid(families, wishes)
-  claim @is_valid(families, wishes) and @waiting.is_empty()
+fn Shortlist.merge(edit self, families: [Solved], rank_by: RankBy, top: Top) {
+  proved require @is_valid(families, rank_by, top)
+  claim @is_valid(families, rank_by, top) and @waiting.is_empty()
   claim every kept in @best { is_listed((old self).all(), kept) }
   claim every other: Pairing {
-    if (old self).accounts_for(other, families, wishes) {
-      is_listed_or_beaten(@best, other, families, wishes)
+    if (old self).accounts_for(other, families, rank_by, top) {
+      is_listed_or_beaten(@best, other, families, rank_by, top)
     }
   }
 
   @best.append(replace(edit @waiting, []))
-  @best.sort_by(pairing => sort_key(pairing, families, wishes.rank_by))
+  @best.sort_by(pairing => sort_key(pairing, families, rank_by))
   prove every other: Pairing {
-    if every kept in old @best { is_as_good(kept, other, families, wishes.rank_by) } {
-      every at in 0..(old @best).size { is_as_good(@best[at], other, families, wishes.rank_by) }
+    if every kept in old @best { is_as_good(kept, other, families, rank_by) } {
+      every at in 0..(old @best).size { is_as_good(@best[at], other, families, rank_by) }
     }
   } by {
-    stays_beaten(old @best, old @waiting, @best, other, families, wishes.rank_by)
+    stays_beaten(old @best, old @waiting, @best, other, families, rank_by)
   }
 
-  @best.truncate(wishes.top)
+  @best.truncate(top)
 }
 
 // The smallest key is best. Ties go to the other measure, then to the less related pair, and then

@@ -5,15 +5,20 @@ import ./samples {
 }
 import ./survey { Survey }
 
-fn ranked(gene: Gene, birds: [Bird], wishes: Wishes) -> List<(Bird, Bird, Forecast)> {
+fn ranked(
+  gene: Gene,
+  birds: [Bird],
+  wishes: Wishes,
+  top: Top = 1000,
+) -> List<(Bird, Bird, Forecast)> {
   families = Survey.of(gene, birds, 1_000_000).solved
-  rank(families, Clutch.new(gene, 3), wishes).best.map(pairing => {
+  rank(families, Clutch.new(gene, 3), wishes, top).best.map(pairing => {
     (copy pairing.male.record(families), copy pairing.female.record(families), pairing.forecast)
   })
 }
 
-fn pairs(rows: Str, wishes: Wishes) -> Text {
-  ranked(one_in_ten(:recessive), birds_of(rows), wishes)
+fn pairs(rows: Str, wishes: Wishes, top: Top = 1000) -> Text {
+  ranked(one_in_ten(:recessive), birds_of(rows), wishes, top)
     .map(((male, female, _)) => "{male.name}+{female.name}")
     .join(" ")
 }
@@ -23,7 +28,7 @@ const siblings = "A,,ordinary,, B,,ordinary,, Pale,f,colored,A,B Son,m,ordinary,
 test "a brother and sister are paired only if the keeper allows it" {
   expect pairs(siblings, wish(3)) == ""
   expect pairs(siblings, wish(4)) == "Son+Pale Son+B"
-  expect pairs(siblings, wish(4, top: 1)) == "Son+Pale"
+  expect pairs(siblings, wish(4), top: 1) == "Son+Pale"
 }
 
 test "a tie goes to the less related pair, and then to the earlier birds" {
@@ -38,7 +43,7 @@ test "a tie holds even if it's halfway between two roundings" {
 
   gene = one_in_ten(:recessive)
   families = Survey.of(gene, birds_of(rows), 1_000_000).solved
-  best = rank(families, Clutch.new(gene, 10), wish(4, top: 3)).best
+  best = rank(families, Clutch.new(gene, 10), wish(4), 3).best
   expect best.map(pairing => pairing.female.record(families).name).join(" ") == "X Y Pale"
 }
 
@@ -51,8 +56,8 @@ test "the likeliest proof isn't always the most revealing pairing" {
   rows = "A,,ordinary,, B,,ordinary,, C,,colored,A,B Likely,m,ordinary,A,B Even,m,ordinary,A,B"
     + " X,f,colored,, D,,ordinary,Even,X"
 
-  expect pairs(rows, wish(0, :reveals, 1)) == "Even+X"
-  expect pairs(rows, wish(0, :settles, 1)) == "Likely+X"
+  expect pairs(rows, wish(0, :reveals), top: 1) == "Even+X"
+  expect pairs(rows, wish(0, :settles), top: 1) == "Likely+X"
 }
 
 // The model is slow on a large flock, so it's asked just once about chicks whose records are alike.
@@ -102,7 +107,7 @@ fn expect_model_ranking(
   expect found.size == expected_count
   scores = found.map(pair => if rank_by is :reveals { pair.2.bits } else { pair.2.settles })
   for i in 1..scores.size { expect scores[i - 1] > scores[i] - 1e-9 }
-  expect ranked(gene, birds, wish(eighths, rank_by, 2)) == found.first_items(2)
+  expect ranked(gene, birds, wish(eighths, rank_by), top: 2) == found.first_items(2)
 }
 
 test "the ranking is the model's, at any frequency" (
@@ -188,7 +193,7 @@ test "just the pairs within the limit are listed, whatever the order of the rows
 
   gene = one_in_ten(:recessive)
   families = Survey.of(gene, birds, 1_000_000).solved
-  best = rank(families, Clutch.new(gene, 1), wish(eighths)).best
+  best = rank(families, Clutch.new(gene, 1), wish(eighths), 1000).best
   expect best.size == expected.size
   expect expected == Map.of(
     best,
@@ -221,6 +226,6 @@ test "the revealing pairings are the whole ranking's, of the birds that are aske
   females = breeders(families, :female).filter(female => female.bird != 2)
   found = revealing_pairings(males, females, families, next_clutch, wishes.max_related)
   expect found.sorted_by(pairing => sort_key(pairing, families, :reveals))
-    == rank(families, next_clutch, wishes).best
+    == rank(families, next_clutch, wishes, 1000).best
       .filter(pairing => males.has(pairing.male) and females.has(pairing.female))
 }

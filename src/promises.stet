@@ -10,7 +10,7 @@ import ./family
 import ./genetics { Gene, Inheritance, Sex }
 import ./kinship
 import ./lineage { Lineage }
-import ./pairings { Pairing, Wishes }
+import ./pairings { Pairing, Top, Wishes }
 import ./records { Bird }
 import ./season { Season }
 import ./share { Share }
@@ -34,9 +34,10 @@ pub proof fn pairings_are_safe(
   max_cases: Int,
   next_clutch: Clutch,
   wishes: Wishes,
+  top: Top,
 ) {
   claim if Survey.of(gene, flock, max_cases) returns found {
-    if pairings.rank(found.solved, next_clutch, wishes) returns ranking {
+    if pairings.rank(found.solved, next_clutch, wishes, top) returns ranking {
       every pairing in ranking.best {
         is_safe_pair(
           gene.inheritance, flock, found, pairing.male, pairing.female, wishes.max_related,

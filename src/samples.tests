@@ -30,8 +30,8 @@ pub fn one_in_ten(inheritance: Inheritance) -> Gene {
 // A limit on relatedness, in eighths.
 pub type Eighths = Int where 0 <= it <= 6
 
-pub fn wish(eighths: Eighths, rank_by: RankBy = :reveals, top: Size = 1000) -> Wishes {
-  Wishes { max_related: Share { numerator: eighths, denominator: 8 }, rank_by, top }
+pub fn wish(eighths: Eighths, rank_by: RankBy = :reveals) -> Wishes {
+  Wishes { max_related: Share { numerator: eighths, denominator: 8 }, rank_by }
 }
 
 // It's as likely to have few digits as many, and may be as near to 0 or 1 as the keeper can type.
