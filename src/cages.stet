@@ -122,9 +122,8 @@ fn best_around_kept(
 
   males = breeding.breeders(families, :male).filter(bird => is_free(bird, families, season))
   females = breeding.breeders(families, :female).filter(bird => is_free(bird, families, season))
-  ranked = pairings.revealing_pairings(males, females, families, next_clutch, wishes.max_related)
+  ranked = pairings.rank_among(males, females, families, next_clutch, wishes, Int.max_value()).best
     .filter(pairing => not season.apart.has(pair_of(pairing, families)))
-    .sorted_by(pairing => pairings.sort_key(pairing, families, wishes.rank_by))
 
   offers = ranked.map(pairing => offer_for(pairing, families, wishes.rank_by))
   spare = season.cages - season.kept.size

@@ -38,12 +38,10 @@ pub spec fn Kinship.describes(self, birds: [Bird]) -> Bool {
   }
 }
 
-pub fn Kinship.empty() -> Kinship { Kinship { rows: [] } }
-
 pub fn Kinship.of(family: Family) -> Kinship {
   claim result.describes(family.birds)
 
-  var kinship = Kinship.empty()
+  var kinship = Kinship { rows: [] }
   for position, bird in family.birds {
     invariant kinship.rows.size == position and kinship.describes(family.birds)
 

@@ -13,6 +13,21 @@ spec fn are_breeders(members: [Member], sex: Sex, families: [Solved]) -> Bool {
     and every member in members { is_breeder(member, sex, families) }
 }
 
+spec fn none_is_permitted(
+  males: [Member],
+  females: [Member],
+  families: [Solved],
+  limit: Share,
+) -> Bool {
+  every male in males {
+    every female in females { not is_permitted(male, female, families, limit) }
+  }
+}
+
+spec fn is_among(pairing: Pairing, males: [Member], females: [Member]) -> Bool {
+  males.has(pairing.male) and females.has(pairing.female)
+}
+
 // A forecast's measure, to nine decimal places. What's halfway but for noise is rounded up.
 pub spec fn score(measure: F64) -> Int { (measure * 1e9 + 1e-4).round().to_int() else 0 }
 
@@ -156,7 +171,7 @@ spec fn Shortlist.accounts_for(
   is_listed(@waiting, pairing) or is_listed_or_beaten(@best, pairing, families, rank_by, top)
 }
 
-// `rank`'s claims, for just the pairings that it has been through.
+// `rank_among`'s claims, for just the pairings that it has been through.
 spec fn Shortlist.has_best_of(
   self,
   families: [Solved],

@@ -47,31 +47,61 @@ pub fn rank(families: [Solved], next_clutch: Clutch, wishes: Wishes, top: Top) -
     }
   }
 
-  males = breeders(families, :male)
-  females = breeders(families, :female)
-  var shortlist = Shortlist {}, has_permitted_pair = false, relatives = Kinship.empty()
-  for m, male in males {
-    invariant shortlist.has_best_of(
-      families,
-      next_clutch,
-      wishes,
-      top,
-      done => males[..m].has(done.male),
-    )
-    invariant has_permitted_pair or every earlier in males[..m] {
-      every female in females {
-        not is_permitted(earlier, female, families, wishes.max_related)
-      }
-    }
+  rank_among(
+    breeders(families, :male),
+    breeders(families, :female),
+    families,
+    next_clutch,
+    wishes,
+    top,
+  )
+}
 
-    is_new_lineage = m == 0 or not share_lineage(males[m - 1], male, families)
-    if is_new_lineage { relatives = Kinship.of(families[male.family].lineage.tree) }
+// The same, for the pairings of just these birds.
+pub fn rank_among(
+  males: [Member],
+  females: [Member],
+  families: [Solved],
+  next_clutch: Clutch,
+  wishes: Wishes,
+  top: Top,
+) -> Ranking {
+  proved require are_breeders(males, :male, families) and are_breeders(females, :female, families)
+  claim is_in_order(result.best, families, wishes.rank_by)
+  claim result.best.size <= top and has_no_repeats(result.best)
+  claim every pairing in result.best {
+    is_revealing(pairing, families, next_clutch, wishes.max_related)
+      and is_among(pairing, males, females)
+  }
+
+  claim every pairing: Pairing {
+    if is_revealing(pairing, families, next_clutch, wishes.max_related)
+        and is_among(pairing, males, females) {
+      is_listed_or_beaten(result.best, pairing, families, wishes.rank_by, top)
+    }
+  }
+
+  claim result.has_permitted_pair or none_is_permitted(males, females, families, wishes.max_related)
+
+  first = males.first() else return Ranking {}
+  var shortlist = Shortlist {}, has_permitted_pair = false, relatives = kinship_for(first, families)
+  for m, male in males {
+    invariant shortlist.has_best_of(families, next_clutch, wishes, top, done => {
+      is_among(done, males[..m], females)
+    })
+
+    invariant has_permitted_pair
+      or none_is_permitted(males[..m], females, families, wishes.max_related)
+
+    if m > 0 and not share_lineage(males[m - 1], male, families) {
+      relatives = kinship_for(male, families)
+    }
 
     prospects = Prospects.of(male, females, families, relatives, next_clutch, wishes.max_related)
     if prospects.has_permitted_pair { has_permitted_pair = true }
     for p, pairing in prospects.revealing {
       invariant shortlist.has_best_of(families, next_clutch, wishes, top, done => {
-        males[..m].has(done.male) or is_listed(prospects.revealing[..p], done)
+        is_among(done, males[..m], females) or is_listed(prospects.revealing[..p], done)
       })
 
       shortlist.offer(pairing, families, wishes.rank_by, top)
@@ -82,44 +112,15 @@ pub fn rank(families: [Solved], next_clutch: Clutch, wishes: Wishes, top: Top) -
   Ranking { best: shortlist.best, has_permitted_pair }
 }
 
-// Every permitted pairing of these birds that would reveal something, in no special order.
-pub fn revealing_pairings(
-  males: [Member],
-  females: [Member],
-  families: [Solved],
-  next_clutch: Clutch,
-  limit: Share,
-) -> List<Pairing> {
-  proved require are_breeders(males, :male, families) and are_breeders(females, :female, families)
-  claim every pairing in result {
-    is_revealing(pairing, families, next_clutch, limit)
-      and males.has(pairing.male)
-      and females.has(pairing.female)
-  }
-
-  claim every pairing: Pairing {
-    if males.has(pairing.male)
-        and females.has(pairing.female)
-        and is_revealing(pairing, families, next_clutch, limit) {
-      is_listed(result, pairing)
-    }
-  }
-
-  var found = List<Pairing>(), relatives = Kinship.empty()
-  for m, male in males {
-    is_new_lineage = m == 0 or not share_lineage(males[m - 1], male, families)
-    if is_new_lineage { relatives = Kinship.of(families[male.family].lineage.tree) }
-    found.append(Prospects.of(male, females, families, relatives, next_clutch, limit).revealing)
-  }
-
-  found
+fn kinship_for(bird: Member, families: [Solved]) -> Kinship {
+  Kinship.of(families[bird.family].lineage.tree)
 }
 
 fn share_lineage(a: Member, b: Member, families: [Solved]) -> Bool {
   a.family == b.family or families[a.family].lineage.tree == families[b.family].lineage.tree
 }
 
-// These two are for a single pair. For many, `revealing_pairings` shares the work.
+// These two are for a single pair. For many, `rank_among` shares the work.
 pub fn relatedness_of_pair(male: Member, female: Member, families: [Solved]) -> Relatedness {
   claim result == relatedness_of(male, female, families)
 

@@ -214,7 +214,7 @@ test "noise doesn't change how any simple fraction is ranked" {
   }
 }
 
-test "the revealing pairings are the whole ranking's, of the birds that are asked about" (
+test "the ranking among some birds is the whole ranking's pairings of those birds" (
   seed: u64,
   inheritance: Inheritance,
   eighths: Eighths,
@@ -224,8 +224,7 @@ test "the revealing pairings are the whole ranking's, of the birds that are aske
   (next_clutch, wishes) = (Clutch.new(gene, 3), wish(eighths))
   males = breeders(families, :male).filter(male => male.bird != 1)
   females = breeders(families, :female).filter(female => female.bird != 2)
-  found = revealing_pairings(males, females, families, next_clutch, wishes.max_related)
-  expect found.sorted_by(pairing => sort_key(pairing, families, :reveals))
+  expect rank_among(males, females, families, next_clutch, wishes, Int.max_value()).best
     == rank(families, next_clutch, wishes, 1000).best
       .filter(pairing => males.has(pairing.male) and females.has(pairing.female))
 }
