@@ -25,11 +25,8 @@ spec fn share_no_bird(a: Pair, b: Pair) -> Bool {
 }
 
 spec fn is_right(cage: Cage, families: [Solved], next_clutch: Clutch, limit: Share) -> Bool {
-  if cage.reveals_nothing {
-    cage.is_kept and pairings.is_fruitless(cage.pairing, families, next_clutch, limit)
-  } else {
-    pairings.is_revealing(cage.pairing, families, next_clutch, limit)
-  }
+  pairings.is_right(cage.pairing, families, next_clutch, limit)
+    and (cage.is_kept or cage.pairing.forecast is not none)
 }
 
 spec fn not_kept(filled: [Cage]) -> [Pairing] {
@@ -63,8 +60,8 @@ spec fn is_open(
 
 // Plans go by the chosen measure, then by the other, and then by the smaller relatedness.
 spec fn total(chosen: [Pairing], rank_by: RankBy) -> Total {
-  reveals = chosen.sum(pairing => pairings.score(pairing.forecast.bits))
-  settles = chosen.sum(pairing => pairings.score(pairing.forecast.settles))
+  reveals = chosen.sum(pairing => pairings.reveals_score(pairing))
+  settles = chosen.sum(pairing => pairings.settles_score(pairing))
   third = -chosen.sum(pairing => pairing.relatedness)
   match rank_by {
     :reveals => Total { first: reveals, second: settles, third }
@@ -73,8 +70,8 @@ spec fn total(chosen: [Pairing], rank_by: RankBy) -> Total {
 }
 
 spec fn offer_of(pairing: Pairing, families: [Solved], rank_by: RankBy) -> Offer {
-  reveals = pairings.score(pairing.forecast.bits)
-  settles = pairings.score(pairing.forecast.settles)
+  reveals = pairings.reveals_score(pairing)
+  settles = pairings.settles_score(pairing)
   (first, second) = if rank_by is :reveals { (reveals, settles) } else { (settles, reveals) }
   Offer {
     cock: row_of(pairing.male, families),

@@ -2,7 +2,7 @@
 part cage_terms, proofs/cages
 
 import ./breeding { Barred }
-import ./clutch { Clutch, Forecast }
+import ./clutch { Clutch }
 import ./kinship { Relatedness }
 import ./market { Offer }
 import ./matching
@@ -12,8 +12,8 @@ import ./share { Share }
 import ./survey { Member, Solved }
 import ./worth { Total, Worth }
 
-// Only a kept pair can reveal nothing, and then its forecast is all 0.
-pub data Cage { pairing: Pairing, is_kept: Bool = false, reveals_nothing: Bool = false }
+// Only a kept pair can reveal nothing.
+pub data Cage { pairing: Pairing, is_kept: Bool = false }
 
 pub data NotPermitted { pair: Pair, reason: Objection }
 
@@ -100,10 +100,8 @@ fn kept_cage(pair: Pair, families: [Solved], next_clutch: Clutch, limit: Share) 
     fail NotPermitted { pair, reason: :too_related(relatedness) }
   }
 
-  found = pairings.forecast_of_pair(male, female, families, next_clutch)
-  forecast = found else Forecast { bits: 0.0, settles: 0.0 }
-  pairing = Pairing { male, female, relatedness, forecast }
-  Cage { pairing, is_kept: true, reveals_nothing: found is none }
+  forecast = pairings.forecast_of_pair(male, female, families, next_clutch)
+  Cage { pairing: Pairing { male, female, relatedness, forecast }, is_kept: true }
 }
 
 // Fills the cages that the kept pairs leave, from the birds that they leave.

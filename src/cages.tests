@@ -115,7 +115,7 @@ fn expect_model_plan(
   })
 
   worths = allowed.map(pairing => {
-    (reveals, settles) = (nine_places(pairing.forecast.bits), nine_places(pairing.forecast.settles))
+    (reveals, settles) = (nine_places(pairing.reveals()), nine_places(pairing.settles()))
     (first, second) = if wishes.rank_by is :reveals {
       (reveals, settles)
     } else {
@@ -125,7 +125,7 @@ fn expect_model_plan(
     (first, second, -i128(pairing.relatedness))
   })
 
-  expect found.filter(cage => not cage.reveals_nothing).map(cage => cage.pairing)
+  expect found.filter(cage => cage.pairing.forecast is not none).map(cage => cage.pairing)
     == model.best_plan(plans, worths).map(at => allowed[at])
-  expect found.count(cage => cage.reveals_nothing) == idle.size
+  expect found.count(cage => cage.pairing.forecast is none) == idle.size
 }

@@ -29,7 +29,11 @@ spec fn is_among(pairing: Pairing, males: [Member], females: [Member]) -> Bool {
 }
 
 // A forecast's measure, to nine decimal places. What's halfway but for noise is rounded up.
-pub spec fn score(measure: F64) -> Int { (measure * 1e9 + 1e-4).round().to_int() else 0 }
+spec fn score(measure: F64) -> Int { (measure * 1e9 + 1e-4).round().to_int() else 0 }
+
+// A pairing that would reveal nothing counts as 0 on both measures.
+pub spec fn reveals_score(pairing: Pairing) -> Int { score(pairing.forecast?.bits else 0.0) }
+pub spec fn settles_score(pairing: Pairing) -> Int { score(pairing.forecast?.settles else 0.0) }
 
 spec fn line_of(member: Member, families: [Solved]) -> Int {
   solved = families.get(member.family) else return 0
@@ -39,8 +43,8 @@ spec fn line_of(member: Member, families: [Solved]) -> Int {
 
 // Whether `a` may be listed above `b`.
 spec fn is_as_good(a: Pairing, b: Pairing, families: [Solved], rank_by: RankBy) -> Bool {
-  more_revealed = score(a.forecast.bits) - score(b.forecast.bits)
-  more_settled = score(a.forecast.settles) - score(b.forecast.settles)
+  more_revealed = reveals_score(a) - reveals_score(b)
+  more_settled = settles_score(a) - settles_score(b)
   if rank_by is :settles and more_settled != 0 { return more_settled > 0 }
   if more_revealed != 0 { return more_revealed > 0 }
   if more_settled != 0 { return more_settled > 0 }
@@ -80,31 +84,29 @@ pub spec fn relatedness_of(male: Member, female: Member, families: [Solved]) -> 
   his.lineage.related(a, b)
 }
 
-// The pairing is permitted, would reveal something, and has that pair's own figures.
+// The pairing is permitted, and has that pair's own figures.
+pub spec fn is_right(
+  pairing: Pairing,
+  families: [Solved],
+  next_clutch: Clutch,
+  limit: Share,
+) -> Bool {
+  is_permitted(pairing.male, pairing.female, families, limit)
+    and pairing.relatedness == relatedness_of(pairing.male, pairing.female, families)
+    and identical(
+      pairing.forecast,
+      forecast_for(families, next_clutch, pairing.male, pairing.female),
+    )
+}
+
+// The same, and it would reveal something.
 pub spec fn is_revealing(
   pairing: Pairing,
   families: [Solved],
   next_clutch: Clutch,
   limit: Share,
 ) -> Bool {
-  is_permitted(pairing.male, pairing.female, families, limit)
-    and pairing.relatedness == relatedness_of(pairing.male, pairing.female, families)
-    and forecast_for(families, next_clutch, pairing.male, pairing.female) is some(forecast)
-    and identical(forecast, pairing.forecast)
-}
-
-// The same, but it would reveal nothing.
-pub spec fn is_fruitless(
-  pairing: Pairing,
-  families: [Solved],
-  next_clutch: Clutch,
-  limit: Share,
-) -> Bool {
-  is_permitted(pairing.male, pairing.female, families, limit)
-    and pairing.relatedness == relatedness_of(pairing.male, pairing.female, families)
-    and forecast_for(families, next_clutch, pairing.male, pairing.female) is none
-    and pairing.forecast.bits == 0.0
-    and pairing.forecast.settles == 0.0
+  is_right(pairing, families, next_clutch, limit) and pairing.forecast is not none
 }
 
 spec fn is_same_pair(a: Pairing, b: Pairing) -> Bool { a.male == b.male and a.female == b.female }

@@ -14,7 +14,11 @@ pub type RankBy = reveals | settles
 pub type Top = Int where it >= 0
 pub data Wishes { max_related: Share, rank_by: RankBy }
 
-pub data Pairing { male: Member, female: Member, relatedness: Relatedness, forecast: Forecast }
+// The forecast is none if the pair's clutch would reveal nothing.
+pub data Pairing { male: Member, female: Member, relatedness: Relatedness, forecast: Forecast? }
+
+pub fn Pairing.reveals(self) -> F64 { @forecast?.bits else 0.0 }
+pub fn Pairing.settles(self) -> F64 { @forecast?.settles else 0.0 }
 
 // `best` leaves out any pairing that would reveal nothing.
 pub data Ranking { best: List<Pairing> = [], has_permitted_pair: Bool = false }
@@ -187,9 +191,9 @@ fn Prospects.of(
     prove relatedness == relatedness_of(male, female, families)
     if not kinship.is_within(relatedness, limit) { continue }
     prospects.has_permitted_pair = true
-    found = next_clutch.forecast(couples(families, male, female, joint))
-    prove identical(found, forecast_for(families, next_clutch, male, female))
-    forecast = found else continue
+    forecast = next_clutch.forecast(couples(families, male, female, joint))
+    prove identical(forecast, forecast_for(families, next_clutch, male, female))
+    if forecast is none { continue }
     pairing = Pairing { male, female, relatedness, forecast }
     prove is_revealing(pairing, families, next_clutch, limit)
     prove not females[..f].has(female)
@@ -271,8 +275,8 @@ pub fn sort_key(
   families: [Solved],
   rank_by: RankBy,
 ) -> (Int, Int, Int, Int, Int) {
-  reveals = billionths(pairing.forecast.bits)
-  settles = billionths(pairing.forecast.settles)
+  reveals = billionths(pairing.reveals())
+  settles = billionths(pairing.settles())
   (first, second) = match rank_by {
     :reveals => (reveals, settles)
     :settles => (settles, reveals)

@@ -13,7 +13,8 @@ fn ranked(
 ) -> List<(Bird, Bird, Forecast)> {
   families = Survey.of(gene, birds, 1_000_000).solved
   rank(families, Clutch.new(gene, 3), wishes, top).best.map(pairing => {
-    (copy pairing.male.record(families), copy pairing.female.record(families), pairing.forecast)
+    forecast = pairing.forecast else panic("a listed pairing reveals something")
+    (copy pairing.male.record(families), copy pairing.female.record(families), forecast)
   })
 }
 

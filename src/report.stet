@@ -98,12 +98,12 @@ pub fn plan(
   var rows: List<List<Text>> = [["Cage", "Male", "Female", "Related", "Reveals", "Settles", "Kept"]]
   for place, cage in filled {
     kept = if cage.is_kept { "yes" } else { "no" }
-    rows.push(pairing_row(place, cage.pairing, families, cage.reveals_nothing) + [kept])
+    rows.push(pairing_row(place, cage.pairing, families) + [kept])
   }
 
-  bits = filled.sum(cage => cage.pairing.forecast.bits)
-  revealed = zero_or_two_places(bits, is_nothing: filled.all(cage => cage.reveals_nothing))
-  settles = filled.sum(cage => cage.pairing.forecast.settles)
+  bits = filled.sum(cage => cage.pairing.reveals())
+  revealed = zero_or_two_places(bits, is_nothing: filled.all(cage => cage.pairing.forecast is none))
+  settles = filled.sum(cage => cage.pairing.settles())
   settled = zero_or_two_places(settles, is_nothing: settles == 0.0)
   "The best plan for --cages {cage_count} within {limit}, for a clutch of {chicks}:\n\n"
     + unicode.format_table(rows, [:right, :left, :left, :right, :right, :right])
@@ -134,19 +134,14 @@ fn bar(reason: Bar, bird: Bird) -> Text {
   }
 }
 
-fn pairing_row(
-  place: Size,
-  pairing: Pairing,
-  families: [Solved],
-  reveals_nothing: Bool = false,
-) -> List<Text> {
+fn pairing_row(place: Size, pairing: Pairing, families: [Solved]) -> List<Text> {
   [
     "{place + 1}",
     pairing.male.record(families).name,
     pairing.female.record(families).name,
     relatedness_percent(pairing.relatedness),
-    "{zero_or_two_places(pairing.forecast.bits, reveals_nothing)} bits",
-    settling_percent(pairing.forecast.settles),
+    "{zero_or_two_places(pairing.reveals(), is_nothing: pairing.forecast is none)} bits",
+    settling_percent(pairing.settles()),
   ]
 }
 
