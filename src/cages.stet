@@ -156,14 +156,12 @@ fn pair_of(pairing: Pairing, families: [Solved]) -> Pair {
   Pair.of(pairing.male.row(families), pairing.female.row(families))
 }
 
-// Plans are compared by the measures that rank pairings, but there the smallest is best.
 fn offer_for(pairing: Pairing, families: [Solved], rank_by: RankBy) -> Offer {
   claim result == offer_of(pairing, families, rank_by)
 
-  (first, second, relatedness, _, _) = pairings.sort_key(pairing, families, rank_by)
   Offer {
     cock: pairing.male.row(families),
     hen: pairing.female.row(families),
-    worth: Worth { first: -first, second: -second, third: -relatedness },
+    worth: pairing.worth(rank_by),
   }
 }

@@ -9,6 +9,7 @@ import ./odds { JointOdds }
 import ./records { Bird }
 import ./share { Share }
 import ./survey { Member, Solved }
+import ./worth { Worth, nothing }
 
 pub type RankBy = reveals | settles
 pub type Top = Int where it >= 0
@@ -268,27 +269,27 @@ fn Shortlist.merge(edit self, families: [Solved], rank_by: RankBy, top: Top) {
   @best.truncate(top)
 }
 
-// The smallest key is best. Ties go to the other measure, then to the less related pair, and then
-// to the birds that are recorded first.
-pub fn sort_key(
-  pairing: Pairing,
-  families: [Solved],
-  rank_by: RankBy,
-) -> (Int, Int, Int, Int, Int) {
-  reveals = billionths(pairing.reveals())
-  settles = billionths(pairing.settles())
-  (first, second) = match rank_by {
-    :reveals => (reveals, settles)
-    :settles => (settles, reveals)
+// Pairings and plans both go by the chosen measure, then by the other, and then to the less
+// related.
+pub fn Pairing.worth(self, rank_by: RankBy) -> Worth {
+  (reveals, settles) = (billionths(@reveals()), billionths(@settles()))
+  match rank_by {
+    :reveals => Worth { first: reveals, second: settles, third: -@relatedness }
+    :settles => Worth { first: settles, second: reveals, third: -@relatedness }
   }
+}
 
-  (
-    -first,
-    -second,
-    pairing.relatedness,
-    pairing.male.record(families).line,
-    pairing.female.record(families).line,
-  )
+// The smallest key is best. Pairings of equal worth go to the birds that are recorded first.
+pub data SortKey { negated_worth: Worth, male_line: Size, female_line: Size }
+
+pub SortKey is Ordered
+
+pub fn sort_key(pairing: Pairing, families: [Solved], rank_by: RankBy) -> SortKey {
+  SortKey {
+    negated_worth: nothing.minus(pairing.worth(rank_by)),
+    male_line: pairing.male.record(families).line,
+    female_line: pairing.female.record(families).line,
+  }
 }
 
 // Rounding keeps the noise in a float's last digits from breaking a tie. Chances such as 1/1024
