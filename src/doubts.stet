@@ -1,34 +1,26 @@
 // Sets aside the records that the keeper doubts.
-import unicode
 import ./family
 import ./lineage { Lineage }
-import ./records { Bird }
-
-pub data NoSuchBird { name: Text }
-
-spec fn is_called(bird: Bird, name: Str) -> Bool {
-  unicode.name_key(bird.name) == unicode.name_key(name)
-}
+import ./records { Bird, Records }
+import ./roster { is_called }
 
 // Marks the birds that have these names as doubted.
-pub fn mark(names: [Text], flock: [Bird]) -> List<Bird> {
+pub fn mark(names: [Text], written: Records) -> List<Bird> {
   claim fails == any name in names {
-    not any bird in flock { is_called(bird, name) }
+    not any bird in written.birds { is_called(bird, name) }
   }
 
   claim if succeeds {
-    result.size == flock.size and every row, bird in flock {
+    result.size == written.birds.size and every row, bird in written.birds {
       result[row] == Bird { ..bird, is_doubted: any name in names { is_called(bird, name) } }
     }
   }
 
-  known = Set.of(flock.map(bird => unicode.name_key(bird.name)))
-  if names.first_where(name => not known.has(unicode.name_key(name))) is some(unknown) {
-    fail NoSuchBird { name: unicode.trim(unknown) }
-  }
-
-  doubted = Set.of(names.map(name => unicode.name_key(name)))
-  flock.map(bird => Bird { ..bird, is_doubted: doubted.has(unicode.name_key(bird.name)) })
+  doubted = Set.of(names.map(name => written.roster.row_of(name)))
+  List.filled_by(written.birds.size, row => Bird {
+    ..written.birds[row],
+    is_doubted: doubted.has(row),
+  })
 }
 
 // The row is as it was written, but if the bird is doubted, its looks and parents are blank.

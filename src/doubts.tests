@@ -1,8 +1,9 @@
-import ./samples { birds_of, names }
+import ./roster { NoSuchBird }
+import ./samples { names, records_of }
 
 fn doubted(given: [Text]) -> Text {
   names(
-    mark(given, birds_of(`Jaka,,,, Ayu,,,, "Jaka,Ayu",,,, Dédé,,,,`))
+    mark(given, records_of(`Jaka,,,, Ayu,,,, "Jaka,Ayu",,,, Dédé,,,,`))
       .filter(bird => bird.is_doubted)
   )
 }

@@ -86,12 +86,12 @@ fn main() -> u8 {
     warn("ignoring these columns: {written.ignored_columns.join(", ")}")
   }
 
-  flock = doubts.mark(options.doubt, written.birds) catch e {
-    return stop(:bad_input, "--doubt: no bird is called \"{e.name}\"")
+  flock = doubts.mark(options.doubt, written) catch e {
+    return stop(:bad_input, "--doubt: {e.message()}")
   }
 
   to_plan = options.cages.map(count => {
-    Season.read(count, options.keep, options.apart, flock)
+    Season.read(count, options.keep, options.apart, written)
   }) catch e {
     return stop(:bad_input, e.message)
   }

@@ -2,6 +2,7 @@
 import csv
 import unicode
 import ./genetics { Looks, Sex }
+import ./roster { Roster }
 
 // None means not recorded. The parents are positions in the list that holds the bird.
 pub data Bird {
@@ -19,7 +20,13 @@ pub type Breed = yes | no
 
 pub fn Bird.parents(self) -> List<Size> { [@father, @mother].filter_map(parent => parent) }
 
-pub data Records { birds: List<Bird>, ignored_columns: List<Text> }
+pub type Records {
+  pub readonly birds: List<Bird>,
+  pub readonly roster: Roster,
+  pub readonly ignored_columns: List<Text>,
+}
+  claim @roster.lists(@birds)
+
 pub data Unreadable { line: Size, message: Text }
 
 const required_columns: List<Text> = ["name", "sex", "looks", "father", "mother"]
@@ -77,7 +84,8 @@ fn read_table(text: Str) -> Records {
     }
   }
 
-  Records { birds: link_parents(rows), ignored_columns }
+  (birds, roster) = link_parents(rows)
+  Records { birds, roster, ignored_columns }
 }
 
 fn cell(reader: csv.Reader, column: Str) -> Text {
@@ -144,42 +152,37 @@ spec fn is_named(parent: Size?, name: Str, rows: [Row]) -> Bool {
     and unicode.name_key(rows[at].bird.name) == unicode.name_key(name)
 }
 
-fn link_parents(rows: [Row]) -> List<Bird> {
+fn link_parents(rows: [Row]) -> (List<Bird>, Roster) {
   // Each bird has its own row's record, and the parents that are named there.
   claim if succeeds {
-    result.size == rows.size and every at, bird in result {
+    result.0.size == rows.size and every at, bird in result.0 {
       bird == Bird { ..rows[at].bird, father: bird.father, mother: bird.mother }
         and is_named(bird.father, rows[at].father, rows)
         and is_named(bird.mother, rows[at].mother, rows)
     }
   }
 
-  var positions = Map<Text, Size>()
-  for position, row in rows {
-    invariant every key, at in positions {
-      at < rows.size and unicode.name_key(rows[at].bird.name) == key
-    }
+  claim if succeeds { result.1.lists(result.0) }
 
-    key = unicode.name_key(row.bird.name)
-    if positions.get(key) is some(earlier) {
-      message = "\"{row.bird.name}\" is already on line {rows[earlier].bird.line}"
-      fail Unreadable { line: row.bird.line, message }
-    }
-
-    positions[key] = position
+  var birds = rows.map(row => row.bird)
+  roster = Roster.of(birds) catch e {
+    message = "\"{birds[e.later].name}\" is already on line {birds[e.earlier].line}"
+    fail Unreadable { line: birds[e.later].line, message }
   }
 
-  rows.map(row => Bird {
-    ..row.bird,
-    father: find_parent(positions, row.father, row.bird.line),
-    mother: find_parent(positions, row.mother, row.bird.line),
-  })
+  for at, row in rows {
+    birds[at].father = find_parent(roster, row.father, row.bird.line)
+    birds[at].mother = find_parent(roster, row.mother, row.bird.line)
+  }
+
+  (birds, roster)
 }
 
 // A parent with no row isn't taken for a new bird, since a misspelled name would then make close
 // relatives look unrelated.
-fn find_parent(positions: Map<Text, Size>, name: Str, line: Size) -> Size? {
+fn find_parent(roster: Roster, name: Str, line: Size) -> Size? {
   if is_unrecorded(name) { return none }
-  positions.get(unicode.name_key(name))
-    else fail Unreadable { line, message: "the parent \"{name}\" has no row of its own" }
+  roster.row_of(name) catch _ {
+    fail Unreadable { line, message: "the parent \"{name}\" has no row of its own" }
+  }
 }

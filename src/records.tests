@@ -13,13 +13,12 @@ test "a chick may come before its parents" {
 test "a spreadsheet's semicolons, capitals, spaces and blank rows are accepted" {
   text = "Mother;Father;Name ;SEX;Looks;Breed;Cage\r\n?;unknown;Bima;M;?;No;4\r\n;;;;;;\r\n"
     + "; BIMA ;Ayu;Hen;Colored;;\r\n"
-  expect parse(text) == Records {
-    birds: [
-      Bird { name: "Bima", line: 2, sex: :male, breed: :no },
-      Bird { name: "Ayu", line: 4, sex: :female, looks: :colored, father: 0 },
-    ],
-    ignored_columns: ["cage"],
-  }
+  found = parse(text)
+  expect found.ignored_columns == ["cage"]
+  expect found.birds == [
+    Bird { name: "Bima", line: 2, sex: :male, breed: :no },
+    Bird { name: "Ayu", line: 4, sex: :female, looks: :colored, father: 0 },
+  ]
 }
 
 fn refusal(text: Str) -> Text {
@@ -86,8 +85,8 @@ test "each other column is listed in its place, unless it has no heading and not
     if label is some(text) { expected.push(text.replace("#", "{at + 1}")) }
   }
 
-  expect parse(as_csv(columns.map(column => copy column.0)))
-    == Records { birds: plain.birds, ignored_columns: expected }
+  found = parse(as_csv(columns.map(column => copy column.0)))
+  expect found.birds == plain.birds and found.ignored_columns == expected
 }
 
 fn as_csv(columns: [List<Text>]) -> Text {

@@ -5,15 +5,17 @@ import ./genetics { Gene, Inheritance, Looks, Sex }
 import ./market { Offer }
 import ./model { Allele, Alleles }
 import ./pairings { RankBy, Wishes }
-import ./records { Bird }
+import ./records { Bird, Records }
 import ./share { Share }
 import ./worth { Worth }
 
 // Each row is "name,sex,looks,father,mother", and rows are separated by spaces.
-pub fn birds_of(rows: Str) -> List<Bird> {
+pub fn records_of(rows: Str) -> Records {
   text = "name,sex,looks,father,mother\n{rows.replace(" ", "\n")}"
-  records.parse(text).birds catch e { panic("line {e.line} of the sample is wrong") }
+  records.parse(text) catch e { panic("line {e.line} of the sample is wrong") }
 }
+
+pub fn birds_of(rows: Str) -> List<Bird> { records_of(rows).birds }
 
 // The rows are taken to be one family.
 pub fn family_of(rows: Str) -> Family {

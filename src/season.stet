@@ -1,7 +1,7 @@
 // What the keeper has decided before the cages are planned.
 import csv
-import unicode
-import ./records { Bird }
+import ./records { Bird, Records }
+import ./roster { Roster }
 
 // Two birds, by where they are in the records, with the earlier one first.
 pub data Pair { first: Size, second: Size } where first <= second
@@ -28,12 +28,10 @@ spec fn are_consistent(cages: Int, kept: [Pair], apart: Set<Pair>) -> Bool {
 pub data Refused { message: Text }
 
 // `keep` and `apart` have each value of those options.
-pub fn Season.read(cages: Int, keep: [Text], apart: [Text], flock: [Bird]) -> Season {
-  var rows = Map<Text, Size>()
-  for row, bird in flock { rows[unicode.name_key(bird.name)] = row }
-  bonded = keep.map(value => read_pair("--keep", value, rows))
-  fighting = apart.map(value => read_pair("--apart", value, rows))
-  Season.of(cages, bonded, Set.of(fighting), flock)
+pub fn Season.read(cages: Int, keep: [Text], apart: [Text], written: Records) -> Season {
+  bonded = keep.map(value => read_pair("--keep", value, written.roster))
+  fighting = apart.map(value => read_pair("--apart", value, written.roster))
+  Season.of(cages, bonded, Set.of(fighting), written.birds)
 }
 
 pub fn Season.of(cages: Int, bonded: [Pair], take apart: Set<Pair>, flock: [Bird]) -> Season {
@@ -72,13 +70,13 @@ fn two_mates(bird: Size, one: Pair, other: Pair, flock: [Bird]) -> Refused {
   Refused { message: "--keep gives {flock[bird].name} two mates, {mates.join(" and ")}" }
 }
 
-// The value is like a row of the records that has two cells. `rows` has each name's key.
-fn read_pair(option: Str, value: Str, rows: Map<Text, Size>) -> Pair {
+// The value is like a row of the records that has two cells.
+fn read_pair(option: Str, value: Str, roster: Roster) -> Pair {
   malformed = Refused { message: "{option} {value}: needs two names, with a comma between them" }
   strict = csv.repair(value, ',', csv.Leniency { trim_around_quotes: true })
   lines = csv.rows(strict, ',') catch _ { fail malformed }
   [[first, second]] = lines else fail malformed
-  pair = Pair.of(find_bird(option, first, rows), find_bird(option, second, rows))
+  pair = Pair.of(find_bird(option, first, roster), find_bird(option, second, roster))
   if pair.first == pair.second {
     fail Refused { message: "{option} {value}: needs two different birds" }
   }
@@ -86,7 +84,6 @@ fn read_pair(option: Str, value: Str, rows: Map<Text, Size>) -> Pair {
   pair
 }
 
-fn find_bird(option: Str, name: Str, rows: Map<Text, Size>) -> Size {
-  rows.get(unicode.name_key(name))
-    else fail Refused { message: "{option}: no bird is called \"{unicode.trim(name)}\"" }
+fn find_bird(option: Str, name: Str, roster: Roster) -> Size {
+  roster.row_of(name) catch e { fail Refused { message: "{option}: {e.message()}" } }
 }

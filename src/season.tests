@@ -1,16 +1,17 @@
-import ./samples { birds_of }
+import ./samples { records_of }
 
 const rows = `Jaka,,,, Ayu,,,, "Raden,old",,,, "Si""Kecil""",,,,`
 
 test "a pair is two names as the records have them, in either order" {
   value = each(`Ayu,"Raden,old"`, `"RADEN,OLD", ayu `, `"Ayu" , " Raden,old"`)
-  expect Season.read(1, [], [value, `Ayu,"Raden,old"`], birds_of(rows)).apart.keys()
+  expect Season.read(1, [], [value, `Ayu,"Raden,old"`], records_of(rows)).apart.keys()
     == [Pair.of(1, 2)]
-  expect Season.read(1, [], [`"Si""Kecil""",Jaka`], birds_of(rows)).apart.keys() == [Pair.of(0, 3)]
+  expect Season.read(1, [], [`"Si""Kecil""",Jaka`], records_of(rows)).apart.keys()
+    == [Pair.of(0, 3)]
 }
 
 fn refusal(apart: [Text], keep: [Text] = [], cages: Int = 2) -> Text {
-  _ = Season.read(cages, keep, apart, birds_of(rows)) catch Refused(e) { return e.message }
+  _ = Season.read(cages, keep, apart, records_of(rows)) catch Refused(e) { return e.message }
   "accepted"
 }
 
@@ -27,7 +28,7 @@ test "the names have to be two different birds of the records" {
 }
 
 test "a kept pair that's repeated takes one cage" {
-  expect Season.read(1, ["Jaka,Ayu", "ayu,jaka"], [], birds_of(rows)).kept == [Pair.of(0, 1)]
+  expect Season.read(1, ["Jaka,Ayu", "ayu,jaka"], [], records_of(rows)).kept == [Pair.of(0, 1)]
 }
 
 test "kept pairs that no plan could have are refused" {
