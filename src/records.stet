@@ -58,12 +58,25 @@ pub fn joined_lines(text: Str) -> List<Lines> {
 data Row { bird: Bird, father: Text, mother: Text }
 
 fn read_table(text: Str) -> Records {
+  var reader = read_header(text)
+  (rows, holds_anything) = read_rows(edit reader)
+  (birds, roster) = link_parents(rows)
+  Records { birds, roster, ignored_columns: ignored_columns(reader.names, holds_anything) }
+}
+
+// Returns a reader for the rest, in which each heading is its name's key.
+fn read_header(text: Str) -> csv.Reader {
   var reader = csv.named_reader(text, csv.guess_separator(text))
   reader.rename_columns(name => unicode.name_key(name))
   if required_columns.first_where(name => not reader.names.has(name)) is some(missing) {
     fail Unreadable { line: 1, message: "the header has no column called {missing}" }
   }
 
+  reader
+}
+
+// Also returns whether each column holds anything.
+fn read_rows(edit reader: csv.Reader) -> (List<Row>, List<Bool>) {
   var rows = List<Row>(), holds_anything = List.filled(reader.names.size, false)
   while reader.next() {
     for column, value in reader.row {
@@ -74,18 +87,21 @@ fn read_table(text: Str) -> Records {
     if reader.row.any(value => not value.is_blank()) { rows.push(read_row(reader)) }
   }
 
-  var ignored_columns = List<Text>()
-  for column, name in reader.names {
-    if name.is_empty() {
+  (rows, holds_anything)
+}
+
+fn ignored_columns(headings: [Text], holds_anything: [Bool]) -> List<Text> {
+  var ignored = List<Text>()
+  for column, heading in headings {
+    if heading.is_empty() {
       // A spreadsheet saves blank columns too.
-      if holds_anything[column] { ignored_columns.push("column {column + 1}") }
-    } else if name != breed_column and not required_columns.has(name) {
-      ignored_columns.push(name)
+      if holds_anything[column] { ignored.push("column {column + 1}") }
+    } else if heading != breed_column and not required_columns.has(heading) {
+      ignored.push(heading)
     }
   }
 
-  (birds, roster) = link_parents(rows)
-  Records { birds, roster, ignored_columns }
+  ignored
 }
 
 fn cell(reader: csv.Reader, column: Str) -> Text {
