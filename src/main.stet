@@ -3,16 +3,16 @@ import cli
 import io
 import system
 import ./breeding
-import ./cages
+import ./cages { Cage }
 import ./clutch { ChickCount, Clutch }
 import ./doubts
 import ./genetics { Gene, Inheritance }
-import ./pairings { RankBy, Wishes }
+import ./pairings { RankBy, Ranking, Wishes }
 import ./records { Bird }
 import ./report
 import ./season { Season }
 import ./share { Share }
-import ./survey { Survey }
+import ./survey { Solved, Survey }
 
 // Gives each bird's chance of carrying a hidden color gene, and the pairings that would reveal
 // most.
@@ -98,10 +98,11 @@ fn main() -> u8 {
 
   gene = Gene { inheritance: options.color, frequency: options.frequency }
   found = Survey.of(gene, flock, options.max_cases)
-  output = full_report(options, gene, flock, found, to_plan) catch e {
+  advice = advise(options, gene, found.solved, to_plan) catch e {
     return stop(:bad_input, report.refusal(e, flock, options.max_related))
   }
 
+  output = full_report(options, gene, flock, found, advice)
   for dispute in breeding.disputes(found.solved, flock) { warn(report.dispute(dispute)) }
 
   io.with_stdout(print => print(output)) catch e {
@@ -111,30 +112,36 @@ fn main() -> u8 {
   outcome(found).code
 }
 
+// What the report ends with. There's no plan if a kept bird's family gets no odds.
+type Advice = ranking(Ranking) | plan(filled: List<Cage>, cage_count: Int) | no_plan(kept_row: Size)
+
+// Fails if a kept pair isn't permitted.
+fn advise(options: Options, gene: Gene, families: [Solved], to_plan: Season?) -> Advice {
+  wishes = Wishes { max_related: options.max_related, rank_by: options.rank_by }
+  next_clutch = Clutch.new(gene, options.clutch)
+  decided = to_plan else return :ranking(pairings.rank(families, next_clutch, wishes, options.top))
+  if cages.kept_without_odds(decided, families) is some(row) { return :no_plan(row) }
+  :plan(cages.plan(families, next_clutch, wishes, decided), decided.cages)
+}
+
 fn full_report(
   options: Options,
   gene: Gene,
   flock: [Bird],
   found: Survey,
-  to_plan: Season?,
+  take advice: Advice,
 ) -> Text {
   var sections: List<Text> = [report.assumptions(gene, flock)]
   for unsolved in found.unsolved { sections.push(report.problem(unsolved)) }
-  if not found.solved.is_empty() { sections.push(report.chances(found.solved, options.exact)) }
-  if to_plan is some(decided) and cages.kept_without_odds(decided, found.solved) is some(row) {
-    sections.push(report.no_plan(flock[row]))
-  } else if not found.solved.is_empty() {
-    wishes = Wishes { max_related: options.max_related, rank_by: options.rank_by }
-    next_clutch = Clutch.new(gene, options.clutch)
-    if to_plan is some(decided) {
-      plan = cages.plan(found.solved, next_clutch, wishes, decided)
-      sections.push(
-        report.plan(plan, found.solved, decided.cages, options.clutch, options.max_related)
-      )
-    } else {
-      ranking = pairings.rank(found.solved, next_clutch, wishes, options.top)
-      sections.push(report.ranking(ranking, found.solved, options.clutch, options.max_related))
-    }
+  has_odds = not found.solved.is_empty()
+  if has_odds { sections.push(report.chances(found.solved, options.exact)) }
+
+  (chicks, limit) = (options.clutch, options.max_related)
+  match take advice {
+    :no_plan(row) => sections.push(report.no_plan(flock[row]))
+    _ if not has_odds => {}  // With no bird to pair, the problems above say it all.
+    :ranking(ranking) => sections.push(report.ranking(ranking, found.solved, chicks, limit))
+    :plan(filled, count) => sections.push(report.plan(filled, found.solved, count, chicks, limit))
   }
 
   sections.join("\n")
