@@ -17,8 +17,8 @@ pub data Forecast {
 }
 
 // `likelihoods[k][q]` is the chance of k colored chicks, if q in 4 of the pair's chicks are
-// colored.
-pub type Clutch { gene: Gene, likelihoods: List<List<F64>> }
+// colored. `logs` has their logarithms, which are too slow to work out again for every pair.
+pub type Clutch { gene: Gene, likelihoods: List<List<F64>>, logs: List<List<F64>> }
 
 pub fn Clutch.new(gene: Gene, chicks: ChickCount) -> Clutch {
   var likelihoods = List<List<F64>>(), orders = 1.0
@@ -31,7 +31,8 @@ pub fn Clutch.new(gene: Gene, chicks: ChickCount) -> Clutch {
     orders *= F64(chicks - colored) / F64(colored + 1)
   }
 
-  Clutch { gene, likelihoods }
+  logs = likelihoods.map(row => row.map(likelihood => likelihood.log2()))
+  Clutch { gene, likelihoods, logs }
 }
 
 // `couples` lists just those that are possible. Returns none if the clutch can't tell them apart.
@@ -43,7 +44,7 @@ pub fn Clutch.forecast(self, couples: [Couple]) -> Forecast? {
   for couple in couples { before.include(couple) }
 
   var bits = 0.0, settles = 0.0
-  for likelihood in @likelihoods {
+  for colored, likelihood in @likelihoods {
     var chance = 0.0, after = Possibilities {}
     for i, couple in couples {
       chance += couple.chance * likelihood[rates[i]]
@@ -57,7 +58,7 @@ pub fn Clutch.forecast(self, couples: [Couple]) -> Forecast? {
 
     for i, couple in couples {
       both = couple.chance * likelihood[rates[i]]
-      if both > 0.0 { bits += both * (likelihood[rates[i]].log2() - chance.log2()) }
+      if both > 0.0 { bits += both * (@logs[colored][rates[i]] - chance.log2()) }
     }
   }
 
