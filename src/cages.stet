@@ -133,8 +133,6 @@ fn best_around_kept(
     if is_open(pairing, families, next_clutch, wishes.max_related, season) {
       offers.has(offer_of(pairing, families, wishes.rank_by))
     }
-  } by {
-    prove males.has(pairing.male) and females.has(pairing.female)
   }
 
   prove every rival: [Pairing] {

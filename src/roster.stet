@@ -25,8 +25,6 @@ pub fn Roster.of(birds: [Bird]) -> Roster {
 
   var roster = Roster { rows: Map() }
   for row, bird in birds {
-    invariant roster.lists(birds[..row])
-
     key = unicode.name_key(bird.name)
     if roster.rows.get(key) is some(earlier) { fail Namesakes { earlier, later: row } }
     roster.rows[key] = row

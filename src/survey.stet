@@ -108,6 +108,9 @@ pub fn Survey.of(gene: Gene, flock: [Bird], max_cases: Int) -> Survey {
       survey.times_listed(row) == groups[..done].count(group => group.has(row))
     }
 
+    // The prover doesn't always find this one by itself.
+    invariant every solved in survey.solved { solved.heeds_doubts(believed, flock) }
+
     prove if rows.size > 0 and lineages[rows[0]] is some(whole) {
       every row in rows {
         whole.tree.rows.has(row) and doubts.is_heeded(believed, flock, row)
