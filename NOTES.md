@@ -42,7 +42,8 @@ With `--doubt`, the chances, the conflicts and the sexes are about my records as
   semicolons. Naming a pair again, in either order, changes nothing.
 
 ### Families that get no odds
-- A family is every bird that is linked to another of it through parents and chicks.
+- The family involved in impossible records is every bird that is linked to them through parents
+  and chicks.
 - A bird that is both a father and a mother counts as a parent of the wrong sex, so doubting one of
   its chicks doesn't bring the odds back. It's reported with its first chick in the records for each
   role.
